@@ -1,0 +1,36 @@
+fn owners(list: Str) -> List<(Text, List<Int>)> {
+  parse(list).names.map(name => (name.text, name.owners))
+}
+
+test "each line is a character and their nicknames" {
+  list = "\u{feff}# The crew\r\n\r\n  Mira   Vale : Mira, Cap,\r\nTobin\r\nOda, Doc"
+  expect parse(list).characters == ["Mira Vale", "Tobin", "Oda"]
+  expect owners(list)
+    == [("Mira Vale", [0]), ("Mira", [0]), ("Cap", [0]), ("Tobin", [1]), ("Oda", [2]), ("Doc", [2])]
+}
+
+test "a nickname is shared if two characters list it, in any case" {
+  expect owners("A: the Kid\nB: The kid") == [("A", [0]), ("the Kid", [0, 1]), ("B", [1])]
+  expect owners("Sam\nSamira: Sam") == [("Sam", [0, 1]), ("Samira", [1])]
+  expect owners("A: O'Neil\nB: O’Neil")[1] == ("O'Neil", [0, 1])
+}
+
+test "a character doesn't share a nickname with themselves" {
+  expect owners("Ann: Ann, Nan, nan") == [("Ann", [0]), ("Nan", [0])]
+}
+
+test "a name may begin a sentence or be shouted" {
+  expect parse("él Cid").names[0].spellings.map(tokens => tokens.join(""))
+    == ["él Cid", "Él Cid", "ÉL CID"]
+}
+
+test "mistakes in the list" {
+  expect parse("# only a comment\n") fails Problem.nobody
+  expect parse("Ann\n: Bo") fails Problem.no_name(2)
+  expect parse("Ann\n\nANN: Nan") fails Problem.listed_twice(3, "ANN")
+}
+
+test "any text is read or refused, and no spelling is empty" (list: Text) {
+  cast = parse(list) catch _ { return }
+  expect cast.names.all(name => name.spellings.all(tokens => not tokens.is_empty()))
+}
