@@ -1,0 +1,81 @@
+// Splits a story into chapters at its headings.
+import unicode
+import ./numbers
+
+// `label` is what the authors call the chapter, such as "12" or "Prologue".
+pub data Chapter { label: Text, text: Text }
+
+// `front_matter` is whatever comes before the first heading.
+pub data Sections { front_matter: Text, chapters: List<Chapter> }
+
+type Heading { label: Text, title: Text }
+
+const unnumbered: List<Text> = ["Prologue", "Interlude", "Epilogue"]
+const decoration = ascii_set("#*=_~- \t")
+
+// If there's a `marker`, the headings are the lines that begin with it.
+pub fn split(story: Str, marker: Text?) -> Sections {
+  var front_matter = "", chapters = List<Chapter>(), starts_paragraph = true
+  for line in story.trim_prefix("\u{feff}").replace("\r\n", "\n").split_in(line_ends) {
+    heading = if marker is some(prefix) {
+      marked_heading(line, prefix, chapters.size + 1)
+    } else {
+      usual_heading(line, starts_paragraph)
+    }
+
+    // Only a heading's title is text, so "Chapter Seven" doesn't mention someone called Seven.
+    if heading is some(found) {
+      chapters.push(Chapter { label: found.label, text: "{found.title}\n\n" })
+    } else if chapters.is_empty() {
+      front_matter.add("{line}\n")
+    } else {
+      chapters[chapters.size - 1].text.add("{line}\n")
+    }
+
+    starts_paragraph = line.is_blank()
+  }
+
+  Sections { front_matter, chapters }
+}
+
+const line_ends = ascii_set("\r\n\u{c}")
+
+fn marked_heading(line: Str, marker: Str, position: Int) -> Heading? {
+  rest = try line.strip_prefix(marker)
+  (label, title) = numbers.cut_number(rest.trim()) else ("{position}", rest)
+  Heading { label, title }
+}
+
+// A sentence may begin with these words too, or be wrapped so that a line does.
+fn usual_heading(line: Str, starts_paragraph: Bool) -> Heading? {
+  text = unicode.trim(line).trim_chars(decoration)
+  if starts_in_lower_case(text) and not starts_paragraph { return none }
+  (label, title) = try cut_label(text)
+  if starts_in_lower_case(unicode.trim(title)) or ["'", "’", ","].any(it => title.starts_with(it)) {
+    return none
+  }
+
+  Heading { label, title }
+}
+
+fn cut_label(text: Str) -> (Text, Str)? {
+  (word, rest) = unicode.split_prefix_where(text, unicode.is_letter)
+  if word.equals_no_case_ascii("chapter") { return numbers.cut_number(unicode.trim(rest)) }
+  (try unnumbered.first_where(name => name.equals_no_case_ascii(word)), rest)
+}
+
+fn starts_in_lower_case(text: Str) -> Bool {
+  text.decode_char(0) is some((first, _)) and unicode.is_lower(first)
+}
+
+// Returns each pair of numbered chapters that don't count up by one. They usually mean that a
+// heading was missed, or that a table of contents was taken for the story.
+pub fn jumps(labels: [Text]) -> List<(Int, Int)> {
+  numbered = labels.filter_map(label => label.to_int())
+  var found = List<(Int, Int)>()
+  for at in 1..numbered.size {
+    if numbered[at] - 1 != numbered[at - 1] { found.push((numbered[at - 1], numbered[at])) }
+  }
+
+  found
+}

@@ -1,0 +1,75 @@
+// Reads a chapter's number, however it's written: 21, XXI or Twenty-One.
+
+const small: List<Text> = [
+  "", "one", "two", "three", "four", "five", "six", "seven", "eight", "nine", "ten", "eleven",
+  "twelve", "thirteen", "fourteen", "fifteen", "sixteen", "seventeen", "eighteen", "nineteen",
+]
+
+const tens: List<Text> = [
+  "", "", "twenty", "thirty", "forty", "fifty", "sixty", "seventy", "eighty", "ninety",
+]
+
+const spelled_numbers = spell_numbers()
+const longest_spelling = "seven hundred and seventy-seven".size
+
+// Returns the number that `text` begins with, in digits, and the text after it.
+pub fn cut_number(text: Str) -> (Text, Str)? {
+  for end in reverse 1..=min(text.size, longest_spelling) {
+    if end < text.size and (text[end].is_letter() or text[end].is_digit()) { continue }
+    word = text.slice(0, end) else continue
+    if word.parse_digits(10) is some(number) { return ("{number}", text[end..]) }
+    if is_fraction(word) { return (word, text[end..]) }
+    if spelled_numbers.get(word.lower_ascii().replace("-", " ")) is some(number) {
+      return ("{number}", text[end..])
+    }
+  }
+
+  none
+}
+
+// Serials often slip in a chapter 12.5.
+fn is_fraction(word: Str) -> Bool {
+  (whole, some(part)) = word.cut('.') else return false
+  whole.parse_digits(10) is not none and part.parse_digits(10) is not none
+}
+
+fn spell_numbers() -> Map<Text, Int> {
+  var spelled = Map<Text, Int>()
+  for number in 1..1000 {
+    spelled[roman(number)] = number
+    spelled[english(number)] = number
+    spelled[english(number).replace(" and ", " ")] = number
+  }
+
+  spelled
+}
+
+fn english(number: Int) -> Text {
+  if number < 20 { return small[number] }
+  if number < 100 { return "{tens[number / 10]} {small[number % 10]}".trim() }
+  hundreds = "{small[number / 100]} hundred"
+  if number % 100 == 0 { hundreds } else { "{hundreds} and {english(number % 100)}" }
+}
+
+fn roman(number: Int) -> Text {
+  roman_digit(number / 100, "c", "d", "m")
+    + roman_digit(number / 10 % 10, "x", "l", "c")
+    + roman_digit(number % 10, "i", "v", "x")
+}
+
+fn roman_digit(digit: Int, one: Str, five: Str, ten: Str) -> Text {
+  match digit {
+    0..=3 => one.repeat(digit)
+    4 => one + five
+    9 => one + ten
+    else => five + one.repeat(digit - 5)
+  }
+}
+
+expect cut_number("007: Title") == ("7", ": Title")
+expect cut_number("12.5. Title") == ("12.5", ". Title")
+expect cut_number("XCIV") == ("94", "")
+expect cut_number("Twenty-One Guns") == ("21", " Guns")
+expect cut_number("One Hundred and Two—End") == ("102", "—End")
+expect cut_number("Notes") is none
+expect cut_number("12th") is none
