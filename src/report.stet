@@ -1,0 +1,42 @@
+// The survey in words and numbers.
+import csv
+import unicode
+import ./chapters
+import ./survey { Survey }
+
+pub fn text(found: Survey) -> Text {
+  var rows: List<List<Text>> = [["Character", "Mentions", "Chapters", "Long absences"]]
+  for character in found.characters {
+    rows.push([
+      character.name,
+      character.total().with_commas(),
+      character.counts.count(count => count > 0).with_commas(),
+      character.absences.map(absence => found.describe(absence)).join(", "),
+    ])
+  }
+
+  table = unicode.format_table(rows, [:left, :right, :right, :left])
+  var lines: List<Text> = [found.summary(), table.trim_end()]
+  for name in found.shared { lines.push(name.describe()) }
+  for (before, after) in chapters.jumps(found.labels) {
+    lines.push("Check the headings: chapter {after} follows chapter {before}.")
+  }
+
+  lines.join("\n")
+}
+
+// Has a row for each chapter, and a column for each character.
+pub fn counts_csv(found: Survey) -> Text {
+  var out = csv.Writer.for_people(',', line_ending: :lf)
+  out.write_cell("Chapter")
+  for character in found.characters { out.write_cell(character.name) }
+  out.end_row()
+
+  for chapter, label in found.labels {
+    out.write_cell(label)
+    for character in found.characters { out.write_cell("{character.counts[chapter]}") }
+    out.end_row()
+  }
+
+  out.take_text()
+}
