@@ -1,0 +1,144 @@
+// Turns a character's counts into the thickness of their band.
+//
+// A chapter is `steps` steps wide, so chapter c runs from point c * steps to point (c + 1) * steps.
+// The picture joins those points with straight lines. A curve through them could overshoot.
+
+// The thickness of one mention in each chapter.
+pub const unit = 4096
+
+pub type Steps = Int where it >= 2
+
+// `blend` is how many chapters on each side a count spreads into.
+pub fn thickness(counts: [Size], steps: Steps, blend: Size) -> List<Int> {
+  claim result.size == counts.size * steps + 1
+  claim every value in result { value >= 0 }
+
+  // A chapter with no mentions is empty from edge to edge.
+  claim every chapter in 0..counts.size {
+    if counts[chapter] == 0 { is_empty(result, chapter * steps, (chapter + 1) * steps) }
+  }
+
+  // A single mention is never smoothed away.
+  claim every chapter in 0..counts.size {
+    if counts[chapter] > 0 { is_filled(result, chapter * steps, (chapter + 1) * steps) }
+  }
+
+  var band = List.filled(counts.size * steps + 1, 0), start = 0
+  while start < counts.size {
+    invariant 0 <= start <= counts.size and band.size == counts.size * steps + 1
+    invariant start == 0 or start == counts.size or counts[start - 1] == 0 or counts[start] == 0
+    invariant every value in band { value >= 0 }
+    invariant every chapter in 0..counts.size {
+      if counts[chapter] == 0 { is_empty(band, chapter * steps, (chapter + 1) * steps) }
+    }
+
+    invariant every chapter in 0..start {
+      if counts[chapter] > 0 { is_filled(band, chapter * steps, (chapter + 1) * steps) }
+    }
+
+    if counts[start] == 0 {
+      start += 1
+      continue
+    }
+
+    var end = start + 1
+    while end < counts.size and counts[end] > 0 {
+      invariant start < end <= counts.size
+      invariant every chapter in start..end { counts[chapter] > 0 }
+
+      end += 1
+    }
+
+    fades = Fades { start: start > 0, end: end < counts.size }
+    overwrite(edit band, start * steps, stretch(counts[start..end], steps, blend, fades))
+    start = end
+  }
+
+  band
+}
+
+spec fn is_empty(band: [Int], first: Int, last: Int) -> Bool {
+  every point in 0..band.size {
+    if first <= point <= last { band[point] == 0 }
+  }
+}
+
+spec fn is_filled(band: [Int], first: Int, last: Int) -> Bool {
+  every point in 0..band.size {
+    if first < point < last { band[point] > 0 }
+  }
+}
+
+fn overwrite(edit band: List<Int>, from: Int, values: [Int]) {
+  require 0 <= from <= band.size - values.size
+  claim band.size == old band.size
+  claim every point in 0..band.size {
+    band[point]
+      == if from <= point < from + values.size { values[point - from] } else { (old band)[point] }
+  }
+
+  for at, value in values { band[from + at] = value }
+}
+
+// Which ends of a stretch meet an absence, and not the edge of the picture.
+type Fades { start: Bool, end: Bool }
+
+// Smooths chapters that all mention the character. Nothing leaks out of them: what fading takes
+// from the ends is given back to the whole, so that the area is still the number of mentions.
+fn stretch(counts: [Size], steps: Steps, blend: Size, fades: Fades) -> List<Int> {
+  proved require counts.size > 0 and every count in counts { count > 0 }
+  claim result.size == counts.size * steps + 1
+  claim every value in result { value >= 0 }
+  claim is_filled(result, 0, result.size - 1)
+  claim if fades.start { result[0] == 0 }
+  claim if fades.end { result[result.size - 1] == 0 }
+
+  last = counts.size * steps
+  radius = (min(blend, counts.size) + 1) * steps
+  fade = min(radius, last / 2)
+  shape = List.filled_by(last + 1, point => {
+    from_start = if fades.start { point } else { fade }
+    from_end = if fades.end { last - point } else { fade }
+    scaled(average(counts, steps, radius, point), ease(min(from_start, from_end), fade))
+  })
+
+  twice_area = 2 * shape.sum() - shape[0] - shape[last]
+  twice_wanted = 2 * counts.sum(count => Int(count)) * steps * unit
+  correction = (twice_wanted * unit).ceil_div(twice_area)
+  shape.map(value => scaled(value, correction))
+}
+
+// Averages the counts within `radius` steps of `point`, giving more weight to the nearer ones.
+fn average(counts: [Size], steps: Steps, radius: Int, point: Int) -> Int {
+  claim if counts.all(count => count > 0) { result > 0 }
+
+  var sum = 0, weights = 0
+  for chapter in max((point - radius) / steps, 0)..min((point + radius) / steps + 1, counts.size) {
+    invariant weights >= 0 and if counts.all(count => count > 0) { sum >= weights }
+
+    half_steps_away = ((2 * chapter + 1) * steps - 2 * point).abs()
+    weight = ease(2 * radius - half_steps_away, 2 * radius)
+    sum += weight * counts[chapter]
+    weights += weight
+  }
+
+  (sum * unit).ceil_div(weights)
+}
+
+// Rises along an S from 0, at a distance of 0, to `unit` at a distance of `span`.
+fn ease(distance: Int, span: Int) -> Int {
+  claim result >= 0 and (result > 0) == (distance > 0)
+
+  if distance <= 0 { return 0 }
+  if distance >= span { return unit }
+  part = (distance * unit).ceil_div(span)
+  scaled(scaled(part, part), 3 * unit - 2 * part)
+}
+
+// Multiplies by `factor / unit`. It rounds up, so that nothing rounds away to nothing.
+fn scaled(value: Int, factor: Int) -> Int {
+  claim if value > 0 and factor > 0 { result > 0 }
+  claim if value == 0 or factor == 0 { result == 0 }
+
+  (value * factor).ceil_div(unit)
+}

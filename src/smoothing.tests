@@ -1,0 +1,27 @@
+test "a steady character has a steady band" {
+  expect thickness([3, 3, 3], 4, each(0, 1, 1_000_000)) == List.filled(13, 3 * unit)
+}
+
+test "a cameo rises and falls within its own chapter" {
+  band = thickness([0, 5, 0], 4, each(0, 9))
+  expect band.map(value => value / unit) == [0, 0, 0, 0, 0, 5, 10, 5, 0, 0, 0, 0, 0]
+}
+
+test "with no blending, the middle of a chapter shows its own count" {
+  band = thickness([1, 9, 2], 2, 0)
+  expect [band[1], band[3], band[5]] == [unit, 9 * unit, 2 * unit]
+}
+
+test "more blending flattens a spike more" {
+  peaks = [0, 1, 2].map(blend => thickness([1, 1, 1, 50, 1, 1, 1], 2, blend)[7])
+  expect peaks[0] > peaks[1] > peaks[2]
+}
+
+type FewSteps = Int where 2 <= it <= 12
+
+test "a band's area is its mentions, to within 1%" (counts: List<u16>, steps: FewSteps, blend: u8) {
+  band = thickness(counts.map(count => Size(count)), steps, blend)
+  twice_area = 2 * band.sum() - band[0] - band[band.size - 1]
+  twice_mentions = 2 * counts.sum(count => Int(count)) * steps * unit
+  expect (twice_area - twice_mentions).abs() * 100 <= twice_mentions
+}
