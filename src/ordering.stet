@@ -1,0 +1,122 @@
+// Searches for an order of the bands that wobbles little. Wobble is defined in stacking.stet.
+//
+// It starts with the largest bands in the middle. Then it slides each band in turn up and down the
+// stack, and leaves it where the whole is calmest, until a round moves nothing.
+
+// These keep the search quick for a cast of thousands. They only limit how calm the result is.
+const max_rounds = 12
+const max_slide = 40
+
+// A stack of bands, with what's needed to price a swap of two neighbors without restacking.
+type Stack {
+  order: List<Int>,
+  bands: List<Band>,         // As they were given, whatever the order.
+  total_weights: List<F64>,  // Like the rest, this has an item for each step.
+  moments: List<F64>,        // The sum over the bands of weight times slope.
+}
+
+// `slopes` are those of the band's middle, if the baseline were flat.
+type Band { weights: List<F64>, growths: List<F64>, slopes: List<F64> }
+
+// Returns positions in `bands`, from the bottom of the stack up. Pass the largest band first.
+pub fn calm_order(bands: [List<Int>], points: Size) -> List<Int> {
+  require points > 0
+
+  // No band is dropped, or drawn twice.
+  claim is_permutation(result, range_list(0, bands.size))
+
+  var stack = Stack.new(bands, inside_out(bands.size), points - 1)
+  for _ in 0..max_rounds {
+    invariant is_permutation(stack.order, range_list(0, bands.size))
+
+    var has_moved = false
+    for band in 0..bands.size {
+      invariant is_permutation(stack.order, range_list(0, bands.size))
+
+      if stack.settle(band) { has_moved = true }
+    }
+
+    if not has_moved { break }
+  }
+
+  stack.order
+}
+
+fn inside_out(count: Size) -> List<Int> {
+  claim is_permutation(result, range_list(0, count))
+
+  positions = List.filled_by(count, at => at)
+  prove positions == range_list(0, count)
+  positions.sorted_by(at => if at % 2 == 0 { at } else { -at })
+}
+
+fn Stack.new(thicknesses: [List<Int>], take order: List<Int>, steps: Size) -> Stack {
+  claim result.order == old order
+
+  var bands = thicknesses.map(values => Band {
+    weights: List.filled_by(steps, step => F64(values[step + 1] + values[step]) / 2.0),
+    growths: List.filled_by(steps, step => F64(values[step + 1] - values[step])),
+    slopes: List.filled(steps, 0.0),
+  })
+
+  var total_weights = List.filled(steps, 0.0), moments = List.filled(steps, 0.0)
+  var rise_below = List.filled(steps, 0.0)
+  for at in order {
+    edit band = bands[at]
+    for step in 0..steps {
+      band.slopes[step] = rise_below[step] + band.growths[step] / 2.0
+      rise_below[step] += band.growths[step]
+      total_weights[step] += band.weights[step]
+      moments[step] += band.weights[step] * band.slopes[step]
+    }
+  }
+
+  Stack { order, bands, total_weights, moments }
+}
+
+// Moves a band to its calmest place nearby, and returns whether that's a new one.
+fn Stack.settle(edit self, band: Int) -> Bool {
+  claim is_permutation(@order, old @order)
+
+  home = @order.find(band) else panic("every band is in the stack")
+  lowest = max(home - max_slide, 0)
+  highest = min(home + max_slide, @order.size - 1)
+  for at in reverse lowest..home { _ = @swap(at) }
+
+  // The wobble with the band at each place, relative to the lowest.
+  var wobbles: List<F64> = [0.0]
+  for at in lowest..highest { wobbles.push(wobbles[at - lowest] + @swap(at)) }
+
+  var best = home
+  for at in lowest..=highest {
+    if wobbles[at - lowest] < wobbles[best - lowest] { best = at }
+  }
+
+  for at in reverse best..highest { _ = @swap(at) }
+  best != home
+}
+
+// Swaps the bands at `at` and `at + 1`, and returns the change in wobble on the best baseline. At
+// each step, that wobble is the sum of weight * slope², less moment² / total weight.
+fn Stack.swap(edit self, at: Int) -> F64 {
+  claim is_permutation(@order, old @order)
+
+  var change = 0.0
+  @bands.edit_two(@order[at], @order[at + 1], (rising, sinking) => {
+    for step, total_weight in @total_weights {
+      if total_weight == 0.0 { continue }
+      lift = sinking.growths[step]
+      drop = rising.growths[step]
+      shift = rising.weights[step] * lift - sinking.weights[step] * drop
+      change += rising.weights[step] * lift * (2.0 * rising.slopes[step] + lift)
+        - sinking.weights[step] * drop * (2.0 * sinking.slopes[step] - drop)
+        - shift * (2.0 * @moments[step] + shift) / total_weight
+      rising.slopes[step] += lift
+      sinking.slopes[step] -= drop
+      @moments[step] += shift
+    }
+  })
+
+  @order.swap(at, at + 1)
+  change
+}

@@ -1,0 +1,41 @@
+import ./stacking
+import ./wobble
+
+// The bands are scaled up until rounding the baseline to whole units hardly matters.
+fn bands_of(shapes: [[u8; 5]]) -> List<List<Int>> {
+  shapes.map(shape => List.filled_by(5, point => Int(shape[point]) * 1_000_000))
+}
+
+fn wobble_in(order: [Int], bands: [List<Int>]) -> F64 {
+  wobble.of(stacking.edges(order.map(at => bands[at]), 5))
+}
+
+test "a jumpy band goes outside the steady ones, even if it's the largest" {
+  order = calm_order(bands_of([[0, 90, 0, 90, 0], [20; 5], [20; 5], [20; 5]]), 5)
+  expect order[0] == 0 or order[3] == 0
+}
+
+test "a band that takes over from another lies next to it" {
+  order = calm_order(bands_of([[50; 5], [40, 40, 0, 0, 0], [0, 0, 40, 40, 40], [10; 5]]), 5)
+  expect ((order.find(1) else -9) - (order.find(2) else 9)).abs() == 1
+}
+
+test "no bands, and one" {
+  expect calm_order([], 5).is_empty()
+  expect calm_order(bands_of([[1; 5]]), 5) == [0]
+}
+
+test "in a small cast, no band could be moved to a calmer place" (shapes: [[u8; 5]; 6]) {
+  bands = bands_of(shapes)
+  order = calm_order(bands, 5)
+  least = wobble_in(order, bands)
+  expect least <= wobble_in(inside_out(6), bands) * 1.000001
+  for from in 0..6 {
+    for to in 0..6 {
+      var moved = copy order
+      band = moved.remove(from)
+      moved.insert(to, band)
+      expect least <= wobble_in(moved, bands) * 1.000001
+    }
+  }
+}
