@@ -1,0 +1,30 @@
+// Surveys for the tests of the picture's parts.
+import ./absences
+import ./survey { Character, Survey }
+
+// Has the characters "Name 0", "Name 1" and so on, for whom two chapters are a long absence.
+pub fn survey_of(counts: [List<Size>]) -> Survey {
+  Survey {
+    labels: List.filled_by(counts[0].size, at => "{at + 1}"),
+    characters: List.filled_by(counts.size, who => {
+      Character { name: "Name {who}", counts: counts[who], absences: absences.find(counts[who], 2) }
+    }),
+    shared: [],
+  }
+}
+
+// Half of these are none, so that absences are common.
+pub table Mentions | count: Size {
+  absent           | 0
+  away             | 0
+  gone             | 0
+  one              | 1
+  few              | 6
+  many             | 400
+}
+
+pub type Rows = List<[Mentions; 6]> where 1 <= it.size <= 5
+
+pub fn generated(rows: Rows) -> Survey {
+  survey_of(rows.map(row => row.map(mentions => mentions.count)))
+}

@@ -1,0 +1,69 @@
+// Lays the bands out in pixels. The origin is the stream's top left corner, and y runs down.
+import ./ordering
+import ./smoothing
+import ./stacking
+import ./survey { Survey }
+
+const height = 520.0
+const usual_width = 1200.0
+const narrowest_chapter = 2.0
+const usual_points = 900  // Enough that straight lines between them look like curves.
+
+pub data Stream {
+  width: F64,
+  height: F64,
+  chapters: Size,
+  steps: Int,         // In each chapter.
+  bands: List<Band>,  // From the bottom up.
+}
+
+// `who` is a position in the survey's characters, and the edges have a y for each point.
+pub data Band { who: Int, top: List<F64>, bottom: List<F64> }
+
+pub fn lay_out(found: Survey, blend: Size) -> Stream {
+  chapters = found.labels.size
+  steps = max(usual_points.ceil_div(chapters), 2)
+  points = chapters * steps + 1
+  mentioned = List
+    .filled_by(found.characters.size, who => who)
+    .filter(who => found.characters[who].total() > 0)
+  shapes = mentioned.map(who => smoothing.thickness(found.characters[who].counts, steps, blend))
+  order = ordering.calm_order(shapes, points)
+  edges = to_pixels(stacking.edges(order.map(at => shapes[at]), points))
+  Stream {
+    width: max(usual_width, F64(chapters) * narrowest_chapter),
+    height,
+    chapters,
+    steps,
+    bands: List.filled_by(order.size, at => {
+      Band { who: mentioned[order[at]], top: edges[at + 1], bottom: edges[at] }
+    }),
+  }
+}
+
+// Scales the edges to fill the stream's height.
+fn to_pixels(edges: [List<Int>]) -> List<List<F64>> {
+  lowest = edges[0].min() else panic("an edge has points")
+  highest = edges[edges.size - 1].max() else panic("an edge has points")
+  if highest == lowest { return edges.map(edge => edge.map(_ => height / 2.0)) }
+  edges.map(edge => edge.map(level => height * F64(highest - level) / F64(highest - lowest)))
+}
+
+pub fn Stream.point_x(self, point: Int) -> F64 { @width * F64(point) / F64(@chapters * @steps) }
+
+// The left edge of the chapter at this position.
+pub fn Stream.chapter_x(self, chapter: Int) -> F64 { @point_x(chapter * @steps) }
+
+pub fn Band.thickness(self, point: Int) -> F64 { @bottom[point] - @top[point] }
+
+// The first and last point of each piece of the band that has any thickness.
+pub fn Band.pieces(self) -> List<(Int, Int)> {
+  var found = List<(Int, Int)>(), first = 0
+  for point in 1..@top.size {
+    if @thickness(point) > 0.0 and point < @top.size - 1 { continue }
+    if @thickness(point - 1) > 0.0 { found.push((first, point)) }
+    first = point
+  }
+
+  found
+}
