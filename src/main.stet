@@ -3,19 +3,23 @@ import io
 import system
 import ./cast
 import ./chapters { Chapter }
+import ./picture
 import ./report
 import ./survey
 
 type ChapterCount = Int where it >= 1, "must be at least 1"
 type Marker = Text where not it.is_blank(), "can't be blank"
 
-// Counts who is mentioned in each chapter of a story.
+// Draws who is mentioned in each chapter of a story, as a streamgraph in SVG.
 data Options {
-  names: cli.File,             // a line for each character, as in "Mira Vale: Mira, the Captain"
-  story: cli.File,             // a text file with headings such as "Chapter 12"
-  out: cli.File?,              // save to this file instead of printing
+  names: cli.File,  // a line for each character, as in "Mira Vale: Mira, the Captain"
+  story: cli.File,  // a text file with headings such as "Chapter 12"
+  out: cli.File?,  // save to this file instead of printing
   absence: ChapterCount = 10,  // mark absences of this many chapters or more
-  heading: Marker?,            // headings are the lines that begin with this text
+  smooth: Size = 2,  // blend each chapter with this many on each side
+  title: Text = "Who Carries the Story",  // the picture's title
+  counts: Bool,  // write the counts as CSV instead of the picture
+  heading: Marker?,  // headings are the lines that begin with this text
 }
 
 Options is cli.Cli {
@@ -23,6 +27,7 @@ Options is cli.Cli {
   story as "STORY",
   out as "-o --out FILE",
   absence as "--absence N",
+  smooth as "--smooth N",
   heading as "--heading TEXT"
 }
 
@@ -53,7 +58,12 @@ fn run(options: Options) {
   list = io.read_text(names)
   characters = cast.parse(list) catch e { fail Failure.bad_input("{names}: {e}") }
   found = survey.of(characters, read_chapters(story, options.heading), options.absence)
-  output = report.counts_csv(found)
+  output = if options.counts {
+    report.counts_csv(found)
+  } else {
+    picture.svg(found, options.title, options.smooth)
+  }
+
   io.save_or_print(out, add => add(output)) catch e { fail Failure.write_failed("{e}") }
   io.print_error(report.text(found))
 }

@@ -24,7 +24,7 @@ fn refusal(message: Str) -> CommandResult {
 
 test "it counts, and reports absences and shared nicknames" with scenarios {
   with_tool(() => {
-    expect run_command("names story --absence 2") == CommandResult {
+    expect run_command("names story --counts --absence 2") == CommandResult {
       stdout: counts,
       stderr: """
         6 mentions in 4 chapters
@@ -40,9 +40,17 @@ test "it counts, and reports absences and shared nicknames" with scenarios {
   })
 }
 
+test "it prints a picture" with scenarios {
+  with_tool(() => {
+    drawn = run_command("names story --title Saga --smooth 0").stdout
+    expect drawn.starts_with("<svg ") and drawn.contains("<title>Saga</title>")
+    expect drawn != run_command("names story --title Saga").stdout
+  })
+}
+
 test "it saves to a file, but never over an input" with scenarios {
   with_tool(() => {
-    expect run_command("names story -o out").stdout == ""
+    expect run_command("names story --counts -o out").stdout == ""
     expect read_file("out") == counts
     input = each("names", "./story")
     expect run_command("names story -o {input}") == refusal("--out would overwrite an input")

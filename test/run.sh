@@ -21,7 +21,7 @@ expect_text() {
 printf 'Ann: Nan\nBo\n' > names
 printf 'Chapter 1\nAnn, Nan and Bo\nChapter 2\nAnna\n' > story
 printf 'Chapter,Ann,Bo\n1,2,1\n2,0,0\n' > expected
-expect_exit 0 "$PROGRAM" names story
+expect_exit 0 "$PROGRAM" names story --counts
 diff expected out
 
 expect_exit 2 "$PROGRAM" names missing

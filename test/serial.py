@@ -23,6 +23,6 @@ with open("story.txt", "w") as story:
 with open("true.csv", encoding="utf-8") as file:
     true_counts = list(csv.DictReader(file))
 
-counted = run()
+counted = run("--counts")
 assert list(csv.DictReader(counted.stdout.splitlines())) == true_counts
 assert "“the Captain” is shared by Mira Vale and Corvin Drake" in counted.stderr

@@ -1,0 +1,19 @@
+// The picture's colors.
+import colors { Color }
+
+pub const paper = colors.rgb(0xfb, 0xf8, 0xf1)
+pub const ink = colors.rgb(0x24, 0x22, 0x2b)
+pub const faint_ink = colors.rgb(0x6b, 0x66, 0x70)
+pub const rule = colors.rgb(0xe6, 0xe0, 0xd4)
+
+// Dark and light take turns, so that neighbors differ even to someone who can't tell their hues
+// apart.
+const fills: List<Text> = [
+  "#7b4b94", "#f2b880", "#2f7f79", "#e9a3ad", "#3d5a98", "#b5cc7a", "#b5483a", "#8fc7d9",
+  "#55703a", "#f0c850", "#9c3d68", "#9fd6b8", "#8a5a33", "#bfb0e3", "#28566b", "#d9c7a0",
+]
+
+// The color of the band that's `level` places from the bottom.
+pub fn fill(level: Int) -> Color {
+  colors.parse(fills[level % fills.size]) else panic("the fills are colors")
+}

@@ -1,0 +1,90 @@
+// Draws the survey as an SVG file.
+import markup
+import ./palette { faint_ink, ink, paper, rule }
+import ./stream { Band, Stream }
+import ./survey { Survey }
+
+const margin = 40.0
+const header_height = 120.0
+const axis_height = 50.0
+const least_tick_gap = 55.0
+
+pub fn svg(found: Survey, title: Str, blend: Size) -> Text {
+  flow = stream.lay_out(found, blend)
+  width = px(flow.width + 2.0 * margin)
+  height = px(header_height + flow.height + axis_height + margin)
+  page: Html = """
+    <svg xmlns="http://www.w3.org/2000/svg" width="{width}" height="{height}" viewBox="0 0 {width} {height}"
+      font-family="Helvetica, Arial, 'Liberation Sans', sans-serif" font-size="12" fill="{ink}">
+    <title>{title}</title>
+    <rect width="100%" height="100%" fill="{paper}"/>
+    <text x="{px(margin)}" y="56" font-family="Georgia, serif" font-size="30">{title}</text>
+    <text x="{px(margin)}" y="80" font-size="14" fill="{faint_ink}">{found.summary()}. The thicker a band, the more its character is mentioned.</text>
+    <g transform="translate({px(margin)} {px(header_height)})">
+    {axis(found, flow)}{bands(found, flow)}</g>
+    </svg>
+
+    """
+  page.xml()
+}
+
+fn px(length: F64) -> Text { length.to_fixed(2).without_trailing_zeros() }
+
+fn axis(found: Survey, flow: Stream) -> List<Html> {
+  var marks = List<Html>()
+  for chapter in ticks(found.labels, flow.chapter_x(1)) {
+    x = px((flow.chapter_x(chapter) + flow.chapter_x(chapter + 1)) / 2.0)
+    marks.push("""
+      <line x1="{x}" x2="{x}" y2="{px(flow.height + 14.0)}" stroke="{rule}"/>
+      <text x="{x}" y="{px(flow.height + 30.0)}" text-anchor="middle" fill="{faint_ink}">{found.labels[chapter]}</text>
+
+      """)
+  }
+
+  marks
+}
+
+// Chooses the chapters to name on the axis: the first, and then round numbers.
+fn ticks(labels: [Text], chapter_width: F64) -> List<Int> {
+  var interval = 1
+  while F64(interval) * chapter_width < least_tick_gap {
+    interval = if "{interval}".starts_with("2") { interval / 2 * 5 } else { interval * 2 }
+  }
+
+  var chosen: List<Int> = [0]
+  for chapter, label in labels {
+    is_round = (label.to_int() else (chapter + 1)) % interval == 0
+    gap = F64(chapter - chosen[chosen.size - 1]) * chapter_width
+    if is_round and gap >= least_tick_gap * 0.75 { chosen.push(chapter) }
+  }
+
+  chosen
+}
+
+fn bands(found: Survey, flow: Stream) -> List<Html> {
+  var paths = List<Html>()
+  for level, band in flow.bands {
+    paths.push("""
+      <path class="band" fill="{palette.fill(level)}" d="{outline(flow, band)}"><title>{found.characters[band.who].name}</title></path>
+
+      """)
+  }
+
+  paths
+}
+
+// Goes along the top of each piece, and back along its bottom.
+fn outline(flow: Stream, band: Band) -> Text {
+  var path = ""
+  for (first, last) in band.pieces() {
+    path.add("M")
+    for point in first..=last { path.add("{px(flow.point_x(point))},{px(band.top[point])} ") }
+    for point in reverse first..=last {
+      path.add("{px(flow.point_x(point))},{px(band.bottom[point])} ")
+    }
+
+    path.add("Z")
+  }
+
+  path
+}
