@@ -17,3 +17,8 @@ const fills: List<Text> = [
 pub fn fill(level: Int) -> Color {
   colors.parse(fills[level % fills.size]) else panic("the fills are colors")
 }
+
+// The color for text that's written on `background`.
+pub fn ink_on(background: Color) -> Color {
+  if background.to_oklab().0 < 0.65 { paper } else { ink }
+}

@@ -1,5 +1,8 @@
 // Draws the survey as an SVG file.
+import colors { Color }
 import markup
+import ./labels { Label }
+import ./lettering
 import ./palette { faint_ink, ink, paper, rule }
 import ./stream { Band, Stream }
 import ./survey { Survey }
@@ -8,6 +11,7 @@ const margin = 40.0
 const header_height = 120.0
 const axis_height = 50.0
 const least_tick_gap = 55.0
+const ascent = 0.93  // From the top of a line to its baseline, in font sizes.
 
 pub fn svg(found: Survey, title: Str, blend: Size) -> Text {
   flow = stream.lay_out(found, blend)
@@ -21,7 +25,7 @@ pub fn svg(found: Survey, title: Str, blend: Size) -> Text {
     <text x="{px(margin)}" y="56" font-family="Georgia, serif" font-size="30">{title}</text>
     <text x="{px(margin)}" y="80" font-size="14" fill="{faint_ink}">{found.summary()}. The thicker a band, the more its character is mentioned.</text>
     <g transform="translate({px(margin)} {px(header_height)})">
-    {axis(found, flow)}{bands(found, flow)}</g>
+    {axis(found, flow)}{bands(found, flow)}{names(found, flow)}</g>
     </svg>
 
     """
@@ -45,14 +49,14 @@ fn axis(found: Survey, flow: Stream) -> List<Html> {
 }
 
 // Chooses the chapters to name on the axis: the first, and then round numbers.
-fn ticks(labels: [Text], chapter_width: F64) -> List<Int> {
+fn ticks(chapter_labels: [Text], chapter_width: F64) -> List<Int> {
   var interval = 1
   while F64(interval) * chapter_width < least_tick_gap {
     interval = if "{interval}".starts_with("2") { interval / 2 * 5 } else { interval * 2 }
   }
 
   var chosen: List<Int> = [0]
-  for chapter, label in labels {
+  for chapter, label in chapter_labels {
     is_round = (label.to_int() else (chapter + 1)) % interval == 0
     gap = F64(chapter - chosen[chosen.size - 1]) * chapter_width
     if is_round and gap >= least_tick_gap * 0.75 { chosen.push(chapter) }
@@ -87,4 +91,27 @@ fn outline(flow: Stream, band: Band) -> Text {
   }
 
   path
+}
+
+fn names(found: Survey, flow: Stream) -> List<Html> {
+  var drawn = List<Html>()
+  for level, band in flow.bands {
+    label = labels.inside(flow, band, found.characters[band.who].name) else continue
+    drawn.append(label_lines(label, palette.ink_on(palette.fill(level))))
+  }
+
+  drawn
+}
+
+fn label_lines(label: Label, color: Color) -> List<Html> {
+  var lines = List<Html>()
+  for at, line in label.lines {
+    baseline = label.area().top + (F64(at) * labels.line_height + ascent) * label.size
+    lines.push("""
+      <text class="name" x="{px(label.x)}" y="{px(baseline)}" font-size="{px(label.size)}" fill="{color}" text-anchor="middle" textLength="{px(lettering.width(line, label.size))}" lengthAdjust="spacingAndGlyphs">{line}</text>
+
+      """)
+  }
+
+  lines
 }

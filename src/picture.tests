@@ -8,9 +8,10 @@ test "the axis names round chapters, as many as fit" {
   expect ticks(["Prologue"] + numbered(10), 13.0) == [0, 5, 10]
 }
 
-test "each mentioned character has a band" {
+test "each mentioned character has a band with their name in it" {
   drawn = svg(samples.survey_of([[1, 2], [0, 0], [0, 1]]), "Title", 1)
   expect drawn.count("class=\"band\"") == 2
+  expect drawn.contains(">Name 0</text>")
   expect drawn.contains("<title>Name 2</title>")
 }
 
