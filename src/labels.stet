@@ -17,6 +17,10 @@ pub data Label { lines: List<Text>, x: F64, y: F64, size: F64 }
 
 pub data Area { left: F64, right: F64, top: F64, bottom: F64 }
 
+pub fn Area.overlaps(self, other: Area) -> Bool {
+  @left < other.right and other.left < @right and @top < other.bottom and other.top < @bottom
+}
+
 pub fn Label.area(self) -> Area {
   half_width = padded_width(@lines) * @size / 2.0
   half_height = F64(@lines.size) * line_height * @size / 2.0

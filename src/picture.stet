@@ -1,7 +1,8 @@
 // Draws the survey as an SVG file.
 import colors { Color }
 import markup
-import ./labels { Label }
+import ./callouts
+import ./labels { Area, Label }
 import ./lettering
 import ./palette { faint_ink, ink, paper, rule }
 import ./stream { Band, Stream }
@@ -39,8 +40,8 @@ fn axis(found: Survey, flow: Stream) -> List<Html> {
   for chapter in ticks(found.labels, flow.chapter_x(1)) {
     x = px((flow.chapter_x(chapter) + flow.chapter_x(chapter + 1)) / 2.0)
     marks.push("""
-      <line x1="{x}" x2="{x}" y2="{px(flow.height + 14.0)}" stroke="{rule}"/>
-      <text x="{x}" y="{px(flow.height + 30.0)}" text-anchor="middle" fill="{faint_ink}">{found.labels[chapter]}</text>
+      <line x1="{x}" x2="{x}" y2="{px(flow.height + 26.0)}" stroke="{rule}"/>
+      <text x="{x}" y="{px(flow.height + 40.0)}" text-anchor="middle" fill="{faint_ink}">{found.labels[chapter]}</text>
 
       """)
   }
@@ -94,10 +95,26 @@ fn outline(flow: Stream, band: Band) -> Text {
 }
 
 fn names(found: Survey, flow: Stream) -> List<Html> {
-  var drawn = List<Html>()
+  var drawn = List<Html>(), taken = List<Area>(), too_thin = List<Int>()
   for level, band in flow.bands {
-    label = labels.inside(flow, band, found.characters[band.who].name) else continue
-    drawn.append(label_lines(label, palette.ink_on(palette.fill(level))))
+    if labels.inside(flow, band, found.characters[band.who].name) is some(label) {
+      taken.push(label.area())
+      drawn.append(label_lines(label, palette.ink_on(palette.fill(level))))
+    } else {
+      too_thin.push(level)
+    }
+  }
+
+  // The most mentioned get the first choice of the room outside.
+  for level in too_thin.sorted_by(level => flow.bands[level].who) {
+    band = flow.bands[level]
+    callout = callouts.place(flow, band, found.characters[band.who].name, edit taken) else continue
+    drawn.push("""
+      <path d="M{px(callout.x)},{px(callout.band_y)} V{px(callout.label_y)}" stroke="{ink}" stroke-width="0.6"/>
+      <circle cx="{px(callout.x)}" cy="{px(callout.band_y)}" r="1.4"/>
+
+      """)
+    drawn.append(label_lines(callout.label, ink))
   }
 
   drawn

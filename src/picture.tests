@@ -18,3 +18,7 @@ test "each mentioned character has a band with their name in it" {
 test "markup in a title is only text" {
   expect svg(samples.survey_of([[0]]), "<b>&", 1).contains("<title>&lt;b&gt;&amp;</title>")
 }
+
+test "a band that's too thin for its name still has it" {
+  expect svg(samples.survey_of([[900, 900], [1, 1]]), "Title", 1).contains(">Name 1</text>")
+}

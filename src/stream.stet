@@ -54,6 +54,20 @@ pub fn Stream.point_x(self, point: Int) -> F64 { @width * F64(point) / F64(@chap
 // The left edge of the chapter at this position.
 pub fn Stream.chapter_x(self, chapter: Int) -> F64 { @point_x(chapter * @steps) }
 
+// The highest and the lowest that the stream gets between `left` and `right`.
+pub fn Stream.extent(self, left: F64, right: F64) -> (F64, F64) {
+  last_point = @chapters * @steps
+  first = (left / @point_x(1)).floor().to_int_clamped(0, last_point)
+  last = (right / @point_x(1)).ceil().to_int_clamped(0, last_point)
+  var top = @height, bottom = 0.0
+  for point in first..=last {
+    top = min(top, @bands[@bands.size - 1].top[point])
+    bottom = max(bottom, @bands[0].bottom[point])
+  }
+
+  (top, bottom)
+}
+
 pub fn Band.thickness(self, point: Int) -> F64 { @bottom[point] - @top[point] }
 
 // The first and last point of each piece of the band that has any thickness.
