@@ -44,6 +44,7 @@ test "it prints a picture" with scenarios {
   with_tool(() => {
     drawn = run_command("names story --title Saga --smooth 0").stdout
     expect drawn.starts_with("<svg ") and drawn.contains("<title>Saga</title>")
+    expect drawn.contains(">never mentioned</text>") and drawn.contains("“Doc” is shared by")
     expect drawn != run_command("names story --title Saga").stdout
   })
 }

@@ -4,6 +4,7 @@ import colors { Color }
 pub const paper = colors.rgb(0xfb, 0xf8, 0xf1)
 pub const ink = colors.rgb(0x24, 0x22, 0x2b)
 pub const faint_ink = colors.rgb(0x6b, 0x66, 0x70)
+pub const alarm = colors.rgb(0xb3, 0x26, 0x1e)
 pub const rule = colors.rgb(0xe6, 0xe0, 0xd4)
 
 // Dark and light take turns, so that neighbors differ even to someone who can't tell their hues

@@ -5,43 +5,52 @@ import ./callouts
 import ./labels { Area, Label }
 import ./lettering
 import ./palette { faint_ink, ink, paper, rule }
-import ./stream { Band, Stream }
+import ./roll_call
+import ./stream { Band, Stream, px }
 import ./survey { Survey }
 
 const margin = 40.0
 const header_height = 120.0
-const axis_height = 50.0
+const axis_height = 58.0
+const totals_width = 48.0
+const footnote_height = 22.0
 const least_tick_gap = 55.0
 const ascent = 0.93  // From the top of a line to its baseline, in font sizes.
 
 pub fn svg(found: Survey, title: Str, blend: Size) -> Text {
   flow = stream.lay_out(found, blend)
-  width = px(flow.width + 2.0 * margin)
-  height = px(header_height + flow.height + axis_height + margin)
+  left = margin + roll_call.names_width(found)
+  roll_call_top = flow.height + axis_height
+  notes_top = header_height + roll_call_top + roll_call.height(found)
+  notes = footnotes(found, notes_top)
+  width = px(left + flow.width + totals_width + margin)
+  height = px(notes_top + F64(notes.size) * footnote_height + margin)
   page: Html = """
     <svg xmlns="http://www.w3.org/2000/svg" width="{width}" height="{height}" viewBox="0 0 {width} {height}"
       font-family="Helvetica, Arial, 'Liberation Sans', sans-serif" font-size="12" fill="{ink}">
     <title>{title}</title>
     <rect width="100%" height="100%" fill="{paper}"/>
     <text x="{px(margin)}" y="56" font-family="Georgia, serif" font-size="30">{title}</text>
-    <text x="{px(margin)}" y="80" font-size="14" fill="{faint_ink}">{found.summary()}. The thicker a band, the more its character is mentioned.</text>
-    <g transform="translate({px(margin)} {px(header_height)})">
-    {axis(found, flow)}{bands(found, flow)}{names(found, flow)}</g>
-    </svg>
+    <text x="{px(margin)}" y="80" font-size="14" fill="{faint_ink}">{found.summary()}. The thicker a band, the more its character is mentioned. Dashed lines below are long absences.</text>
+    <g transform="translate({px(left)} {px(header_height)})">
+    {axis(found, flow)}{bands(found, flow)}{names(found, flow)}<g transform="translate(0 {px(roll_call_top)})">
+    {roll_call.rows(found, flow)}</g></g>
+    {notes}</svg>
 
     """
   page.xml()
 }
 
-fn px(length: F64) -> Text { length.to_fixed(2).without_trailing_zeros() }
-
 fn axis(found: Survey, flow: Stream) -> List<Html> {
-  var marks = List<Html>()
+  y = px(flow.height + 44.0)
+  var marks: List<Html> = [
+    "<text x='-26' y='{y}' text-anchor='end' fill='{faint_ink}'>Chapter</text>\n",
+  ]
   for chapter in ticks(found.labels, flow.chapter_x(1)) {
     x = px((flow.chapter_x(chapter) + flow.chapter_x(chapter + 1)) / 2.0)
     marks.push("""
-      <line x1="{x}" x2="{x}" y2="{px(flow.height + 26.0)}" stroke="{rule}"/>
-      <text x="{x}" y="{px(flow.height + 40.0)}" text-anchor="middle" fill="{faint_ink}">{found.labels[chapter]}</text>
+      <line x1="{x}" x2="{x}" y2="{px(flow.height + 30.0)}" stroke="{rule}"/>
+      <text x="{x}" y="{y}" text-anchor="middle" fill="{faint_ink}">{found.labels[chapter]}</text>
 
       """)
   }
@@ -92,6 +101,13 @@ fn outline(flow: Stream, band: Band) -> Text {
   }
 
   path
+}
+
+fn footnotes(found: Survey, top: F64) -> List<Html> {
+  List<Html>.filled_by(found.shared.size, at => """
+    <text x="{px(margin)}" y="{px(top + F64(at + 1) * footnote_height)}" fill="{faint_ink}">{found.shared[at].describe()}</text>
+
+    """)
 }
 
 fn names(found: Survey, flow: Stream) -> List<Html> {

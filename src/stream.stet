@@ -81,3 +81,6 @@ pub fn Band.pieces(self) -> List<(Int, Int)> {
 
   found
 }
+
+// A length or a coordinate, as the SVG has it.
+pub fn px(length: F64) -> Text { length.to_fixed(2).without_trailing_zeros() }

@@ -1,0 +1,33 @@
+import ./samples
+import ./stream
+
+fn drawn(found: Survey) -> Text { Html.join(rows(found, stream.lay_out(found, 1))).into_text() }
+
+test "each kind of long absence is spelled out" {
+  text = drawn(samples.survey_of([[1, 0, 0, 1], [0, 1, 0, 0], [0, 0, 0, 0]]))
+  expect text.contains(">absent 2–3 (2 chapters)</text>")
+  expect text.contains(">not seen since 2 (2 chapters)</text>")
+  expect text.contains(">never mentioned</text>")
+}
+
+test "a narrow mark shows just its length" {
+  var counts = List<Size>.filled(90, 1)
+  for chapter in 10..13 { counts[chapter] = 0 }
+  text = drawn(samples.survey_of([counts]))
+  expect text.contains("<title>absent 11–13 (3 chapters)</title>") and text.contains(">3</text>")
+}
+
+test "every character has a row, and every long absence a mark over its chapters" (
+  counts: samples.Rows,
+) {
+  found = samples.generated(counts)
+  parts = drawn(found).split_text("<g transform").list()
+  for who, character in found.characters {
+    row = parts[who + 1]
+    expect row.contains(">{character.name}</text>")
+    expect row.count("class=\"absence\"") == character.absences.size
+    for absence in character.absences {
+      expect row.contains("M{absence.start * 200},0H") and row.contains("M{absence.end * 200},0H")
+    }
+  }
+}
