@@ -50,7 +50,11 @@ pub fn thickness(counts: [Size], steps: Steps, blend: Size) -> List<Int> {
     }
 
     fades = Fades { start: start > 0, end: end < counts.size }
-    overwrite(edit band, start * steps, stretch(counts[start..end], steps, blend, fades))
+    overwrite(
+      edit band,
+      start * steps,
+      stretch(counts[start..end], steps, min(blend, counts.size), fades),
+    )
     start = end
   }
 
@@ -83,8 +87,8 @@ fn overwrite(edit band: List<Int>, from: Int, values: [Int]) {
 // Which ends of a stretch meet an absence, and not the edge of the picture.
 type Fades { start: Bool, end: Bool }
 
-// Smooths chapters that all mention the character. Nothing leaks out of them: what fading takes
-// from the ends is given back to the whole, so that the area is still the number of mentions.
+// Smooths chapters that all mention the character. What fading takes from the ends isn't given back
+// to the middle, since that would turn each cameo into a spike.
 fn stretch(counts: [Size], steps: Steps, blend: Size, fades: Fades) -> List<Int> {
   proved require counts.size > 0 and every count in counts { count > 0 }
   claim result.size == counts.size * steps + 1
@@ -94,31 +98,32 @@ fn stretch(counts: [Size], steps: Steps, blend: Size, fades: Fades) -> List<Int>
   claim if fades.end { result[result.size - 1] == 0 }
 
   last = counts.size * steps
-  radius = (min(blend, counts.size) + 1) * steps
-  fade = min(radius, last / 2)
-  shape = List.filled_by(last + 1, point => {
+  radius = (blend + 1) * steps
+  fade = min((radius + 1) / 2, last / 2)
+  List.filled_by(last + 1, point => {
     from_start = if fades.start { point } else { fade }
     from_end = if fades.end { last - point } else { fade }
-    scaled(average(counts, steps, radius, point), ease(min(from_start, from_end), fade))
+    scaled(average(counts, steps, radius, point, fades), ease(min(from_start, from_end), fade))
   })
-
-  twice_area = 2 * shape.sum() - shape[0] - shape[last]
-  twice_wanted = 2 * counts.sum(count => Int(count)) * steps * unit
-  correction = (twice_wanted * unit).ceil_div(twice_area)
-  shape.map(value => scaled(value, correction))
 }
 
-// Averages the counts within `radius` steps of `point`, giving more weight to the nearer ones.
-fn average(counts: [Size], steps: Steps, radius: Int, point: Int) -> Int {
-  claim if counts.all(count => count > 0) { result > 0 }
+// Averages the counts within `radius` steps of `point`, giving more weight to the nearer ones. Past
+// an end that fades they're zero, and past the edge of the story there are none.
+fn average(counts: [Size], steps: Steps, radius: Int, point: Int, fades: Fades) -> Int {
+  proved require counts.size > 0 and every count in counts { count > 0 }
+  proved require radius >= steps and 0 <= point <= counts.size * steps
+  claim result > 0
 
+  nearest = min(point / steps, counts.size - 1)
+  reach = radius / steps
   var sum = 0, weights = 0
-  for chapter in max((point - radius) / steps, 0)..min((point + radius) / steps + 1, counts.size) {
-    invariant weights >= 0 and if counts.all(count => count > 0) { sum >= weights }
+  for chapter in nearest - reach..nearest + reach + 1 {
+    invariant weights >= 0 and sum >= 0 and (chapter <= nearest or sum > 0)
 
+    if (chapter < 0 and not fades.start) or (chapter >= counts.size and not fades.end) { continue }
     half_steps_away = ((2 * chapter + 1) * steps - 2 * point).abs()
     weight = ease(2 * radius - half_steps_away, 2 * radius)
-    sum += weight * counts[chapter]
+    if 0 <= chapter < counts.size { sum += weight * counts[chapter] }
     weights += weight
   }
 

@@ -2,9 +2,11 @@ test "a steady character has a steady band" {
   expect thickness([3, 3, 3], 4, each(0, 1, 1_000_000)) == List.filled(13, 3 * unit)
 }
 
-test "a cameo rises and falls within its own chapter" {
-  band = thickness([0, 5, 0], 4, each(0, 9))
-  expect band.map(value => value / unit) == [0, 0, 0, 0, 0, 5, 10, 5, 0, 0, 0, 0, 0]
+test "a cameo rises and falls within its own chapter, and blending lowers it" {
+  expect thickness([0, 12, 0], 4, 0).map(value => value / unit)
+    == [0, 0, 0, 0, 0, 5, 12, 5, 0, 0, 0, 0, 0]
+  expect thickness([0, 12, 0], 4, 1).map(value => value / unit)
+    == [0, 0, 0, 0, 0, 2, 6, 2, 0, 0, 0, 0, 0]
 }
 
 test "with no blending, the middle of a chapter shows its own count" {
@@ -19,9 +21,12 @@ test "more blending flattens a spike more" {
 
 type FewSteps = Int where 2 <= it <= 12
 
-test "a band's area is its mentions, to within 1%" (counts: List<u16>, steps: FewSteps, blend: u8) {
-  band = thickness(counts.map(count => Size(count)), steps, blend)
-  twice_area = 2 * band.sum() - band[0] - band[band.size - 1]
-  twice_mentions = 2 * counts.sum(count => Int(count)) * steps * unit
-  expect (twice_area - twice_mentions).abs() * 100 <= twice_mentions
+test "a band is never thicker than its busiest chapter" (
+  counts: List<u16>,
+  steps: FewSteps,
+  blend: u8,
+) {
+  most = Int(counts.max() else 0)
+  expect thickness(counts.map(count => Size(count)), steps, blend)
+    .all(value => value <= most * unit)
 }
