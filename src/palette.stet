@@ -14,12 +14,24 @@ const fills: List<Text> = [
   "#55703a", "#f0c850", "#9c3d68", "#9fd6b8", "#8a5a33", "#bfb0e3", "#28566b", "#d9c7a0",
 ]
 
+const hue_turn = 0.45  // In radians.
+
 // The color of the band that's `level` places from the bottom.
 pub fn fill(level: Int) -> Color {
-  colors.parse(fills[level % fills.size]) else panic("the fills are colors")
+  base = colors.parse(fills[level % fills.size]) else panic("the fills are colors")
+  if level < fills.size { return base }
+
+  // Each time that the fills run out, they're used again with their hues turned.
+  (lightness, a, b) = base.to_oklab()
+  turn = F64(level / fills.size) * hue_turn
+  colors.oklab(lightness + 0.05, a * turn.cos() - b * turn.sin(), a * turn.sin() + b * turn.cos())
 }
 
 // The color for text that's written on `background`.
 pub fn ink_on(background: Color) -> Color {
   if background.to_oklab().0 < 0.65 { paper } else { ink }
+}
+
+test "no two bands of a large cast have the same color" {
+  expect Set.of(List.filled_by(100, level => fill(level).rgba)).size == 100
 }
