@@ -11,20 +11,15 @@ pub data Sections { front_matter: Text, chapters: List<Chapter> }
 type Heading { label: Text, title: Text }
 
 const unnumbered: List<Text> = ["Prologue", "Interlude", "Epilogue"]
+const line_ends = ascii_set("\r\n\u{c}")
 const decoration = ascii_set("#*=_~- \t")
 
 // If there's a `marker`, the headings are the lines that begin with it.
 pub fn split(story: Str, marker: Text?) -> Sections {
   var front_matter = "", chapters = List<Chapter>(), starts_paragraph = true
   for line in story.trim_prefix("\u{feff}").replace("\r\n", "\n").split_in(line_ends) {
-    heading = if marker is some(prefix) {
-      marked_heading(line, prefix, chapters.size + 1)
-    } else {
-      usual_heading(line, starts_paragraph)
-    }
-
     // Only a heading's title is text, so "Chapter Seven" doesn't mention someone called Seven.
-    if heading is some(found) {
+    if heading(line, marker, "{chapters.size + 1}", starts_paragraph) is some(found) {
       chapters.push(Chapter { label: found.label, text: "{found.title}\n\n" })
     } else if chapters.is_empty() {
       front_matter.add("{line}\n")
@@ -38,11 +33,23 @@ pub fn split(story: Str, marker: Text?) -> Sections {
   Sections { front_matter, chapters }
 }
 
-const line_ends = ascii_set("\r\n\u{c}")
+// Makes one chapter of all of `text`. It has `label`, unless it begins with a heading that has
+// another.
+pub fn whole(text: Str, marker: Text?, label: Str) -> Chapter {
+  trimmed = text.trim_prefix("\u{feff}").trim_start()
+  line = trimmed[..trimmed.find_in(line_ends) else trimmed.size]
+  found = heading(line, marker, label, true) else return Chapter { label, text }
+  Chapter { label: found.label, text: "{found.title}\n{trimmed[line.size..]}" }
+}
 
-fn marked_heading(line: Str, marker: Str, position: Int) -> Heading? {
+fn heading(line: Str, marker: Text?, default_label: Str, starts_paragraph: Bool) -> Heading? {
+  if marker is some(prefix) { return marked_heading(line, prefix, default_label) }
+  usual_heading(line, starts_paragraph)
+}
+
+fn marked_heading(line: Str, marker: Str, default_label: Str) -> Heading? {
   rest = try line.strip_prefix(marker)
-  (label, title) = numbers.cut_number(rest.trim()) else ("{position}", rest)
+  (label, title) = numbers.cut_number(rest.trim()) else ("{default_label}", rest)
   Heading { label, title }
 }
 

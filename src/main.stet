@@ -2,6 +2,7 @@ import cli
 import io
 import system
 import ./cast
+import ./chapter_files
 import ./chapters { Chapter }
 import ./picture
 import ./report
@@ -13,13 +14,14 @@ type Marker = Text where not it.is_blank(), "can't be blank"
 // Draws who is mentioned in each chapter of a story, as a streamgraph in SVG.
 data Options {
   names: cli.File,  // a line for each character, as in "Mira Vale: Mira, the Captain"
-  story: cli.File,  // a text file with headings such as "Chapter 12"
-  out: cli.File?,  // save to this file instead of printing
-  absence: ChapterCount = 10,  // mark absences of this many chapters or more
-  smooth: Size = 2,  // blend each chapter with this many on each side
+  // a text file with headings such as "Chapter 12", or a folder with a file for each chapter
+  story: cli.File,
+  out: cli.File?,                         // save to this file instead of printing
+  absence: ChapterCount = 10,             // mark absences of this many chapters or more
+  smooth: Size = 2,                       // blend each chapter with this many on each side
   title: Text = "Who Carries the Story",  // the picture's title
-  counts: Bool,  // write the counts as CSV instead of the picture
-  heading: Marker?,  // headings are the lines that begin with this text
+  counts: Bool,                           // write the counts as CSV instead of the picture
+  heading: Marker?,                       // headings are the lines that begin with this text
 }
 
 Options is cli.Cli {
@@ -51,13 +53,15 @@ fn run(options: Options) {
   names = options.names.path()
   story = options.story.path()
   out = options.out?.path()
-  if out is some(path) and (io.is_same_file(path, names) or io.is_same_file(path, story)) {
-    fail Failure.bad_input("--out would overwrite an input")
+  list = read_input(names, out)
+  characters = cast.parse(list) catch e { fail Failure.bad_input("{names}: {e}") }
+  serial = if io.stat(story)?.kind == :folder {
+    read_folder(story, options.heading, names, out)
+  } else {
+    read_story_file(story, options.heading, out)
   }
 
-  list = io.read_text(names)
-  characters = cast.parse(list) catch e { fail Failure.bad_input("{names}: {e}") }
-  found = survey.of(characters, read_chapters(story, options.heading), options.absence)
+  found = survey.of(characters, serial, options.absence)
   output = if options.counts {
     report.counts_csv(found)
   } else {
@@ -68,8 +72,34 @@ fn run(options: Options) {
   io.print_error(report.text(found))
 }
 
-fn read_chapters(story: Path, marker: Text?) -> List<Chapter> {
-  sections = chapters.split(io.read_text(story), marker)
+fn read_input(path: Path, out: Path?) -> Text {
+  if out is some(output) and io.is_same_file(output, path) {
+    fail Failure.bad_input("--out would overwrite an input")
+  }
+
+  io.read_text(path)
+}
+
+fn read_folder(folder: Path, marker: Text?, names: Path, out: Path?) -> List<Chapter> {
+  var files = List<(Text, Text)>()
+  for name in chapter_files.in_order(io.list_names(folder)) {
+    path: Path = "{folder}/{name}"
+    if chapter_files.is_chapter(name) and not io.is_same_file(path, names) {
+      files.push((name, read_input(path, out)))
+    } else if not name.starts_with(".") {
+      io.print_error("{name} isn't read as a chapter.")
+    }
+  }
+
+  if files.is_empty() {
+    fail Failure.bad_input("{folder}: it has no chapters in .txt or .md files")
+  }
+
+  chapter_files.read(files, marker)
+}
+
+fn read_story_file(story: Path, marker: Text?, out: Path?) -> List<Chapter> {
+  sections = chapters.split(read_input(story, out), marker)
   if sections.chapters.is_empty() {
     fail Failure.bad_input("{story}: no line is a heading such as \"Chapter 1\"; see --heading")
   }

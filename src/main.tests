@@ -79,3 +79,22 @@ test "it refuses input that it can't use" with scenarios {
     expect run_command("names story --absence 0").exit_code == 2
   })
 }
+
+test "a folder has a file for each chapter" with scenarios {
+  files: [(Str, [u8])] = [
+    ("serial/ch9.txt", "Bo"),
+    ("serial/ch10.md", "Ann and Ann"),
+    ("serial/names.txt", "Ann\nBo"),
+    ("serial/ch11.doc", "Bo"),
+    ("empty/.hidden.txt", ""),
+  ]
+  scenarios.run(main, autostart: false, files: files, () => {
+    counted = run_command("serial/names.txt serial --counts")
+    expect counted.stdout == "Chapter,Ann,Bo\n9,0,1\n10,2,0\n"
+    expect counted.stderr.starts_with("ch11.doc isn't read as a chapter.\n")
+    expect run_command("serial/names.txt serial -o serial/ch9.txt")
+      == refusal("--out would overwrite an input")
+    expect run_command("serial/names.txt empty")
+      == refusal("empty: it has no chapters in .txt or .md files")
+  })
+}

@@ -1,6 +1,7 @@
 // Draws the survey as an SVG file.
 import colors { Color }
 import markup
+import unicode
 import ./callouts
 import ./labels { Area, Label }
 import ./lettering
@@ -15,7 +16,8 @@ const axis_height = 58.0
 const totals_width = 48.0
 const footnote_height = 22.0
 const least_tick_gap = 55.0
-const ascent = 0.93  // From the top of a line to its baseline, in font sizes.
+const longest_tick = 10  // In characters.
+const ascent = 0.93      // From the top of a line to its baseline, in font sizes.
 
 pub fn svg(found: Survey, title: Str, blend: Size) -> Text {
   flow = stream.lay_out(found, blend)
@@ -50,7 +52,7 @@ fn axis(found: Survey, flow: Stream) -> List<Html> {
     x = px((flow.chapter_x(chapter) + flow.chapter_x(chapter + 1)) / 2.0)
     marks.push("""
       <line x1="{x}" x2="{x}" y2="{px(flow.height + 30.0)}" stroke="{rule}"/>
-      <text x="{x}" y="{y}" text-anchor="middle" fill="{faint_ink}">{found.labels[chapter]}</text>
+      <text x="{x}" y="{y}" text-anchor="middle" fill="{faint_ink}">{unicode.truncate(found.labels[chapter], longest_tick)}</text>
 
       """)
   }

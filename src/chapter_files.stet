@@ -1,0 +1,55 @@
+// Makes chapters of the files in a folder, one for each.
+import ./chapters { Chapter }
+
+pub fn is_chapter(name: Str) -> Bool {
+  not name.starts_with(".") and [".txt", ".md"].any(ending => name.lower_ascii().ends_with(ending))
+}
+
+// Sorts file names as a person would, with ch2 before ch10, a prologue first and an epilogue last.
+pub fn in_order(names: [Text]) -> List<Text> {
+  names.sorted_by(name => (part(name), sort_key(name)))
+}
+
+fn part(name: Str) -> Int {
+  if name.lower_ascii().starts_with("prologue") { return 0 }
+  if name.lower_ascii().starts_with("epilogue") { 2 } else { 1 }
+}
+
+// Writes each run of digits as its length and then its digits, so that shorter numbers sort first.
+fn sort_key(name: Str) -> List<Int> {
+  var key = List<Int>()
+  for run in name.lower_ascii().bytes.chunks_by(byte => byte.is_digit()) {
+    if run[0].is_digit() {
+      digits = run[run.skip(0, "0")..]
+      key.extend([Int('0'), digits.size])
+      key.extend(digits.map(digit => Int(digit)))
+    } else {
+      key.extend(run.map(byte => Int(byte)))
+    }
+  }
+
+  key
+}
+
+// Takes each file's name and text, in order. A chapter is called what its first line calls it, if
+// that's a heading. Otherwise it has the number in its file's name, or else that name.
+pub fn read(files: [(Text, Text)], marker: Text?) -> List<Chapter> {
+  numbers = files.filter_map(((name, _)) => only_number(name))
+  are_distinct = Set.of(numbers).size == numbers.size
+  files.map(((name, text)) => {
+    label: Text = if are_distinct and only_number(name) is some(number) {
+      "{number}"
+    } else {
+      name.cut_last('.').0
+    }
+
+    chapters.whole(text, marker, label)
+  })
+}
+
+// A name with several numbers, such as a date, doesn't say which chapter it is.
+fn only_number(name: Str) -> Int? {
+  [digits] =
+    name.bytes.chunks_by(byte => byte.is_digit()).filter(run => run[0].is_digit()) else return none
+  digits.to_int()
+}

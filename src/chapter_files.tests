@@ -1,0 +1,29 @@
+fn labels(files: [(Text, Text)]) -> List<Text> { read(files, none).map(chapter => chapter.label) }
+
+test "numbers in file names sort by their values" {
+  expect in_order(["ch10.txt", "Ch9.txt", "ch002.txt", "b2-1.md", "b1-12.md", "ch0.txt"])
+    == ["b1-12.md", "b2-1.md", "ch0.txt", "ch002.txt", "Ch9.txt", "ch10.txt"]
+}
+
+test "a prologue comes first, and an epilogue last" {
+  expect in_order(["epilogue.txt", "part1.txt", "Prologue.txt"])
+    == ["Prologue.txt", "part1.txt", "epilogue.txt"]
+}
+
+test "only text and Markdown files are chapters" {
+  expect ["1.txt", "2.MD"].all(name => is_chapter(name))
+  expect not ["._1.txt", "cover.png", "out.svg"].any(name => is_chapter(name))
+}
+
+test "a chapter is named by its heading or its file" {
+  expect labels([("00.txt", "\nPrologue\nAnn"), ("01.txt", "Ann"), ("03.txt", "Ann\nChapter 9")])
+    == ["Prologue", "1", "3"]
+  expect labels([("2026-05.txt", ""), ("2026-06.txt", "")]) == ["2026-05", "2026-06"]
+  expect labels([("2026-a.txt", ""), ("2026-b.txt", "")]) == ["2026-a", "2026-b"]
+  expect labels([("prologue.txt", ""), ("ch1.txt", "")]) == ["prologue", "1"]
+}
+
+test "all of a file is its chapter, apart from a heading's number" {
+  expect read([("a.txt", "Chapter Seven: Ann\nBo\nInterlude\nCy")], none)
+    == [Chapter { label: "7", text: ": Ann\n\nBo\nInterlude\nCy" }]
+}
