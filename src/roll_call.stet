@@ -31,7 +31,7 @@ pub fn rows(found: Survey, flow: Stream) -> List<Html> {
     color = flow.bands.find_where(band => band.who == who).map(palette.fill) else palette.rule
     marks = character.absences.map(absence => absence_mark(found, flow, absence))
     drawn.push("""
-      <g transform="translate(0 {px((F64(who) + 0.5) * row_height)})">
+      <g class="row" transform="translate(0 {px((F64(who) + 0.5) * row_height)})">
       <text x="{px(-name_gap)}" y="4.5" text-anchor="end" font-size="{px(name_size)}">{character.name}</text>
       <circle cx="-14" r="5" fill="{color}"/>
       <text x="{px(flow.width + 48.0)}" y="4" text-anchor="end" fill="{faint_ink}">{character.total().with_commas()}</text>

@@ -21,7 +21,7 @@ test "every character has a row, and every long absence a mark over its chapters
   counts: samples.Rows,
 ) {
   found = samples.generated(counts)
-  parts = drawn(found).split_text("<g transform").list()
+  parts = drawn(found).split_text("class=\"row\"").list()
   for who, character in found.characters {
     row = parts[who + 1]
     expect row.contains(">{character.name}</text>")

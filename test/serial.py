@@ -3,10 +3,13 @@
 import csv
 import os
 import pathlib
+import re
 import subprocess
 import sys
+from xml.etree import ElementTree
 
 EXAMPLE = pathlib.Path(__file__).resolve().parent.parent / "example"
+STREAM_WIDTH = 1200
 
 
 def run(*options):
@@ -26,3 +29,44 @@ with open("true.csv", encoding="utf-8") as file:
 counted = run("--counts")
 assert list(csv.DictReader(counted.stdout.splitlines())) == true_counts
 assert "“the Captain” is shared by Mira Vale and Corvin Drake" in counted.stderr
+
+# The rest checks the picture as a viewer gets it.
+svg = ElementTree.fromstring(run().stdout)
+chapter_width = STREAM_WIDTH / len(true_counts)
+
+
+def with_class(parent, name):
+    return parent.findall(f".//*[@class='{name}']")
+
+
+def pieces(band):
+    """Yields each piece of a band as a list of (x, top, bottom)."""
+    for piece in re.findall(r"M([^Z]*)Z", band.get("d")):
+        points = [tuple(map(float, point.split(","))) for point in piece.split()]
+        there, back = points[: len(points) // 2], points[len(points) // 2 :][::-1]
+        assert [x for x, _ in there] == [x for x, _ in back]
+        yield [(x, top, bottom) for (x, top), (_, bottom) in zip(there, back)]
+
+
+bands = {band[0].text: list(pieces(band)) for band in with_class(svg, "band")}
+rows = {row[0].text: row for row in with_class(svg, "row")}
+for name in list(true_counts[0])[1:]:
+    presence = "".join("-" if chapter[name] == "0" else "x" for chapter in true_counts)
+    covered = [
+        (round(piece[0][0] / chapter_width, 2), round(piece[-1][0] / chapter_width, 2))
+        for piece in bands.get(name, [])
+    ]
+    assert covered == [found.span() for found in re.finditer("x+", presence)], name
+    assert all(top <= bottom for piece in bands.get(name, []) for _, top, bottom in piece), name
+
+    marked = [
+        tuple(round(float(x) / chapter_width, 2) for x in re.findall(r"M([\d.]+)", mark[1].get("d")))
+        for mark in with_class(rows[name], "absence")
+    ]
+    assert marked == [found.span() for found in re.finditer("(?<=x)-{10,}|^-+$", presence)], name
+
+names = {text.text: text for text in with_class(svg, "name")}
+for name in ["Mira Vale", "Old Will", "Pip"]:
+    x, y, size, length = (float(names[name].get(key)) for key in ["x", "y", "font-size", "textLength"])
+    under = [point for piece in bands[name] for point in piece if abs(point[0] - x) <= length / 2]
+    assert under and all(top <= y - 0.9 * size and y + 0.2 * size <= bottom for _, top, bottom in under)
