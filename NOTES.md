@@ -16,3 +16,35 @@
    every chapter that does.
 6. Every long absence is marked, and nobody is marked absent from a chapter that mentions them.
 7. Every character who's mentioned has one band, and a name that's written in a band stays inside it.
+
+## Other rules
+Names
+- A name matches as it's listed, with its first letter as a capital, or all in capitals. So "Will"
+  isn't found in "will", but it is in "I WILL NOT".
+- 's, 'd, 'll, 're and 've can follow a name. Any other apostrophe between letters makes one word,
+  so Don isn't found in "Don't", nor Anne in "d'Anne".
+- Curly and straight apostrophes are the same, and so are the two ways to encode an accent.
+- A name can wrap onto the next line, but not across a blank one.
+- "Longest" is in characters. Of two overlapping names that are as long, the first in the text wins.
+- Two characters share a name if both list it, in any case, even as one's full name. A shared
+  nickname still wins over the shorter names inside it.
+- Each Chinese character and each hiragana is taken as a word, since nothing shows where words end.
+- In the list, commas and colons separate names, and a line that begins with # is a comment. Listing
+  a character twice is an error.
+
+Chapters
+- A line isn't a heading if it reads on as a sentence, as "Chapter 12 is coming soon" does.
+- A heading's title is counted, but its number isn't. Text before the first heading isn't counted,
+  and the report says so. A file with no headings is refused.
+- Chapters keep their own numbers. The report points out any that don't count up by one, as happens
+  with a table of contents. A prologue, an interlude or an epilogue is a chapter too.
+- A folder is read in the order of its file names, with ch2 before ch10, prologue* first and
+  epilogue* last. Hidden files are ignored, and other skipped files are reported.
+- `-o` refuses to overwrite a file that was read.
+
+The picture
+- Bands show mentions, not mentions per word, so a long chapter swells the stream.
+- Smoothing lowers a short visit and fades a band towards an absence, so area isn't an exact count.
+  The bars under the stream are unsmoothed, and each row has its own scale.
+- A name that would be under 9 pixels goes outside the stream, with a line to its band. If there's no
+  room there either, the color of its row identifies it.
