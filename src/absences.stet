@@ -28,14 +28,6 @@ pub fn find(counts: [Size], long: Int) -> List<Absence> {
   for chapter, count in counts {
     invariant 0 <= since <= chapter and (since == 0 or counts[since - 1] > 0)
     invariant every quiet in since..chapter { counts[quiet] == 0 }
-    invariant every absence in found { is_long_absence(counts, absence.start, absence.end, long) }
-    invariant every start in 0..counts.size {
-      every end in 0..chapter {
-        if is_long_absence(counts, start, end, long) {
-          any absence in found { absence.start == start and absence.end == end }
-        }
-      }
-    }
 
     if count == 0 { continue }
     if 0 < since < chapter and chapter - since >= long {

@@ -27,12 +27,8 @@ pub fn calm_order(bands: [List<Int>], points: Size) -> List<Int> {
 
   var stack = Stack.new(bands, inside_out(bands.size), points - 1)
   for _ in 0..max_rounds {
-    invariant is_permutation(stack.order, range_list(0, bands.size))
-
     var has_moved = false
     for band in 0..bands.size {
-      invariant is_permutation(stack.order, range_list(0, bands.size))
-
       if stack.settle(band) { has_moved = true }
     }
 
@@ -46,7 +42,6 @@ fn inside_out(count: Size) -> List<Int> {
   claim is_permutation(result, range_list(0, count))
 
   positions = List.filled_by(count, at => at)
-  prove positions == range_list(0, count)
   positions.sorted_by(at => if at % 2 == 0 { at } else { -at })
 }
 

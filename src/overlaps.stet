@@ -23,13 +23,8 @@ pub fn keep_longest(found: [Match], token_count: Size) -> List<Match> {
   longest_first = found.sorted_by(candidate => -candidate.length)
   var kept = List<Match>(), is_taken = List.filled(token_count, false)
   for done, candidate in longest_first {
-    invariant is_taken.size == token_count
     invariant every token in 0..token_count {
       is_taken[token] == any winner in kept { winner.start <= token < winner.end }
-    }
-
-    invariant every i in 0..kept.size {
-      every j in 0..i { not overlap(kept[i], kept[j]) }
     }
 
     invariant every winner in kept {

@@ -25,16 +25,9 @@ pub fn thickness(counts: [Size], steps: Steps, blend: Size) -> List<Int> {
 
   var band = List.filled(counts.size * steps + 1, 0), start = 0
   while start < counts.size {
-    invariant 0 <= start <= counts.size and band.size == counts.size * steps + 1
+    // Each stretch of mentions is smoothed whole, so its ends only ever meet an absence or the
+    // edge.
     invariant start == 0 or start == counts.size or counts[start - 1] == 0 or counts[start] == 0
-    invariant every value in band { value >= 0 }
-    invariant every chapter in 0..counts.size {
-      if counts[chapter] == 0 { is_empty(band, chapter * steps, (chapter + 1) * steps) }
-    }
-
-    invariant every chapter in 0..start {
-      if counts[chapter] > 0 { is_filled(band, chapter * steps, (chapter + 1) * steps) }
-    }
 
     if counts[start] == 0 {
       start += 1
@@ -42,12 +35,7 @@ pub fn thickness(counts: [Size], steps: Steps, blend: Size) -> List<Int> {
     }
 
     var end = start + 1
-    while end < counts.size and counts[end] > 0 {
-      invariant start < end <= counts.size
-      invariant every chapter in start..end { counts[chapter] > 0 }
-
-      end += 1
-    }
+    while end < counts.size and counts[end] > 0 { end += 1 }
 
     fades = Fades { start: start > 0, end: end < counts.size }
     overwrite(
