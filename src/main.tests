@@ -98,3 +98,43 @@ test "a folder has a file for each chapter" with scenarios {
       == refusal("empty: it has no chapters in .txt or .md files")
   })
 }
+
+// Counts a story that's in one file.
+fn count_story(list: Str, text: Str) -> CommandResult {
+  write_file("names", list)
+  write_file("story", text)
+  run_command("names story --counts")
+}
+
+test "a name that's listed with \"The\" is found with \"the\"" with scenarios {
+  with_tool(() => {
+    text = """
+      Chapter 1
+
+      Rose ran after the Doctor. The Doctor did not stop.
+
+      Chapter 2
+
+      Nobody had told the Doctor's friend.
+
+      Chapter 3
+
+      Rose sent for the doctor.
+      """
+    expect count_story("Rose\nThe Doctor\n", text).stdout
+      == "Chapter,The Doctor,Rose\n1,2,1\n2,1,0\n3,0,1\n"
+  })
+}
+
+test "a shared nickname's uses with \"the\" are reported, and count for nobody" with scenarios {
+  with_tool(() => {
+    counted = count_story(
+      "Jack: The Captain\nAdelaide: The Captain\nHook: Captain\n",
+      "Chapter 1\n\nJack saluted the Captain. The Captain saluted Jack. Aye, Captain.\n",
+    )
+    expect counted.stdout == "Chapter,Jack,Hook,Adelaide\n1,2,1,0\n"
+    expect counted.stderr.ends_with(
+      "“The Captain” is shared by Jack and Adelaide, so it isn't counted (2 uses).\n"
+    )
+  })
+}

@@ -34,6 +34,16 @@ test "case matters, apart from capitals" {
   expect counts("Will\nthe Captain", "Will will. WILL! The Captain saw the captain.") == [2, 1]
 }
 
+test "a match with \"the\" beats a shorter name inside it" {
+  story = "Ask the Doctor. Yes, Doctor, you must ask the Doctor."
+  expect counts("John Smith: The Doctor\nMartha: Doctor", story) == [2, 1]
+}
+
+test "only the whole word \"The\" may lose its capital" {
+  story = "Theo would bathe Master Li, and soothe the Masters. So theo is no name."
+  expect counts("Theo\nThe Master", "{story} Theo bowed to the\nMaster.") == [2, 1]
+}
+
 test "a name may wrap, but not across paragraphs" {
   expect counts("Mr. Fox", "Mr.\r\n  Fox and Mr.\n\nFox") == [1]
 }
