@@ -65,19 +65,25 @@ type Character = Int where 0 <= it <= 2
 
 fn written(phrase: [Word]) -> Text { phrase.map(word => word.text).join(" ") }
 
+// Every way that the story may write a name. This only knows ASCII words with spaces between them.
+fn plain_spellings(name: Str) -> List<Text> {
+  var spellings: List<Text> = [name, name[..1].upper_ascii() + name[1..], name.upper_ascii()]
+  if name.strip_prefix("The ") is some(rest) { spellings.push("the {rest}") }
+  spellings
+}
+
 // Strikes names out of the text with a pen, the longest first.
-fn plain_counts(nicknames: [(Character, Phrase)], story: [Word]) -> List<Int> {
-  var page = " {written(story)} ", totals: List<Int> = [0, 0, 0]
+fn plain_counts(nicknames: [(Character, Text)], story: Str) -> List<Int> {
+  var page = " {story} ", totals: List<Int> = [0, 0, 0]
   for length in reverse 1..20 {
+    names = nicknames.map(((_, name)) => name).filter(name => name.size == length)
+    spellings = names.flat_map(name => plain_spellings(name))
     for at in 0..page.size {
       rest = copy page[at..]
+      seen = spellings.first_where(spelling => rest.starts_with(" {spelling} ")) else continue
       owners = Set.of(
-        nicknames
-          .filter(((_, phrase)) => written(phrase).size == length)
-          .filter(((_, phrase)) => rest.starts_with(" {written(phrase)} "))
-          .map(((who, _)) => who)
+        nicknames.filter(((_, name)) => name.equals_no_case_ascii(seen)).map(((who, _)) => who)
       )
-      if owners.is_empty() { continue }
       page = "{page[..at]} {"#".repeat(length)}{rest[length + 1..]}"
       if owners.size == 1 { totals[owners.keys()[0]] += 1 }
     }
@@ -86,8 +92,60 @@ fn plain_counts(nicknames: [(Character, Phrase)], story: [Word]) -> List<Int> {
   totals
 }
 
-test "matches a plain model" (nicknames: List<(Character, Phrase)>, story: List<Word>) {
+fn list_of(nicknames: [(Character, Text)]) -> Text {
   var lines: List<Text> = ["X", "Y", "Z"]
-  for (who, phrase) in nicknames { lines[who] += ", {written(phrase)}" }
-  expect counts(lines.join("\n"), written(story)) == plain_counts(nicknames, story)
+  for (who, name) in nicknames { lines[who] += ", {name}" }
+  lines.join("\n")
+}
+
+test "matches a plain model" (phrases: List<(Character, Phrase)>, story: List<Word>) {
+  nicknames = phrases.map(((who, phrase)) => (who, written(phrase)))
+  expect counts(list_of(nicknames), written(story)) == plain_counts(nicknames, written(story))
+}
+
+type Stem = the | theo | doc
+type Case = lower | capital | upper
+type CasedPhrase = List<(Stem, Case)> where 1 <= it.size <= 3
+
+fn cased(stem: Stem, case: Case) -> Text {
+  match case {
+    :lower => stem.name
+    :capital => stem.name[..1].upper_ascii() + stem.name[1..]
+    :upper => stem.name.upper_ascii()
+  }
+}
+
+fn spelled(phrase: [(Stem, Case)]) -> Text {
+  phrase.map(((stem, case)) => cased(stem, case)).join(" ")
+}
+
+test "matches the model, whatever the case of each word in the list and in the story" (
+  phrases: List<(Character, CasedPhrase)>,
+  opening: CasedPhrase,
+) {
+  // Random words seldom make a name, so the story has each name with each word in each case.
+  var story = spelled(opening)
+  for (_, phrase) in phrases {
+    for at in 0..phrase.size {
+      for case in Case.all {
+        var changed = copy phrase
+        changed[at].1 = case
+        story += " {spelled(changed)}"
+      }
+    }
+  }
+
+  nicknames = phrases.map(((who, phrase)) => (who, spelled(phrase)))
+  expect counts(list_of(nicknames), story) == plain_counts(nicknames, story)
+}
+
+test "it makes no difference whether a name is listed with \"The\" or \"the\"" (ending: Text) {
+  // A comma, a colon or a new line would end the name.
+  tail = ending.split_in(ascii_set(",:\r\n")).list()[0]
+  before = each("", "“")
+  rest = "{each("Doctor", "doctor", "13th", "'Kid'", "小桜", "Man in The Moon")} {tail}"
+  story = ["The", "the", "THE"].map(article => "{before}{article} {rest}").join(" and ")
+  capital = counts("{before}The {rest}\nDoctor", story)
+  expect capital == counts("{before}the {rest}\nDoctor", story)
+  expect capital[0] >= 2
 }
