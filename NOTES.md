@@ -16,11 +16,15 @@
    every chapter that does.
 6. Every long absence is marked, and nobody is marked absent from a chapter that mentions them.
 7. Every character who's mentioned has one band, and a name that's written in a band stays inside it.
+8. "The Doctor" and "the Doctor" in the list give the same counts, and so does any other such name.
 
 ## Other rules
 Names
 - A name matches as it's listed, with its first letter as a capital, or all in capitals. So "Will"
   isn't found in "will", but it is in "I WILL NOT".
+- If a name's first word is "The" or "the", and another word follows, it matches with either, even
+  after an opening quote. The rest keeps its case, so The Doctor isn't found in "the doctor". The
+  name is shown as it was listed.
 - 's, 'd, 'll, 're and 've can follow a name. Any other apostrophe between letters makes one word,
   so Don isn't found in "Don't", nor Anne in "d'Anne".
 - Curly and straight apostrophes are the same, and so are the two ways to encode an accent.

@@ -18,6 +18,8 @@ list first names too:
     Mira Vale: Mira, Skipper, the Captain
     Pip
 
+Case matters, so Will isn't found in "will". But `The Doctor` is also found in "the Doctor".
+
 The story is a UTF-8 text file with headings such as `Chapter 12`, `## CHAPTER XII: The Storm`,
 `Chapter Twelve` or `Prologue`. It can also be a folder with a .txt or .md file for each chapter.
 

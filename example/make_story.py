@@ -44,6 +44,7 @@ def read_cast():
     for line in (pathlib.Path(__file__).parent / "names.txt").read_text("utf-8").splitlines()[1:]:
         names = [name.strip() for name in line.replace(":", ",").split(",")]
         cast[names[0]] = [name for name in names if name != SHARED]
+    cast["The Cartographer"].append("the Cartographer")
     return cast
 
 

@@ -9,7 +9,7 @@ Old Will: Will
 Zoë O'Dell: Zoë
 Brother Fen: Fen
 Pip
-The Cartographer: the Cartographer
+The Cartographer
 Juniper: June
 Doctor Lark: Lark
 Mira's mother

@@ -55,4 +55,14 @@ fn tidy(name: Str) -> Text { words.tokens(name).join("").trim() }
 fn spellings(name: Str) -> List<Text> {
   first = name.char_list()[0]
   [name, "{unicode.title_char(first)}{name[first.utf8_size()..]}", unicode.upper(name)]
+    + article_spellings(name)
+}
+
+// "The Doctor" is "the Doctor" in the middle of a sentence, and a list may have either.
+fn article_spellings(name: Str) -> List<Text> {
+  tokens = words.tokens(name)
+  at = tokens.find_where(token => words.is_word(token)) else return []
+  if tokens[at] is not "The" | "the" { return [] }
+  if not tokens[at + 1..].any(token => words.is_word(token)) { return [] }
+  ["The", "the"].map(article => "{tokens[..at].join("")}{article}{tokens[at + 1..].join("")}")
 }

@@ -44,6 +44,11 @@ test "only the whole word \"The\" may lose its capital" {
   expect counts("Theo\nThe Master", "{story} Theo bowed to the\nMaster.") == [2, 1]
 }
 
+test "\"The\" keeps its capital unless it's the first of several words" {
+  expect counts("The\nThe ?\nThe-End", "the ? the-End") == [0, 0, 0]
+  expect counts("Jack The Lad\nTHE BOSS", "Jack the Lad, the BOSS") == [0, 0]
+}
+
 test "a name may wrap, but not across paragraphs" {
   expect counts("Mr. Fox", "Mr.\r\n  Fox and Mr.\n\nFox") == [1]
 }

@@ -19,6 +19,11 @@ pub fn tokens(text: Str) -> List<Text> {
   found
 }
 
+// Tells a word from a space, a punctuation mark or an ending.
+pub fn is_word(token: Str) -> Bool {
+  token.decode_char(0) is some((first, _)) and (unicode.is_letter(first) or is_word_char(first))
+}
+
 fn plain_chars(text: Str) -> List<Char> {
   var visible = ""
   for c in text.chars {
