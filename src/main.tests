@@ -138,3 +138,77 @@ test "a shared nickname's uses with \"the\" are reported, and count for nobody" 
     )
   })
 }
+
+// Counts Mira and Tobin in a folder of these files, where one chapter is a long absence.
+fn count_folder(files: [(Text, Text)]) -> CommandResult {
+  write_file("names", "Mira\nTobin\n")
+  for (name, text) in files { write_file("serial/{name}", text) }
+  run_command("names serial --counts --absence 1")
+}
+
+test "a folder's chapters go by number, however their files are named" with scenarios {
+  with_tool(() => {
+    counted = count_folder([
+      ("ch1.txt", "Mira met Tobin.\n"),
+      ("ch2.txt", "Mira slept.\n"),
+      ("Chapter 3.txt", "Mira woke. Mira ate.\n"),
+      ("ch4.txt", "Tobin found Mira.\n"),
+    ])
+    expect counted == CommandResult {
+      stdout: "Chapter,Mira,Tobin\n1,1,1\n2,1,0\n3,2,0\n4,1,1\n",
+      stderr: """
+        7 mentions in 4 chapters
+        Character  Mentions  Chapters  Long absences
+        Mira              5         4
+        Tobin             2         2  absent 2–3 (2 chapters)
+
+        """,
+    }
+
+    expect run_command("names serial --absence 1").stdout.contains(">absent 2–3 (2 chapters)<")
+  })
+}
+
+test "headings order a folder, between its prologue and its epilogue" with scenarios {
+  with_tool(() => {
+    counted = count_folder([
+      ("epilogue.txt", "Epilogue\n\nTobin.\n"),
+      ("four.txt", "Chapter Four\n\nMira, Mira, Mira, Mira.\n"),
+      ("one.txt", "Chapter One\n\nMira.\n"),
+      ("prologue.txt", "Prologue\n\nTobin, Tobin.\n"),
+      ("three.txt", "Chapter Three\n\nMira, Mira, Mira.\n"),
+      ("two.txt", "Chapter Two\n\nMira, Mira.\n"),
+    ])
+    expect counted.stdout
+      == "Chapter,Mira,Tobin\nPrologue,0,2\n1,1,0\n2,2,0\n3,3,0\n4,4,0\nEpilogue,0,1\n"
+  })
+}
+
+test "chapter 9.5 comes between 9 and 10" with scenarios {
+  with_tool(() => {
+    counted = count_folder([
+      ("ash.txt", "Chapter 10\n\nMira.\n"),
+      ("birch.txt", "Chapter 9.5\n\nTobin.\n"),
+      ("cedar.txt", "Chapter IX\n\nMira and Mira.\n"),
+    ])
+    expect counted.stdout == "Chapter,Mira,Tobin\n9,2,0\n9.5,0,1\n10,1,0\n"
+  })
+}
+
+test "a folder with a number twice goes by its file names, with a warning" with scenarios {
+  with_tool(() => {
+    counted = count_folder([
+      ("a.txt", "Chapter 2\n\nMira.\n"),
+      ("b.txt", "Chapter 1\n\nTobin.\n"),
+      ("c.txt", "Chapter 2\n\nMira and Mira.\n"),
+    ])
+    expect counted.stdout == "Chapter,Mira,Tobin\n2,1,0\n1,0,1\n2,2,0\n"
+    expect counted.stderr.ends_with("Check the headings: chapter 1 follows chapter 2.\n")
+  })
+}
+
+test "a story in one file is never reordered" with scenarios {
+  with_tool(() => {
+    expect count_story("Mira", "Chapter 2\nMira\nChapter 1\n").stdout == "Chapter,Mira\n2,1\n1,0\n"
+  })
+}
