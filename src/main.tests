@@ -212,3 +212,71 @@ test "a story in one file is never reordered" with scenarios {
     expect count_story("Mira", "Chapter 2\nMira\nChapter 1\n").stdout == "Chapter,Mira\n2,1\n1,0\n"
   })
 }
+
+// These go from the least to the greatest.
+table Number     | label: Str | spelled: Str {
+  zero           | "0"        | "00"
+  two            | "2"        | "Two"
+  nine           | "9"        | "IX"
+  just_over_nine | "9.05"     | "9.05"
+  nine_and_a_bit | "9.25"     | "9.25"
+  nine_and_half  | "9.5"      | "9.5"
+  ten            | "10"       | "Ten"
+  ten_and_half   | "10.5"     | "10.5"
+  hundred        | "100"      | "C"
+}
+
+table Author | prefix: Str {
+  terse      | "ch"
+  formal     | "Chapter "
+  padded     | "00"
+  late       | "z"
+}
+
+data Draft { number: Number, author: Author, has_heading: Bool }
+type Drafts = List<Draft> where 1 <= it.size <= 8
+
+// A file that the numbers can't place.
+type Misfit = repeated | unnumbered
+
+data Written { name: Text, heading: Text, label: Text }
+
+fn Draft.written(self) -> Written {
+  label = @number.label
+  if @has_heading {
+    name = "{@author.name} {@number.name}.md"
+    return Written { name, heading: "Chapter {@number.spelled}", label }
+  }
+
+  prefix = if label.contains(".") { "" } else { @author.prefix }
+  Written { name: "{prefix}{label}.txt", heading: "", label }
+}
+
+test "any folder is in order, with each chapter once, and its own counts" (
+  drafts: Drafts,
+  misfit: Misfit?,
+  has_ends: Bool,
+) with scenarios {
+  var story_order =
+    Number.all.filter_map(number => drafts.first_where(draft => draft.number == number)?.written())
+  if misfit is some(kind) {
+    label: Text = if kind == :repeated { story_order[0].label } else { "more" }
+    story_order.push(Written { name: "more.txt", heading: "Chapter {label}", label })
+    by_name = chapter_files.in_order(story_order.map(file => file.name))
+    story_order.sort_by(file => by_name.find(file.name) else panic("every name is sorted"))
+  }
+
+  if has_ends {
+    story_order.insert(0, Written { name: "Prologue.txt", heading: "Chapter 10", label: "10" })
+    story_order.push(Written { name: "epilogue.txt", heading: "", label: "epilogue" })
+  }
+
+  // Each chapter mentions Mira a different number of times.
+  var files = List<(Text, Text)>(), rows = "Chapter,Mira,Tobin\n"
+  for at, file in story_order {
+    files.push((file.name, "{file.heading}\n\n{"Mira. ".repeat(at + 1)}"))
+    rows.add("{file.label},{at + 1},0\n")
+  }
+
+  with_tool(() => { expect count_folder(files).stdout == rows })
+}
