@@ -1,6 +1,8 @@
 # Notes
 
 ## Open questions
+- **Does chapter 12.10 come after 12.9?** Taken as no. Numbers are decimals, so 12.25 is before 12.5,
+  and 12.10 is the same number as 12.1.
 - **Is a hyphenated compound "another word"?** Taken as yes, so Anne isn't found in "Anne-Marie".
   The price is that "Mira-chan" only counts if it's listed as a nickname.
 - **How long is a long absence?** Taken as 10 chapters in a row, which `--absence` changes.
@@ -17,6 +19,8 @@
 6. Every long absence is marked, and nobody is marked absent from a chapter that mentions them.
 7. Every character who's mentioned has one band, and a name that's written in a band stays inside it.
 8. "The Doctor" and "the Doctor" in the list give the same counts, and so does any other such name.
+9. However a folder is ordered, each chapter is counted exactly once, and its counts stay with its
+   number.
 
 ## Other rules
 Names
@@ -42,8 +46,12 @@ Chapters
   and the report says so. A file with no headings is refused.
 - Chapters keep their own numbers. The report points out any that don't count up by one, as happens
   with a table of contents. A prologue, an interlude or an epilogue is a chapter too.
-- A folder is read in the order of its file names, with ch2 before ch10, prologue* first and
-  epilogue* last. Hidden files are ignored, and other skipped files are reported.
+- In a folder, a file's number is the one that it's shown with. Without a heading, that's the one run
+  of digits in its name, unless two names have the same one. Otherwise it's shown by its name, which
+  is a number in 12.5.txt but not in ch12.5.txt. A file headed "Prologue" has no number.
+- Several prologue* or epilogue* files go by their names, whatever their numbers.
+- The counts, the picture, the absences and the warnings about headings all follow one order.
+- A folder's hidden files are ignored, and other skipped files are reported.
 - `-o` refuses to overwrite a file that was read.
 
 The picture

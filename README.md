@@ -23,6 +23,12 @@ Case matters, so Will isn't found in "will". But `The Doctor` is also found in "
 The story is a UTF-8 text file with headings such as `Chapter 12`, `## CHAPTER XII: The Storm`,
 `Chapter Twelve` or `Prologue`. It can also be a folder with a .txt or .md file for each chapter.
 
+A file in a folder takes its number from its heading, or else from its name, and the chapters go in
+order of their numbers. Files whose names begin with "prologue" come first, and "epilogue" last. If
+any other file has no number, as an interlude doesn't, or two have the same one, the numbers can't
+settle it. The whole folder then goes in order of its file names, with ch2 before ch10, and still
+with the prologue first and the epilogue last. A story in one file is never reordered.
+
 | Option | What it does |
 |-|-|
 | `-o FILE` | Saves the output instead of printing it. |

@@ -1,5 +1,6 @@
 // Makes chapters of the files in a folder, one for each.
 import ./chapters { Chapter }
+import ./numbers
 
 pub fn is_chapter(name: Str) -> Bool {
   not name.starts_with(".") and [".txt", ".md"].any(ending => name.lower_ascii().ends_with(ending))
@@ -31,11 +32,28 @@ fn sort_key(name: Str) -> List<Int> {
   key
 }
 
-// Takes each file's name and text, in order. A chapter is called what its first line calls it, if
-// that's a heading. Otherwise it has the number in its file's name, or else that name.
+// Takes each file's name and text, as `in_order` sorts them. The chapters between the prologues and
+// the epilogues then go by their numbers, if those settle it.
 pub fn read(files: [(Text, Text)], marker: Text?) -> List<Chapter> {
-  numbers = files.filter_map(((name, _)) => only_number(name))
-  are_distinct = Set.of(numbers).size == numbers.size
+  var story = labeled(files, marker)
+  start = files.count(((name, _)) => part(name) == 0)
+  end = files.size - files.count(((name, _)) => part(name) == 2)
+  sort_by_number(edit story[start..end])
+  story
+}
+
+// Leaves the order alone unless every chapter has a number of its own.
+fn sort_by_number(edit story: [Chapter]) {
+  values = story.filter_map(chapter => numbers.value(chapter.label))
+  if Set.of(values).size < story.size { return }
+  story.sort_by(chapter => numbers.value(chapter.label) else panic("every chapter has a number"))
+}
+
+// A chapter is called what its first line calls it, if that's a heading. Otherwise it has the
+// number in its file's name, or else that name.
+fn labeled(files: [(Text, Text)], marker: Text?) -> List<Chapter> {
+  in_names = files.filter_map(((name, _)) => only_number(name))
+  are_distinct = Set.of(in_names).size == in_names.size
   files.map(((name, text)) => {
     label: Text = if are_distinct and only_number(name) is some(number) {
       "{number}"

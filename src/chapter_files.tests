@@ -23,6 +23,33 @@ test "a chapter is named by its heading or its file" {
   expect labels([("prologue.txt", ""), ("ch1.txt", "")]) == ["prologue", "1"]
 }
 
+test "a heading's number outranks the one in its file's name" {
+  expect labels([("1.txt", "Chapter 3"), ("2.txt", "")]) == ["2", "3"]
+  expect read([("a.txt", "Part 2"), ("b.txt", "Part 1")], "Part").map(it => it.label) == ["1", "2"]
+}
+
+test "prologues and epilogues keep their places, whatever their numbers" {
+  files: List<(Text, Text)> = [
+    ("prologue a.txt", "Chapter 9"),
+    ("prologue b.txt", "Chapter 2"),
+    ("x.txt", "Chapter 2"),
+    ("y.txt", "Chapter 1"),
+    ("epilogue a.txt", "Chapter 1"),
+    ("epilogue b.txt", "Chapter 0"),
+  ]
+  expect labels(files) == ["9", "2", "1", "2", "1", "0"]
+  expect labels(files[..2] + files[4..]) == ["9", "2", "1", "0"]
+}
+
+test "the names decide if a chapter isn't shown with a number of its own" {
+  (name, text, label) = each(
+    ("c3.txt", "Interlude", "Interlude"),
+    ("c2.5.txt", "", "c2.5"),
+    ("c.txt", "Chapter 2.0", "2.0"),
+  )
+  expect labels([("a.txt", "Chapter 2"), ("b.txt", "Chapter 1"), (name, text)]) == ["2", "1", label]
+}
+
 test "all of a file is its chapter, apart from a heading's number" {
   expect read([("a.txt", "Chapter Seven: Ann\nBo\nInterlude\nCy")], none)
     == [Chapter { label: "7", text: ": Ann\n\nBo\nInterlude\nCy" }]

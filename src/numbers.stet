@@ -27,6 +27,18 @@ pub fn cut_number(text: Str) -> (Text, Str)? {
   none
 }
 
+// Compares as the number does, since the digits after the point have no zeros at their end.
+pub type Value { whole: Int, fraction: Text }
+
+Value is Ordered
+
+// Returns the value of a chapter's label, if it's a number such as "12" or "12.5".
+pub fn value(label: Str) -> Value? {
+  (whole, part) = label.cut('.')
+  if part is not none and not is_fraction(label) { return none }
+  Value { whole: try whole.parse_digits(10), fraction: (part else "").trim_end_chars("0") }
+}
+
 // Serials often slip in a chapter 12.5.
 fn is_fraction(word: Str) -> Bool {
   (whole, some(part)) = word.cut('.') else return false
@@ -73,3 +85,6 @@ expect cut_number("Twenty-One Guns") == ("21", " Guns")
 expect cut_number("One Hundred and Two—End") == ("102", "—End")
 expect cut_number("Notes") is none
 expect cut_number("12th") is none
+expect value("007") == value("7.0")
+expect value("12.50") == value("12.5")
+expect ["", "Prologue", "ch12.5", "12.", "1.2.3", "2026-05"].all(label => value(label) is none)
