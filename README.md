@@ -45,6 +45,8 @@ output can't be written. [NOTES.md](NOTES.md) has the finer rules of matching.
 ## What's proved, and what's only tested
 
 Proved, for every input on which these steps finish:
+- Sorting a folder's chapters by number neither drops nor repeats one, and each keeps its text and its
+  number. The sort leaves their numbers rising if each has its own, and otherwise moves nothing.
 - Of the matches found in a chapter, no two that are kept share a word, and one is only dropped for
   an overlapping one that's at least as long.
 - A character's count for a chapter is exactly the kept matches of names that are theirs alone, so a
@@ -58,6 +60,8 @@ Proved, for every input on which these steps finish:
 Only tested:
 - Reading the list of names and the chapters, telling which nicknames are shared and reporting them,
   and finding the matches, which includes never finding a name inside another word.
+- Listing a folder's files, working out each one's number, and keeping the prologue first and the
+  epilogue last.
 - That the baseline wobbles least for its order, and that in a small cast no one band could be moved
   to a calmer place. The order comes from a search, and may not be the best of all.
 - Passing the results from step to step, and all of the drawing: scaling to pixels, keeping names

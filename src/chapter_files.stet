@@ -35,6 +35,11 @@ fn sort_key(name: Str) -> List<Int> {
 // Takes each file's name and text, as `in_order` sorts them. The chapters between the prologues and
 // the epilogues then go by their numbers, if those settle it.
 pub fn read(files: [(Text, Text)], marker: Text?) -> List<Chapter> {
+  require files.is_sorted_by(((name, _)) => part(name))
+
+  // No chapter is lost or repeated, or parted from its label.
+  claim is_permutation(result, labeled(files, marker))
+
   var story = labeled(files, marker)
   start = files.count(((name, _)) => part(name) == 0)
   end = files.size - files.count(((name, _)) => part(name) == 2)
@@ -42,10 +47,26 @@ pub fn read(files: [(Text, Text)], marker: Text?) -> List<Chapter> {
   story
 }
 
+spec fn have_own_numbers(story: [Chapter]) -> Bool {
+  story.all(chapter => numbers.value(chapter.label) is not none)
+    and story.all_distinct(chapter => numbers.value(chapter.label))
+}
+
+spec fn numbers_rise(story: [Chapter]) -> Bool {
+  every at in 1..story.size {
+    numbers.value(story[at - 1].label) is some(before)
+      and numbers.value(story[at].label) is some(after)
+      and before < after
+  }
+}
+
 // Leaves the order alone unless every chapter has a number of its own.
 fn sort_by_number(edit story: [Chapter]) {
-  values = story.filter_map(chapter => numbers.value(chapter.label))
-  if Set.of(values).size < story.size { return }
+  claim is_permutation(story, old story)
+  claim if have_own_numbers(old story) { numbers_rise(story) } else { story == old story }
+
+  values = story.map(chapter => numbers.value(chapter.label))
+  if values.has(none) or Set.of(values).size < values.size { return }
   story.sort_by(chapter => numbers.value(chapter.label) else panic("every chapter has a number"))
 }
 
