@@ -3,11 +3,6 @@
 ## Open questions
 - **Does chapter 12.10 come after 12.9?** Taken as no. Numbers are decimals, so 12.25 is before 12.5,
   and 12.10 is the same number as 12.1.
-- **Is a hyphenated compound "another word"?** Taken as yes, so Anne isn't found in "Anne-Marie".
-  The price is that "Mira-chan" only counts if it's listed as a nickname.
-- **How long is a long absence?** Taken as 10 chapters in a row, which `--absence` changes.
-- **Is the time before a character's first mention an absence?** Taken as no, since nobody has
-  forgotten them yet. A character who's never mentioned at all is marked.
 
 ## Rules that must always hold
 1. No mention is counted twice. Where names overlap, the longest one wins.
@@ -31,6 +26,8 @@ Names
   name is shown as it was listed.
 - 's, 'd, 'll, 're and 've can follow a name. Any other apostrophe between letters makes one word,
   so Don isn't found in "Don't", nor Anne in "d'Anne".
+- A hyphenated compound is one word, so Anne isn't found in "Anne-Marie", and "Mira-chan" only counts
+  if it's listed as a nickname.
 - Curly and straight apostrophes are the same, and so are the two ways to encode an accent.
 - A name can wrap onto the next line, but not across a blank one.
 - "Longest" is in characters. Of two overlapping names that are as long, the first in the text wins.
@@ -53,6 +50,10 @@ Chapters
 - The counts, the picture, the absences and the warnings about headings all follow one order.
 - A folder's hidden files are ignored, and other skipped files are reported.
 - `-o` refuses to overwrite a file that was read.
+
+Absences
+- A long absence is 10 chapters in a row, unless `--absence` says otherwise.
+- A late entrance isn't an absence. A character who's never mentioned at all is marked.
 
 The picture
 - Bands show mentions, not mentions per word, so a long chapter swells the stream.
