@@ -27,7 +27,7 @@ Names
 - 's, 'd, 'll, 're and 've can follow a name. Any other apostrophe between letters makes one word,
   so Don isn't found in "Don't", nor Anne in "d'Anne".
 - A hyphenated compound is one word, so Anne isn't found in "Anne-Marie", and "Mira-chan" only counts
-  if it's listed as a nickname.
+  if it's listed as a nickname. Neither Cat nor Eye is found in "Cat's-Eye".
 - Curly and straight apostrophes are the same, and so are the two ways to encode an accent.
 - A name can wrap onto the next line, but not across a blank one.
 - "Longest" is in characters. Of two overlapping names that are as long, the first in the text wins.

@@ -30,6 +30,11 @@ test "a name isn't found inside another word" {
   expect counts("Don", "Don't, Don. Don’t touch Don’s hat.") == [2]
 }
 
+test "a compound is one word even if it has a possessive in it" {
+  expect counts("Cat\nEye\nJohn", "A Cat's-Eye, St John's-wort and x's'Eye") == [0, 0, 0]
+  expect counts("Cat\nCat's-Eye", "Cat's-Eye's Cat's--Cat's-") == [2, 1]
+}
+
 test "case matters, apart from capitals" {
   expect counts("Will\nthe Captain", "Will will. WILL! The Captain saw the captain.") == [2, 1]
 }

@@ -55,10 +55,9 @@ fn text_of(chars: [Char]) -> Text {
 
 fn token_end(chars: [Char], start: Int) -> Int {
   if chars[start].is_space() { return run_end(chars, start, c => c.is_space()) }
-  if is_ending(chars, start) { return run_end(chars, start + 1, is_word_char) }
-  if not is_word_char(chars[start]) { return start + 1 }
+  if not is_word_char(chars[start]) and not is_ending(chars, start) { return start + 1 }
 
-  var end = run_end(chars, start, is_word_char)
+  var end = run_end(chars, start + 1, is_word_char)
   while joins_words(chars, end) { end = run_end(chars, end + 1, is_word_char) }
   end
 }
@@ -74,10 +73,12 @@ fn joins_words(chars: [Char], at: Int) -> Bool {
   is_between_words(chars, at) and chars[at] is '-' | '\'' and not is_ending(chars, at)
 }
 
+// The 's of "Cat's-Eye" is in the middle of a compound, so it doesn't end anything.
 fn is_ending(chars: [Char], at: Int) -> Bool {
-  chars[at] == '\''
-    and is_between_words(chars, at)
-    and endings.has(text_of(chars[at..run_end(chars, at + 1, is_word_char)]).lower_ascii())
+  if chars[at] != '\'' or not is_between_words(chars, at) { return false }
+  end = run_end(chars, at + 1, is_word_char)
+  endings.has(text_of(chars[at..end]).lower_ascii())
+    and not (is_between_words(chars, end) and chars[end] == '-')
 }
 
 fn is_between_words(chars: [Char], at: Int) -> Bool {
