@@ -3,6 +3,10 @@
 ## Open questions
 - **Does chapter 12.10 come after 12.9?** Taken as no. Numbers are decimals, so 12.25 is before 12.5,
   and 12.10 is the same number as 12.1.
+- **Is "Anne-" at the end of a line, with "Marie" at the start of the next, one word?** Taken as yes,
+  since a name must never be found inside another word. So a name that's broken off with a single
+  hyphen isn't counted if the next line begins with a word. Two hyphens, a dash, a closing quote or a
+  blank line all end the word.
 
 ## Rules that must always hold
 1. No mention is counted twice. Where names overlap, the longest one wins.

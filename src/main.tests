@@ -207,6 +207,16 @@ test "a folder with a number twice goes by its file names, with a warning" with 
   })
 }
 
+test "a chapter has the same counts in a folder as in a file of its own" with scenarios {
+  end = each("\n", "\r\n", "\r")
+  text = "Chapter 1: Ann{end}Lee met Ann{end}Lee, and not Ann{end}{end}Lee"
+  with_tool(() => {
+    expect count_story("Ann Lee", text).stdout == "Chapter,Ann Lee\n1,1\n"
+    write_file("serial/1.txt", text)
+    expect run_command("names serial --counts").stdout == "Chapter,Ann Lee\n1,1\n"
+  })
+}
+
 test "a story in one file is never reordered" with scenarios {
   with_tool(() => {
     expect count_story("Mira", "Chapter 2\nMira\nChapter 1\n").stdout == "Chapter,Mira\n2,1\n1,0\n"

@@ -58,6 +58,17 @@ test "a name may wrap, but not across paragraphs" {
   expect counts("Mr. Fox", "Mr.\r\n  Fox and Mr.\n\nFox") == [1]
 }
 
+test "a blank line parts a name, however the lines end" {
+  end = each("\n", "\r\n", "\r", "\u{c}")
+  expect counts("Ann Lee", "Ann{end}Lee, Ann{end}{end}Lee, Ann{end} {end}Lee") == [1]
+}
+
+test "a compound that wraps at its hyphen is still one word" {
+  end = each("\n", "\r\n", "\n  ")
+  expect counts("Anne\nMarie\nAnne-Marie", "Anne-{end}Marie and Anne-{end}ke") == [0, 0, 1]
+  expect counts("Anne\nMarie", "Anne--{end}Marie, Anne -{end}Marie, Anne-{end}{end}Marie") == [3, 3]
+}
+
 test "a shared nickname counts for nobody, and hides the names inside it" {
   found = tally(cast.parse("A: Old Tom\nB: Old Tom\nTom"), ["Old Tom, OLD TOM and Tom"])
   expect found == Tally { by_character: [[0], [0], [1]], by_name: [0, 2, 0, 1] }

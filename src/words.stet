@@ -26,8 +26,9 @@ pub fn is_word(token: Str) -> Bool {
 
 fn plain_chars(text: Str) -> List<Char> {
   var visible = ""
-  for c in text.chars {
+  for c in text.replace("\r\n", "\n").chars {
     match c {
+      '\r' | '\u{c}' => visible.push('\n')
       '’' | '‘' | 'ʼ' => visible.push('\'')
       '\u{2010}' | '\u{2011}' => visible.push('-')
       '\u{200b}' => visible.push(' ')  // A zero-width space still ends a word.
@@ -35,7 +36,28 @@ fn plain_chars(text: Str) -> List<Char> {
     }
   }
 
-  unicode.nfc(visible).char_list()
+  unwrap_compounds(unicode.nfc(visible).char_list())
+}
+
+// Takes out the line break in a compound that has been wrapped at its hyphen.
+fn unwrap_compounds(take chars: List<Char>) -> List<Char> {
+  var kept = 0, at = 0
+  while at < chars.size {
+    if kept >= 2
+        and chars[at] == '\n'
+        and chars[kept - 1] == '-'
+        and is_word_char(chars[kept - 2]) {
+      next = run_end(chars, at + 1, c => c is ' ' | '\t')
+      if next < chars.size and is_word_char(chars[next]) { at = next }
+    }
+
+    chars[kept] = chars[at]
+    kept += 1
+    at += 1
+  }
+
+  chars.truncate(kept)
+  chars
 }
 
 // A name may wrap onto the next line, but it doesn't run on past a blank line.
