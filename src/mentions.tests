@@ -1,3 +1,6 @@
+import random
+import ./prose
+
 fn counts(list: Str, text: Str) -> List<Int> {
   tally(cast.parse(list), [text]).by_character.map(chapters => Int(chapters[0]))
 }
@@ -169,4 +172,19 @@ test "it makes no difference whether a name is listed with \"The\" or \"the\"" (
   capital = counts("{before}The {rest}\nDoctor", story)
   expect capital == counts("{before}the {rest}\nDoctor", story)
   expect capital[0] >= 2
+}
+
+test "matches a model that has apostrophes, punctuation, accents and line wraps" (
+  nicknames: List<prose.Nickname>,
+  gaps: List<prose.Gap>,
+  seed: u64,
+) {
+  var rng = random.new(seed), listed = List<(Character, Text)>()
+  for name in nicknames {
+    listed.push((name.who, prose.typed(name.text(), false, edit rng)))
+  }
+
+  story = prose.story(nicknames, gaps, edit rng)
+  expect counts(list_of(listed), prose.typed(story, true, edit rng))
+    == prose.counts(nicknames, story)
 }
