@@ -2,18 +2,32 @@
 // by token, which is why one can't be found inside another word.
 import unicode
 
-// What an apostrophe can add to a name and leave it that name. "Don't" is one word, but "Don's" is
-// "Don" and an ending.
-const endings: List<Text> = ["'s", "'d", "'ll", "'re", "'ve"]
-
 // Returns the tokens of `text`, after removing the differences that a reader wouldn't notice.
 pub fn tokens(text: Str) -> List<Text> {
+  spec plain = plain_chars(text)
+  spec places = cuts(plain)
+  claim are_cuts(plain, places) and result.size == places.size - 1
+  claim every i in 0..result.size { result[i] == token_text(plain[places[i]..places[i + 1]]) }
+
   chars = plain_chars(text)
-  var found = List<Text>(), start = 0
+  ends = cuts(chars)
+  List.filled_by(ends.size - 1, i => token_text(chars[ends[i]..ends[i + 1]]))
+}
+
+fn cuts(chars: [Char]) -> List<Int> {
+  claim are_cuts(chars, result)
+
+  // No word is ever cut in two.
+  claim every cut in result { not is_inside_word(chars, cut) }
+
+  var found: List<Int> = [0], start = 0
   while start < chars.size {
-    end = token_end(chars, start)
-    found.push(token_text(chars[start..end]))
-    start = end
+    invariant found.size > 0 and found[0] == 0 and found[found.size - 1] == start
+    invariant 0 <= start <= chars.size and not is_inside_word(chars, start)
+    invariant every i in 1..found.size { is_token(chars, found[i - 1], found[i]) }
+
+    start = token_end(chars, start)
+    found.push(start)
   }
 
   found
@@ -62,6 +76,9 @@ fn unwrap_compounds(take chars: List<Char>) -> List<Char> {
 
 // A name may wrap onto the next line, but it doesn't run on past a blank line.
 fn token_text(chars: [Char]) -> Text {
+  require chars.size > 0
+  claim if not chars[0].is_space() { result.chars.remaining() == chars }
+
   if chars[0].is_space() {
     return if chars.count(c => c == '\n') >= 2 { "\n" } else { " " }
   }
@@ -70,17 +87,35 @@ fn token_text(chars: [Char]) -> Text {
 }
 
 fn text_of(chars: [Char]) -> Text {
+  claim result.chars.remaining() == chars
+
   var text = ""
-  for c in chars { text.push_char(c) }
+  for at, c in chars {
+    invariant text.chars.remaining() == chars[..at]
+
+    text.push_char(c)
+  }
+
   text
 }
 
 fn token_end(chars: [Char], start: Int) -> Int {
+  proved require 0 <= start < chars.size and not is_inside_word(chars, start)
+  claim is_token(chars, start, result)
+
   if chars[start].is_space() { return run_end(chars, start, c => c.is_space()) }
   if not is_word_char(chars[start]) and not is_ending(chars, start) { return start + 1 }
 
   var end = run_end(chars, start + 1, is_word_char)
-  while joins_words(chars, end) { end = run_end(chars, end + 1, is_word_char) }
+  while joins_words(chars, end) {
+    invariant start < end <= chars.size
+      and not has_word_char(chars, end)
+      and has_word_char(chars, end - 1)
+    invariant every at in start + 1..end { is_inside_word(chars, at) }
+
+    end = run_end(chars, end + 1, is_word_char)
+  }
+
   end
 }
 
@@ -95,12 +130,19 @@ fn joins_words(chars: [Char], at: Int) -> Bool {
   is_between_words(chars, at) and chars[at] is '-' | '\'' and not is_ending(chars, at)
 }
 
-// The 's of "Cat's-Eye" is in the middle of a compound, so it doesn't end anything.
+// What an apostrophe can add to a name and leave it that name. "Don't" is one word, but "Don's" is
+// "Don" and an ending. The 's of "Cat's-Eye" is in the middle of a compound, so it ends nothing.
 fn is_ending(chars: [Char], at: Int) -> Bool {
+  claim result == has_ending(chars, at)
+
   if chars[at] != '\'' or not is_between_words(chars, at) { return false }
   end = run_end(chars, at + 1, is_word_char)
-  endings.has(text_of(chars[at..end]).lower_ascii())
-    and not (is_between_words(chars, end) and chars[end] == '-')
+  if is_between_words(chars, end) and chars[end] == '-' { return false }
+  chars[at + 1..end].map(c => c.lower_ascii()) is ['s']
+    | ['d']
+    | ['l', 'l']
+    | ['r', 'e']
+    | ['v', 'e']
 }
 
 fn is_between_words(chars: [Char], at: Int) -> Bool {
@@ -110,9 +152,63 @@ fn is_between_words(chars: [Char], at: Int) -> Bool {
 // Chinese and Japanese put no spaces between words, so each of their characters is a token. A run
 // of katakana, which is how Japanese spells foreign names, is still one word.
 fn is_word_char(c: Char) -> Bool {
+  claim if c is 'a'..='z' | 'A'..='Z' | '0'..='9' { result }
+  claim if c is '-' | '\'' or c.is_space() { not result }
+
   if Int(c) < 128 { return c is 'a'..='z' | 'A'..='Z' | '0'..='9' }
-  if unicode.script(c) is :han | :hiragana { return false }
+  if c.is_space() or unicode.script(c) is :han | :hiragana { return false }
   unicode.is_letter(c)
     or unicode.is_digit(c)
     or unicode.category(c) is :nonspacing_mark | :spacing_mark | :enclosing_mark
+}
+
+// The rest is the rule about words, for the claims above.
+
+// Whether a cut just before the character at `at` would fall inside a word.
+pub spec fn is_inside_word(chars: [Char], at: Int) -> Bool {
+  (has_word_char(chars, at - 1) and has_word_char(chars, at))
+    or has_joiner(chars, at - 1)
+    or (has_joiner(chars, at) and not has_ending(chars, at))
+}
+
+spec fn is_inside_space(chars: [Char], at: Int) -> Bool {
+  0 < at < chars.size and chars[at - 1].is_space() and chars[at].is_space()
+}
+
+spec fn has_word_char(chars: [Char], at: Int) -> Bool {
+  0 <= at < chars.size and is_word_char(chars[at])
+}
+
+spec fn has_joiner(chars: [Char], at: Int) -> Bool {
+  has_word_char(chars, at - 1) and has_word_char(chars, at + 1) and chars[at] is '-' | '\''
+}
+
+// 's, 'd, 'll, 're or 've, with no more of the word after it.
+spec fn has_ending(chars: [Char], at: Int) -> Bool {
+  if not has_joiner(chars, at) or chars[at] != '\'' { return false }
+  first = chars[at + 1].lower_ascii()
+  if is_end_of_compound(chars, at + 2) { return first is 's' | 'd' }
+  has_word_char(chars, at + 2)
+    and is_end_of_compound(chars, at + 3)
+    and (first, chars[at + 2].lower_ascii()) is ('l', 'l') | ('r', 'e') | ('v', 'e')
+}
+
+spec fn is_end_of_compound(chars: [Char], at: Int) -> Bool {
+  not has_word_char(chars, at) and not (has_joiner(chars, at) and chars[at] == '-')
+}
+
+// Whether `cuts` has, in order, all the places in `chars` that are inside neither a word nor a
+// space.
+pub spec fn are_cuts(chars: [Char], cuts: [Int]) -> Bool {
+  cuts.size > 0
+    and cuts[0] == 0
+    and cuts[cuts.size - 1] == chars.size
+    and every i in 1..cuts.size { is_token(chars, cuts[i - 1], cuts[i]) }
+}
+
+spec fn is_token(chars: [Char], start: Int, end: Int) -> Bool {
+  0 <= start < end <= chars.size
+    and not is_inside_word(chars, end)
+    and not is_inside_space(chars, end)
+    and every at in start + 1..end { is_inside_word(chars, at) or is_inside_space(chars, at) }
 }
