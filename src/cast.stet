@@ -33,10 +33,10 @@ pub fn parse(list: Str) -> Cast {
     character = parts[0]
     if parts.all(part => part.is_empty()) or character.starts_with("#") { continue }
     if character.is_empty() { fail Problem.no_name(index + 1) }
-    if not seen.add(unicode.upper(character)) { fail Problem.listed_twice(index + 1, character) }
+    if not seen.add(key_of(character)) { fail Problem.listed_twice(index + 1, character) }
 
     for text in parts.filter(part => not part.is_empty()) {
-      edit name = names.get_or_insert(unicode.upper(text), Name { text, owners: [], spellings: [] })
+      edit name = names.get_or_insert(key_of(text), Name { text, owners: [], spellings: [] })
       _ = name.owners.push_unique(characters.size)
       for spelling in spellings(text) { _ = name.spellings.push_unique(words.tokens(spelling)) }
     }
@@ -49,6 +49,11 @@ pub fn parse(list: Str) -> Cast {
 }
 
 fn tidy(name: Str) -> Text { words.tokens(name).join("").trim() }
+
+// Names that differ only in case have the same key. Capitals alone wouldn't do, since ß has two,
+// and nor would lower case, since ı and i share a capital. The capitals of ΐ and ŉ need tidying
+// again.
+fn key_of(name: Str) -> Text { tidy(unicode.upper(unicode.lower(name))) }
 
 // Case matters, or Will and Rose would be found everywhere. But a name may also begin a sentence,
 // or be shouted.

@@ -15,6 +15,25 @@ test "a nickname is shared if two characters list it, in any case" {
   expect owners("A: O'Neil\nB: O’Neil")[1] == ("O'Neil", [0, 1])
 }
 
+test "a nickname is shared even if its capitals are spelled in another way" {
+  expect owners("A: Straße\nB: STRAẞE")[1] == ("Straße", [0, 1])
+  expect owners("A: Παΐσιος\nB: ΠΑΪ\u{301}ΣΙΟΣ")[1] == ("Παΐσιος", [0, 1])
+  expect owners("A: Işık\nB: IŞIK")[1] == ("Işık", [0, 1])
+  expect parse("Straße\nSTRAẞE") fails Problem.listed_twice(2, "STRAẞE")
+}
+
+// Otherwise two names could match the same words, and one character would get the other's mentions.
+test "whoever lists any spelling of a nickname shares it, for every letter that has a case" {
+  for code in 0..0x2_0000 {
+    letter = Char.of(u32(code)) else continue
+    name = "{letter}x{letter}"
+    if unicode.upper(name) == "{letter}X{letter}" and unicode.lower(name) == name { continue }
+    for other in spellings(name) + [unicode.lower(name)] {
+      expect parse("A: {name}\nB: {other}").names.map(found => found.owners) == [[0], [0, 1], [1]]
+    }
+  }
+}
+
 test "a character doesn't share a nickname with themselves" {
   expect owners("Ann: Ann, Nan, nan") == [("Ann", [0]), ("Nan", [0])]
 }
