@@ -2,14 +2,50 @@
 import unicode
 import ./words
 
-// A full name or a nickname. Names that differ only in case are one Name.
+// A full name or a nickname, as the list has it for the character at position `who`.
+pub data Listing { who: Size, text: Text, key: Text, spellings: List<List<Text>> }
+
+// The listings that have the same key, which differ only in case.
 pub data Name {
   text: Text,
+  key: Text,
   owners: List<Int>,            // The characters who go by it, as positions in `Cast.characters`.
   spellings: List<List<Text>>,  // The tokens of each way that the story may write it.
 }
 
-pub type Cast { pub readonly characters: List<Text> = [], pub readonly names: List<Name> = [] }
+pub type Cast {
+  pub readonly characters: List<Text>,
+  pub readonly listings: List<Listing>,
+  pub readonly names: List<Name>,
+}
+  claim every listing in @listings { listing.who < @characters.size }
+  claim are_names_of(@listings, @names)
+
+// There's one name for each key, with the owners and spellings of all its listings, and no others.
+pub spec fn are_names_of(listings: [Listing], names: [Name]) -> Bool {
+  names.all_distinct(name => name.key)
+    and (every listing in listings {
+      any name in names { includes(name, listing) }
+    })
+    and every name in names { is_from(listings, name) }
+}
+
+spec fn includes(name: Name, listing: Listing) -> Bool {
+  name.key == listing.key
+    and name.owners.has(listing.who)
+    and every tokens in listing.spellings { name.spellings.has(tokens) }
+}
+
+spec fn is_from(listings: [Listing], name: Name) -> Bool {
+  name.owners.all_distinct(who => who)
+    and (any listing in listings { listing.key == name.key and listing.text == name.text })
+    and (every who in name.owners {
+      any listing in listings { listing.key == name.key and listing.who == who }
+    })
+    and every tokens in name.spellings {
+      any listing in listings { listing.key == name.key and listing.spellings.has(tokens) }
+    }
+}
 
 pub type Problem = nobody | no_name(line: Int) | listed_twice(line: Int, name: Text)
 
@@ -25,9 +61,24 @@ Problem is Shown {
 
 pub fn Name.is_shared(self) -> Bool { @owners.size > 1 }
 
+// A name is shared if two characters list it, and otherwise it belongs to the one who does.
+pub proof fn owners_are_as_listed(cast: Cast, name: Name, listing: Listing) {
+  require cast.names.has(name), cast.listings.has(listing), listing.key == name.key
+  claim name.is_shared()
+    == any other in cast.listings { other.key == name.key and other.who != listing.who }
+  claim name.is_shared() or name.owners == [listing.who]
+
+  prove name.owners.has(listing.who)
+  prove if name.is_shared() { name.owners[0] != name.owners[1] }
+}
+
 // Reads one character from each line, as in "Mira Vale: Mira, the Captain".
 pub fn parse(list: Str) -> Cast {
-  var characters = List<Text>(), seen = Set<Text>(), names = Map<Text, Name>()
+  claim if succeeds {
+    every listing in result.listings { listing.key == key_of(listing.text) }
+  }
+
+  var characters = List<Text>(), seen = Set<Text>(), listings = List<Listing>()
   for index, line in list.lines() {
     parts = line.replace(":", ",").split(',').map(part => tidy(part))
     character = parts[0]
@@ -36,16 +87,58 @@ pub fn parse(list: Str) -> Cast {
     if not seen.add(key_of(character)) { fail Problem.listed_twice(index + 1, character) }
 
     for text in parts.filter(part => not part.is_empty()) {
-      edit name = names.get_or_insert(key_of(text), Name { text, owners: [], spellings: [] })
-      _ = name.owners.push_unique(characters.size)
-      for spelling in spellings(text) { _ = name.spellings.push_unique(words.tokens(spelling)) }
+      listings.push(listing_of(characters.size, text))
     }
 
     characters.push(character)
   }
 
   if characters.is_empty() { fail Problem.nobody }
-  Cast { characters, names: names.values() }
+  names = names_of(listings)
+  Cast { characters, listings, names }
+}
+
+fn listing_of(who: Size, text: Str) -> Listing {
+  claim result.who == who and result.text == text and result.key == key_of(text)
+
+  Listing { who, text, key: key_of(text), spellings: spellings(text).map(it => words.tokens(it)) }
+}
+
+fn names_of(listings: [Listing]) -> List<Name> {
+  claim are_names_of(listings, result)
+
+  var names = Map<Text, Name>()
+  for done, listing in listings {
+    invariant every key, name in names { name.key == key and is_from(listings, name) }
+    invariant every earlier in listings[..done] {
+      names.get(earlier.key) is some(name) and includes(name, earlier)
+    }
+
+    edit name = names.get_or_insert(listing.key, Name {
+      text: listing.text,
+      key: listing.key,
+      owners: [],
+      spellings: [],
+    })
+
+    name.add(listing)
+  }
+
+  names.values()
+}
+
+fn Name.add(edit self, listing: Listing) {
+  claim @text == old @text and @key == old @key
+  claim @owners
+    == if (old @owners).has(listing.who) { old @owners } else { old @owners + [listing.who] }
+  claim every tokens in old @spellings { @spellings.has(tokens) }
+  claim every tokens in listing.spellings { @spellings.has(tokens) }
+  claim every tokens in @spellings {
+    (old @spellings).has(tokens) or listing.spellings.has(tokens)
+  }
+
+  @owners.push_unique(listing.who)
+  for tokens in listing.spellings { @spellings.push_unique(tokens) }
 }
 
 fn tidy(name: Str) -> Text { words.tokens(name).join("").trim() }
