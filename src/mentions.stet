@@ -12,28 +12,110 @@ pub data Tally {
 type Index = Map<Text, List<Spelling>>
 type Spelling { name: Int, tokens: List<Text>, length: Int }
 
+// The match covers whole tokens, which are a spelling of its name, and its length is theirs.
+spec fn is_match(names: [Name], tokens: [Text], found: Match) -> Bool {
+  0 <= found.name < names.size
+    and found.end <= tokens.size
+    and names[found.name].spellings.has(tokens[found.start..found.end])
+    and found.length == tokens[found.start..found.end].sum(token => token.char_count())
+}
+
+// The mentions are matches that don't overlap, and every other match has lost to one of them.
+spec fn are_mentions(names: [Name], tokens: [Text], mentions: [Match]) -> Bool {
+  (every mention in mentions { is_match(names, tokens, mention) })
+    and overlaps.are_apart(mentions)
+    and every candidate: Match {
+      if is_match(names, tokens, candidate) { overlaps.is_settled(candidate, mentions) }
+    }
+}
+
 pub fn tally(cast: Cast, chapters: [Text]) -> Tally {
-  index = index_of(cast.names)
-  found = chapters.map(text => find(index, text))
-  by_chapter = found.map(mentions => credit(mentions, cast.names, cast.characters.size))
-  var by_name = List<Size>.filled(cast.names.size, 0)
-  for mentions in found {
-    for mention in mentions { by_name[mention.name] += 1 }
+  spec mentions = chapters.map(text => find(cast.names, index_of(cast.names), words.tokens(text)))
+  claim every at, text in chapters { are_mentions(cast.names, words.tokens(text), mentions[at]) }
+
+  // A character gets each mention of a name that's theirs alone, in the chapter that has it.
+  claim result.by_character.size == cast.characters.size
+  claim every counts in result.by_character { counts.size == chapters.size }
+  claim every who, counts in result.by_character {
+    every at in 0..chapters.size {
+      counts[at] == mentions[at].count(mention => cast.names[mention.name].owners == [who])
+    }
   }
 
+  claim result.by_name.size == cast.names.size
+  claim every name, total in result.by_name { total == uses(mentions, name) }
+
+  index = index_of(cast.names)
+  found = chapters.map(text => find(cast.names, index, words.tokens(text)))
+  by_chapter = found.map(in_chapter => credit(in_chapter, cast.names, cast.characters.size))
   Tally {
     by_character: List.filled_by(
       cast.characters.size,
       who => by_chapter.map(counts => counts[who]),
     ),
-    by_name,
+    by_name: count_uses(found, cast.names.size),
+  }
+}
+
+spec fn uses(chapters: [List<Match>], name: Int) -> Int {
+  chapters.sum(mentions => mentions.count(mention => mention.name == name))
+}
+
+fn count_uses(chapters: [List<Match>], names: Size) -> List<Size> {
+  claim result.size == names
+  claim every name in 0..names { result[name] == uses(chapters, name) }
+
+  var totals = List<Size>.filled(names, 0)
+  for done, mentions in chapters {
+    invariant every name in 0..names { totals[name] == uses(chapters[..done], name) }
+
+    for at, mention in mentions {
+      invariant every name in 0..names {
+        totals[name] == uses(chapters[..done], name) + mentions[..at].count(it => it.name == name)
+      }
+
+      totals[mention.name] += 1
+    }
+  }
+
+  totals
+}
+
+spec fn is_spelling(names: [Name], spelling: Spelling) -> Bool {
+  0 <= spelling.name < names.size
+    and names[spelling.name].spellings.has(spelling.tokens)
+    and spelling.length == spelling.tokens.sum(token => token.char_count())
+}
+
+spec fn has_spelling(index: Index, name: Int, tokens: [Text]) -> Bool {
+  tokens.size > 0
+    and index.get(tokens[0]) is some(spellings)
+    and any spelling in spellings { spelling.name == name and spelling.tokens == tokens }
+}
+
+spec fn has_only_spellings(index: Index, names: [Name]) -> Bool {
+  every _, spellings in index {
+    every spelling in spellings { is_spelling(names, spelling) }
+  }
+}
+
+spec fn has_all_spellings(index: Index, names: [Name]) -> Bool {
+  every at, name in names {
+    every tokens in name.spellings { has_spelling(index, at, tokens) }
   }
 }
 
 fn index_of(names: [Name]) -> Index {
+  claim has_only_spellings(result, names) and has_all_spellings(result, names)
+
   var index = Index()
   for at, name in names {
-    for tokens in name.spellings {
+    invariant has_only_spellings(index, names) and has_all_spellings(index, names[..at])
+
+    for done, tokens in name.spellings {
+      invariant has_only_spellings(index, names) and has_all_spellings(index, names[..at])
+      invariant every earlier in name.spellings[..done] { has_spelling(index, at, earlier) }
+
       spelling = Spelling { name: at, tokens, length: tokens.sum(token => token.char_count()) }
       index.get_or_insert(tokens[0], []).push(spelling)
     }
@@ -44,12 +126,34 @@ fn index_of(names: [Name]) -> Index {
 
 // A shared nickname competes like any other, so a shared "Old Tom" isn't counted as someone's
 // "Tom".
-fn find(index: Index, text: Str) -> List<Match> {
-  tokens = words.tokens(text)
+fn find(names: [Name], index: Index, tokens: [Text]) -> List<Match> {
+  proved require has_only_spellings(index, names) and has_all_spellings(index, names)
+  claim are_mentions(names, tokens, result)
+
   var found = List<Match>()
   for start, token in tokens {
+    invariant every candidate in found { is_match(names, tokens, candidate) }
+    invariant every candidate: Match {
+      if is_match(names, tokens, candidate) and candidate.start < start { found.has(candidate) }
+    }
+
     spellings = index.get(token) else continue
-    for spelling in spellings {
+    for done, spelling in spellings {
+      invariant every candidate in found { is_match(names, tokens, candidate) }
+      invariant every candidate: Match {
+        if is_match(names, tokens, candidate) and candidate.start < start { found.has(candidate) }
+      }
+
+      invariant every candidate: Match {
+        if is_match(names, tokens, candidate)
+            and candidate.start == start
+            and (any tried in spellings[..done] {
+              tried.name == candidate.name and tried.tokens == tokens[start..candidate.end]
+            }) {
+          found.has(candidate)
+        }
+      }
+
       end = start + spelling.tokens.size
       if end <= tokens.size and tokens[start..end] == spelling.tokens {
         found.push(Match { name: spelling.name, start, end, length: spelling.length })

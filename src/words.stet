@@ -9,6 +9,9 @@ pub fn tokens(text: Str) -> List<Text> {
   claim are_cuts(plain, places) and result.size == places.size - 1
   claim every i in 0..result.size { result[i] == token_text(plain[places[i]..places[i + 1]]) }
 
+  // No token begins or ends inside a word.
+  claim every place in places { not is_inside_word(plain, place) }
+
   chars = plain_chars(text)
   ends = cuts(chars)
   List.filled_by(ends.size - 1, i => token_text(chars[ends[i]..ends[i + 1]]))
@@ -16,8 +19,6 @@ pub fn tokens(text: Str) -> List<Text> {
 
 fn cuts(chars: [Char]) -> List<Int> {
   claim are_cuts(chars, result)
-
-  // No word is ever cut in two.
   claim every cut in result { not is_inside_word(chars, cut) }
 
   var found: List<Int> = [0], start = 0
