@@ -13,20 +13,27 @@ spec fn is_long_absence(counts: [Size], start: Int, end: Int, long: Int) -> Bool
     and if start == 0 { end == counts.size } else { counts[start - 1] > 0 and end - start >= long }
 }
 
-// `counts` has a character's mentions in each chapter, and an absence of `long` chapters is long.
-pub fn find(counts: [Size], long: Int) -> List<Absence> {
-  claim every absence in result { is_long_absence(counts, absence.start, absence.end, long) }
-  claim every start in 0..counts.size {
-    every end in 0..=counts.size {
-      if is_long_absence(counts, start, end, long) {
-        any absence in result { absence.start == start and absence.end == end }
+// Whether `found` has all of the long absences, in order, and no others.
+pub spec fn are_long_absences(counts: [Size], long: Int, found: [Absence]) -> Bool {
+  (every absence in found { is_long_absence(counts, absence.start, absence.end, long) })
+    and (every at in 1..found.size { found[at - 1].end < found[at].start })
+    and every start in 0..counts.size {
+      every end in 0..=counts.size {
+        if is_long_absence(counts, start, end, long) {
+          any absence in found { absence.start == start and absence.end == end }
+        }
       }
     }
-  }
+}
+
+// `counts` has a character's mentions in each chapter, and an absence of `long` chapters is long.
+pub fn find(counts: [Size], long: Int) -> List<Absence> {
+  claim are_long_absences(counts, long, result)
 
   var found = List<Absence>(), since = 0
   for chapter, count in counts {
     invariant 0 <= since <= chapter and (since == 0 or counts[since - 1] > 0)
+    invariant every absence in found { absence.end < since }
     invariant every quiet in since..chapter { counts[quiet] == 0 }
 
     if count == 0 { continue }
