@@ -7,10 +7,13 @@ pub fn tokens(text: Str) -> List<Text> {
   spec plain = plain_chars(text)
   spec places = cuts(plain)
   claim are_cuts(plain, places) and result.size == places.size - 1
-  claim every i in 0..result.size { result[i] == token_text(plain[places[i]..places[i + 1]]) }
 
-  // No token begins or ends inside a word.
-  claim every place in places { not is_inside_word(plain, place) }
+  // Each token is the text between two cuts, and neither of them is inside a word.
+  claim every i in 0..result.size {
+    result[i] == token_text(plain[places[i]..places[i + 1]])
+      and not is_inside_word(plain, places[i])
+      and not is_inside_word(plain, places[i + 1])
+  }
 
   chars = plain_chars(text)
   ends = cuts(chars)
