@@ -50,6 +50,20 @@ fn main() -> u8 {
 }
 
 fn run(options: Options) {
+  // What was read is what's counted, and all of the outputs show that one survey.
+  claim before survey.of(listed, counted, long) {
+    cast.parse returned listed
+      and (read_folder returned counted or read_story_file returned counted)
+      and long == options.absence
+  }
+
+  claim before report.counts_csv(shown) { survey.of returned shown }
+  claim before picture.svg(shown, _, blend) { survey.of returned shown and blend == options.smooth }
+  claim before report.text(shown) { survey.of returned shown }
+  claim if succeeds {
+    any report.text returned told { io.print_error(told) called }
+  }
+
   names = options.names.path()
   story = options.story.path()
   out = options.out?.path()

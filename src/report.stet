@@ -4,7 +4,13 @@ import unicode
 import ./chapters
 import ./survey { Survey }
 
-pub fn text(found: Survey) -> Text {
+pub fn text(found: Survey) -> Text { lines_of(found).join("\n") }
+
+fn lines_of(found: Survey) -> List<Text> {
+  // Each shared nickname has a line, below the summary and the table.
+  claim result.size >= 2 + found.shared.size
+  claim every at, name in found.shared { result[2 + at] == name.describe() }
+
   var rows: List<List<Text>> = [["Character", "Mentions", "Chapters", "Long absences"]]
   for character in found.characters {
     rows.push([
@@ -16,13 +22,10 @@ pub fn text(found: Survey) -> Text {
   }
 
   table = unicode.format_table(rows, [:left, :right, :right, :left])
-  var lines: List<Text> = [found.summary(), table.trim_end()]
-  for name in found.shared { lines.push(name.describe()) }
-  for (before, after) in chapters.jumps(found.labels) {
-    lines.push("Check the headings: chapter {after} follows chapter {before}.")
-  }
-
-  lines.join("\n")
+  heading: List<Text> = [found.summary(), table.trim_end()]
+  warnings = chapters.jumps(found.labels)
+    .map(((before, after)) => "Check the headings: chapter {after} follows chapter {before}.")
+  heading + found.shared.map(name => name.describe()) + warnings
 }
 
 // Has a row for each chapter, and a column for each character.
