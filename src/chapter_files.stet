@@ -8,6 +8,8 @@ pub fn is_chapter(name: Str) -> Bool {
 
 // Sorts file names as a person would, with ch2 before ch10, a prologue first and an epilogue last.
 pub fn in_order(names: [Text]) -> List<Text> {
+  claim is_permutation(result, names) and result.is_sorted_by(name => part(name))
+
   names.sorted_by(name => (part(name), sort_key(name)))
 }
 
@@ -38,13 +40,41 @@ pub fn read(files: [(Text, Text)], marker: Text?) -> List<Chapter> {
   require files.is_sorted_by(((name, _)) => part(name))
 
   // No chapter is lost or repeated, or parted from its label.
-  claim is_permutation(result, labeled(files, marker))
+  spec named = labeled(files, marker)
+  claim is_permutation(result, named)
+
+  // Prologues and epilogues stay at the ends, and the rest go by their numbers or stay as they
+  // were.
+  spec first = files.count(((name, _)) => part(name) == 0)
+  spec last = files.size - files.count(((name, _)) => part(name) == 2)
+  claim every at, (name, _) in files {
+    (part(name) == 1) == (first <= at < last) and (part(name) == 1 or result[at] == named[at])
+  }
+
+  claim if have_own_numbers(named[first..last]) {
+    numbers_rise(result[first..last])
+  } else {
+    result == named
+  }
 
   var story = labeled(files, marker)
   start = files.count(((name, _)) => part(name) == 0)
   end = files.size - files.count(((name, _)) => part(name) == 2)
+  proof parts_are_in_runs(files)
   sort_by_number(edit story[start..end])
   story
+}
+
+proof fn parts_are_in_runs(files: [(Text, Text)]) {
+  require every at in 1..files.size { part(files[at - 1].0) <= part(files[at].0) }
+
+  spec prologues = files.count(((name, _)) => part(name) == 0)
+  spec epilogues = files.count(((name, _)) => part(name) == 2)
+  claim every at, (name, _) in files {
+    (part(name) == 0) == (at < prologues) and (part(name) == 2) == (at >= files.size - epilogues)
+  }
+
+  if files.size > 0 { parts_are_in_runs(files[..files.size - 1]) }
 }
 
 spec fn have_own_numbers(story: [Chapter]) -> Bool {
@@ -73,6 +103,9 @@ fn sort_by_number(edit story: [Chapter]) {
 // A chapter is called what its first line calls it, if that's a heading. Otherwise it has the
 // number in its file's name, or else that name.
 fn labeled(files: [(Text, Text)], marker: Text?) -> List<Chapter> {
+  claim result.size == files.size
+  claim every at, (_, text) in files { result[at].text == chapters.whole(text, marker, "").text }
+
   in_names = files.filter_map(((name, _)) => only_number(name))
   are_distinct = Set.of(in_names).size == in_names.size
   files.map(((name, text)) => {
