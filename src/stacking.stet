@@ -1,11 +1,42 @@
 // Stacks bands on the baseline that makes them wobble least.
 //
 // Wobble is Byron and Wattenberg's "weighted wiggle": the squared slope of each band's middle,
-// times the band's thickness, added up over every band and step.
+// times the band's thickness, added up over every band and step. Here it's eight times that, which
+// keeps it a whole number.
+
+// Each band has a thickness at each point, and none is negative.
+pub spec fn are_bands(bands: [List<Int>], points: Int) -> Bool {
+  every band in bands {
+    band.size == points and every value in band { value >= 0 }
+  }
+}
+
+// The wobble in the step up to `point`, if the baseline goes up by `rise` in that step.
+pub spec fn step_wobble(bands: [List<Int>], point: Int, rise: Int) -> Int {
+  top = bands.last() else return 0
+  below = bands[..bands.size - 1]
+  slope = 2 * (rise + below.sum(band => growth(band, point))) + growth(top, point)
+  step_wobble(below, point, rise) + weight(top, point) * slope * slope
+}
+
+spec fn growth(band: [Int], point: Int) -> Int {
+  (band.get(point) else 0) - (band.get(point - 1) else 0)
+}
+
+spec fn weight(band: [Int], point: Int) -> Int {
+  (band.get(point) else 0) + (band.get(point - 1) else 0)
+}
+
+pub spec fn is_calmest_rise(bands: [List<Int>], point: Int, rise: Int) -> Bool {
+  every other: Int {
+    step_wobble(bands, point, rise) <= step_wobble(bands, point, other)
+  }
+}
 
 // Returns the edges of the bands, from the bottom up. Band i lies between edges i and i + 1.
 pub fn edges(bands: [List<Int>], points: Size) -> List<List<Int>> {
   require every band in bands { band.size == points }
+  proved require are_bands(bands, points)
   claim result.size == bands.size + 1
   claim every edge in result { edge.size == points }
 
@@ -14,6 +45,11 @@ pub fn edges(bands: [List<Int>], points: Size) -> List<List<Int>> {
     every point in 0..points {
       result[at + 1][point] - result[at][point] == bands[at][point]
     }
+  }
+
+  // No other baseline wobbles less, in any step.
+  claim every point in 1..points {
+    is_calmest_rise(bands, point, result[0][point] - result[0][point - 1])
   }
 
   var stacked: List<List<Int>> = [baseline(bands, points)]
@@ -26,28 +62,66 @@ pub fn edges(bands: [List<Int>], points: Size) -> List<List<Int>> {
 }
 
 fn baseline(bands: [List<Int>], points: Size) -> List<Int> {
+  proved require are_bands(bands, points)
   claim result.size == points
+  claim every point in 1..points {
+    is_calmest_rise(bands, point, result[point] - result[point - 1])
+  }
 
-  var line = List.filled(points, 0), level = 0.0
+  var line = List.filled(points, 0)
   for point in 1..points {
-    level -= mean_slope(bands, point)
-    line[point] = level.round().to_int() else panic("the baseline moves no more than the bands do")
+    invariant every earlier in 1..point {
+      is_calmest_rise(bands, earlier, line[earlier] - line[earlier - 1])
+    }
+
+    line[point] = line[point - 1] + calmest_step(bands, point).rise
   }
 
   line
 }
 
-// How far the bands' middles would rise on a flat baseline, in the step up to `point`. Lowering the
-// baseline by this weighted mean leaves the least wobble.
-fn mean_slope(bands: [List<Int>], point: Int) -> F64 {
-  var rise_below = 0.0, moment = 0.0, total_weight = 0.0
-  for band in bands {
-    growth = F64(band[point] - band[point - 1])
-    weight = F64(band[point] + band[point - 1])
-    moment += weight * (rise_below + growth / 2.0)
-    total_weight += weight
-    rise_below += growth
+// How far the baseline goes up in one step, and the wobble that's left.
+type Step { rise: Int, wobble: i128 }
+
+// The wobble is a parabola in the rise. It's lowest where the baseline falls by the weighted mean
+// of the slopes that the bands would have on a flat one.
+fn calmest_step(bands: [List<Int>], point: Int) -> Step {
+  proved require point >= 1 and every band in bands {
+    point < band.size and band[point - 1] >= 0 and band[point] >= 0
   }
 
-  if total_weight == 0.0 { 0.0 } else { moment / total_weight }
+  claim is_calmest_rise(bands, point, result.rise)
+  claim result.wobble == step_wobble(bands, point, result.rise)
+
+  var rise_below = 0, weights: i128 = 0, moment: i128 = 0, if_flat: i128 = 0
+  for done, band in bands {
+    invariant rise_below == bands[..done].sum(below => growth(below, point))
+    invariant weights >= 0 and (weights > 0 or moment == 0)
+    invariant every rise: Int {
+      step_wobble(bands[..done], point, rise)
+        == if_flat + 4 * rise * moment + 4 * rise * rise * weights
+    }
+
+    slope = i128(2 * rise_below + band[point] - band[point - 1])
+    thickness = i128(band[point] + band[point - 1])
+    weights += thickness
+    moment += thickness * slope
+    if_flat += thickness * slope * slope
+    rise_below += band[point] - band[point - 1]
+  }
+
+  if weights == 0 { return Step { rise: 0, wobble: if_flat } }
+
+  // Halves round up and down by turns, or the stream would drift.
+  rise = (weights - moment - point % 2).floor_div(2 * weights)
+  prove every other: Int { 0 <= (other - rise) * (moment + (other + rise) * weights) } by {
+    nearest_is_lowest(weights, moment, rise, other)
+  }
+
+  Step { rise: Int(rise), wobble: if_flat + 4 * rise * (moment + rise * weights) }
+}
+
+proof fn nearest_is_lowest(weights: Int, moment: Int, rise: Int, other: Int) {
+  require weights > 0, -weights <= moment + 2 * rise * weights <= weights
+  claim 0 <= (other - rise) * (moment + (other + rise) * weights)
 }

@@ -21,6 +21,8 @@ pub data Stream {
 pub data Band { who: Int, top: List<F64>, bottom: List<F64> }
 
 pub fn lay_out(found: Survey, blend: Size) -> Stream {
+  require every character in found.characters { character.counts.size == found.labels.size }
+
   chapters = found.labels.size
   steps = max(usual_points.ceil_div(chapters), 2)
   points = chapters * steps + 1
