@@ -1,11 +1,14 @@
 // Searches for an order of the bands that wobbles little. Wobble is defined in stacking.stet.
 //
 // It starts with the largest bands in the middle. Then it slides each band in turn up and down the
-// stack, and leaves it where the whole is calmest, until a round moves nothing.
+// stack, and leaves it where the whole is calmest, until a round moves nothing. That search is in
+// floats and isn't proved, so its answer is then measured exactly, and improved if it falls short.
+import ./stacking { are_bands }
 
 // These keep the search quick for a cast of thousands. They only limit how calm the result is.
 const max_rounds = 12
 const max_slide = 40
+const small_cast = 40
 
 // A stack of bands, with what's needed to price a swap of two neighbors without restacking.
 type Stack {
@@ -18,11 +21,90 @@ type Stack {
 // `slopes` are those of the band's middle, if the baseline were flat.
 type Band { weights: List<F64>, growths: List<F64>, slopes: List<F64> }
 
+// The wobble of the bands in this order, on their best baseline.
+spec fn wobble_of(bands: [List<Int>], order: [Int], points: Int) -> Int {
+  stacking.calmest_wobble(order.map(at => bands.get(at) else []), points)
+}
+
+spec fn swapped(order: [Int], at: Int) -> [Int] {
+  if 0 < at < order.size {
+    order.with_item_at(at - 1, order[at]).with_item_at(at, order[at - 1])
+  } else {
+    order
+  }
+}
+
+// No swap of two neighbors would make the stack calmer.
+spec fn is_settled(bands: [List<Int>], order: [Int], points: Int) -> Bool {
+  every at in 1..order.size {
+    wobble_of(bands, order, points) <= wobble_of(bands, swapped(order, at), points)
+  }
+}
+
 // Returns positions in `bands`, from the bottom of the stack up. Pass the largest band first.
 pub fn calm_order(bands: [List<Int>], points: Size) -> List<Int> {
   require points > 0
+  proved require are_bands(bands, points)
 
   // No band is dropped, or drawn twice.
+  claim is_permutation(result, range_list(0, bands.size))
+
+  claim wobble_of(bands, result, points) <= wobble_of(bands, inside_out(bands.size), points)
+  claim if bands.size <= small_cast { is_settled(bands, result, points) }
+
+  start = inside_out(bands.size)
+  found = search(bands, points)
+  calmer = if measure(bands, found, points) <= measure(bands, start, points) {
+    found
+  } else {
+    start
+  }
+
+  if bands.size <= small_cast { swap_until_settled(bands, calmer, points) } else { calmer }
+}
+
+fn measure(bands: [List<Int>], order: [Int], points: Size) -> i128 {
+  proved require are_bands(bands, points)
+  claim result == wobble_of(bands, order, points)
+
+  stacked = order.map(at => bands[at])
+  prove stacked == order.map(at => bands.get(at) else [])
+  stacking.least_wobble(stacked, points)
+}
+
+fn swap_until_settled(bands: [List<Int>], start: [Int], points: Size) -> List<Int> {
+  proved require are_bands(bands, points)
+  claim is_permutation(result, start) and is_settled(bands, result, points)
+  claim wobble_of(bands, result, points) <= wobble_of(bands, start, points)
+
+  var order = copy start, least = measure(bands, start, points)
+  loop {
+    invariant is_permutation(order, start) and least == wobble_of(bands, order, points)
+    invariant least <= wobble_of(bands, start, points)
+
+    before = least
+    for at in 1..order.size {
+      invariant is_permutation(order, start) and least == wobble_of(bands, order, points)
+      invariant least <= before
+      invariant least < before
+        or every tried in 1..at { least <= wobble_of(bands, swapped(order, tried), points) }
+
+      var other = copy order
+      other.swap(at - 1, at)
+      prove other == swapped(order, at)
+      wobble = measure(bands, other, points)
+      if wobble < least {
+        order = other
+        least = wobble
+      }
+    }
+
+    if least == before { return order }
+  }
+}
+
+fn search(bands: [List<Int>], points: Size) -> List<Int> {
+  require points > 0
   claim is_permutation(result, range_list(0, bands.size))
 
   var stack = Stack.new(bands, inside_out(bands.size), points - 1)

@@ -1,3 +1,4 @@
+import random
 import ./stacking
 import ./wobble
 
@@ -27,7 +28,9 @@ test "no bands, and one" {
 
 test "in a small cast, no band could be moved to a calmer place" (shapes: [[u8; 5]; 6]) {
   bands = bands_of(shapes)
-  order = calm_order(bands, 5)
+
+  // The exact steps after the search would hide many slips in it, so it's tried alone too.
+  order = if each(true, false) { calm_order(bands, 5) } else { search(bands, 5) }
   least = wobble_in(order, bands)
   expect least <= wobble_in(inside_out(6), bands) * 1.000001
   for from in 0..6 {
@@ -38,4 +41,20 @@ test "in a small cast, no band could be moved to a calmer place" (shapes: [[u8; 
       expect least <= wobble_in(moved, bands) * 1.000001
     }
   }
+}
+
+test "swapping neighbors is enough to move a jumpy band out of the middle" {
+  bands = bands_of([[0, 90, 0, 90, 0], [20; 5], [20; 5], [20; 5], [20; 5]])
+  order = swap_until_settled(bands, [1, 2, 3, 0, 4], 5)
+  expect order == [1, 2, 3, 4, 0]
+}
+
+test "the search also calms a cast that's too large to be settled" {
+  var rng = random.new(1), shapes = List<[u8; 5]>.filled(3 * small_cast, [0; 5])
+  for edit shape in shapes {
+    for edit value in shape { value = u8(rng.below(256)) }
+  }
+
+  bands = bands_of(shapes)
+  expect wobble_in(calm_order(bands, 5), bands) < wobble_in(inside_out(bands.size), bands) / 4.0
 }

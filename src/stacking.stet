@@ -33,6 +33,23 @@ pub spec fn is_calmest_rise(bands: [List<Int>], point: Int, rise: Int) -> Bool {
   }
 }
 
+// The lowest point of the parabola through three rises. `least_wobble` proves that it's the
+// calmest.
+spec fn calmest_rise(bands: [List<Int>], point: Int) -> Int {
+  up = step_wobble(bands, point, 1)
+  down = step_wobble(bands, point, -1)
+  weights = (up + down - 2 * step_wobble(bands, point, 0)) / 8
+  if weights <= 0 {
+    0
+  } else {
+    (weights - (up - down) / 8 - point % 2).floor_div(2 * weights)
+  }
+}
+
+pub spec fn calmest_wobble(bands: [List<Int>], points: Int) -> Int {
+  range_list(1, points).sum(point => step_wobble(bands, point, calmest_rise(bands, point)))
+}
+
 // Returns the edges of the bands, from the bottom up. Band i lies between edges i and i + 1.
 pub fn edges(bands: [List<Int>], points: Size) -> List<List<Int>> {
   require every band in bands { band.size == points }
@@ -59,6 +76,25 @@ pub fn edges(bands: [List<Int>], points: Size) -> List<List<Int>> {
   }
 
   stacked
+}
+
+// The wobble of the stack on its best baseline.
+pub fn least_wobble(bands: [List<Int>], points: Size) -> i128 {
+  proved require are_bands(bands, points)
+  claim result == calmest_wobble(bands, points)
+    and every point in 1..points { is_calmest_rise(bands, point, calmest_rise(bands, point)) }
+
+  var total: i128 = 0
+  for point in 1..points {
+    invariant total == calmest_wobble(bands, point)
+    invariant every earlier in 1..point {
+      is_calmest_rise(bands, earlier, calmest_rise(bands, earlier))
+    }
+
+    total += calmest_step(bands, point).wobble
+  }
+
+  total
 }
 
 fn baseline(bands: [List<Int>], points: Size) -> List<Int> {
@@ -90,7 +126,7 @@ fn calmest_step(bands: [List<Int>], point: Int) -> Step {
     point < band.size and band[point - 1] >= 0 and band[point] >= 0
   }
 
-  claim is_calmest_rise(bands, point, result.rise)
+  claim result.rise == calmest_rise(bands, point) and is_calmest_rise(bands, point, result.rise)
   claim result.wobble == step_wobble(bands, point, result.rise)
 
   var rise_below = 0, weights: i128 = 0, moment: i128 = 0, if_flat: i128 = 0
@@ -110,6 +146,9 @@ fn calmest_step(bands: [List<Int>], point: Int) -> Step {
     rise_below += band[point] - band[point - 1]
   }
 
+  prove step_wobble(bands, point, 0) == if_flat
+  prove step_wobble(bands, point, 1) == if_flat + 4 * moment + 4 * weights
+  prove step_wobble(bands, point, -1) == if_flat - 4 * moment + 4 * weights
   if weights == 0 { return Step { rise: 0, wobble: if_flat } }
 
   // Halves round up and down by turns, or the stream would drift.
