@@ -63,5 +63,7 @@ The picture
 - Bands show mentions, not mentions per word, so a long chapter swells the stream.
 - Smoothing lowers a short visit and fades a band towards an absence, so area isn't an exact count.
   The bars under the stream are unsmoothed, and each row has its own scale.
+- A band that would be thinner than a hundredth of a pixel is drawn that thick, and the bands above it
+  make way.
 - A name that would be under 9 pixels goes outside the stream, with a line to its band. If there's no
   room there either, the color of its row identifies it.

@@ -15,6 +15,59 @@ test "each mentioned character has a band with their name in it" {
   expect drawn.contains("<title>Name 2</title>")
 }
 
+// The thickness at each point of a character's band, as the SVG has it, or none outside its
+// outline.
+fn drawn_thickness(drawn: Str, name: Str, flow: Stream) -> List<F64?> {
+  var found = List<F64?>.filled(flow.chapters * flow.steps + 1, none)
+  path = drawn.lines().first_where(line => line.ends_with("<title>{name}</title></path>"))
+    else return found
+  for piece in (path.cut_text(" d=\"").1 else "").cut('"').0.split('Z') {
+    corners = piece.trim_prefix("M")
+      .words()
+      .map(corner => corner.split(',').filter_map(it => it.to_float()))
+    for at in 0..corners.size / 2 {
+      top = corners[at]
+      bottom = corners[corners.size - 1 - at]
+      point = (top[0] / flow.point_x(1)).round().to_int() else panic("x is a number")
+      if top[0] != bottom[0] or found[point] is not none { panic("an outline is one strip") }
+      found[point] = bottom[1] - top[1]
+    }
+  }
+
+  found
+}
+
+// Each band is drawn with some thickness all through the chapters that mention its character, and
+// none in the others.
+fn shows_just_the_mentions(found: Survey, blend: Size) -> Bool {
+  drawn = svg(found, "Title", blend)
+  flow = stream.lay_out(found, blend)
+  for character in found.characters {
+    thickness = drawn_thickness(drawn, character.name, flow)
+    for chapter, count in character.counts {
+      edge_to_edge = thickness[chapter * flow.steps..(chapter + 1) * flow.steps + 1]
+      inside = edge_to_edge[1..flow.steps]
+      is_right = if count > 0 {
+        edge_to_edge.all(it => (it else -1.0) >= 0.0) and not inside.has(0.0)
+      } else {
+        edge_to_edge.all(it => (it else 0.0) == 0.0) and inside.all(it => it is none)
+      }
+
+      if not is_right { return false }
+    }
+  }
+
+  true
+}
+
+test "one mention among a million isn't rounded away" {
+  expect shows_just_the_mentions(samples.survey_of([[1_000_000, 1, 1], [0, 1, 0]]), 2)
+}
+
+test "the outlines show just the chapters with mentions" (rows: samples.Rows, blend: u8) {
+  expect shows_just_the_mentions(samples.generated(rows), blend)
+}
+
 test "markup in a title is only text" {
   expect svg(samples.survey_of([[0]]), "<b>&", 1).contains("<title>&lt;b&gt;&amp;</title>")
 }

@@ -1,10 +1,10 @@
 // Lays the bands out in pixels. The origin is the stream's top left corner, and y runs down.
 import ./ordering
+import ./scaling { height }
 import ./smoothing
 import ./stacking
 import ./survey { Survey }
 
-const height = 520.0
 const usual_width = 1200.0
 const narrowest_chapter = 2.0
 const usual_points = 900  // Enough that straight lines between them look like curves.
@@ -31,7 +31,7 @@ pub fn lay_out(found: Survey, blend: Size) -> Stream {
     .filter(who => found.characters[who].total() > 0)
   shapes = mentioned.map(who => smoothing.thickness(found.characters[who].counts, steps, blend))
   order = ordering.calm_order(shapes, points)
-  edges = to_pixels(stacking.edges(order.map(at => shapes[at]), points))
+  edges = scaling.to_pixels(stacking.edges(order.map(at => shapes[at]), points), points)
   Stream {
     width: max(usual_width, F64(chapters) * narrowest_chapter),
     height,
@@ -41,14 +41,6 @@ pub fn lay_out(found: Survey, blend: Size) -> Stream {
       Band { who: mentioned[order[at]], top: edges[at + 1], bottom: edges[at] }
     }),
   }
-}
-
-// Scales the edges to fill the stream's height.
-fn to_pixels(edges: [List<Int>]) -> List<List<F64>> {
-  lowest = edges[0].min() else panic("an edge has points")
-  highest = edges[edges.size - 1].max() else panic("an edge has points")
-  if highest == lowest { return edges.map(edge => edge.map(_ => height / 2.0)) }
-  edges.map(edge => edge.map(level => height * F64(highest - level) / F64(highest - lowest)))
 }
 
 pub fn Stream.point_x(self, point: Int) -> F64 { @width * F64(point) / F64(@chapters * @steps) }
