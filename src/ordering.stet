@@ -8,7 +8,7 @@ import ./stacking { are_bands }
 // These keep the search quick for a cast of thousands. They only limit how calm the result is.
 const max_rounds = 12
 const max_slide = 40
-const small_cast = 40
+pub const small_cast = 40
 
 // A stack of bands, with what's needed to price a swap of two neighbors without restacking.
 type Stack {
@@ -21,23 +21,25 @@ type Stack {
 // `slopes` are those of the band's middle, if the baseline were flat.
 type Band { weights: List<F64>, growths: List<F64>, slopes: List<F64> }
 
-// The wobble of the bands in this order, on their best baseline.
-spec fn wobble_of(bands: [List<Int>], order: [Int], points: Int) -> Int {
-  stacking.calmest_wobble(order.map(at => bands.get(at) else []), points)
+pub spec fn arranged(bands: [List<Int>], order: [Int]) -> [List<Int>] {
+  order.map(at => bands.get(at) else [])
 }
 
-spec fn swapped(order: [Int], at: Int) -> [Int] {
-  if 0 < at < order.size {
-    order.with_item_at(at - 1, order[at]).with_item_at(at, order[at - 1])
-  } else {
-    order
-  }
+// The wobble of the bands in this order, on their best baseline.
+spec fn wobble_of(bands: [List<Int>], order: [Int], points: Int) -> Int {
+  stacking.calmest_wobble(arranged(bands, order), points)
+}
+
+spec fn swapped<T: Exact>(items: [T], at: Int) -> [T] {
+  if not 0 < at < items.size { return items }
+  items.with_item_at(at - 1, items[at]).with_item_at(at, items[at - 1])
 }
 
 // No swap of two neighbors would make the stack calmer.
-spec fn is_settled(bands: [List<Int>], order: [Int], points: Int) -> Bool {
-  every at in 1..order.size {
-    wobble_of(bands, order, points) <= wobble_of(bands, swapped(order, at), points)
+pub spec fn is_settled(stacked: [List<Int>], points: Int) -> Bool {
+  every at in 1..stacked.size {
+    stacking.calmest_wobble(stacked, points)
+      <= stacking.calmest_wobble(swapped(stacked, at), points)
   }
 }
 
@@ -50,7 +52,7 @@ pub fn calm_order(bands: [List<Int>], points: Size) -> List<Int> {
   claim is_permutation(result, range_list(0, bands.size))
 
   claim wobble_of(bands, result, points) <= wobble_of(bands, inside_out(bands.size), points)
-  claim if bands.size <= small_cast { is_settled(bands, result, points) }
+  claim if bands.size <= small_cast { is_settled(arranged(bands, result), points) }
 
   start = inside_out(bands.size)
   found = search(bands, points)
@@ -68,13 +70,13 @@ fn measure(bands: [List<Int>], order: [Int], points: Size) -> i128 {
   claim result == wobble_of(bands, order, points)
 
   stacked = order.map(at => bands[at])
-  prove stacked == order.map(at => bands.get(at) else [])
+  prove stacked == arranged(bands, order)
   stacking.least_wobble(stacked, points)
 }
 
 fn swap_until_settled(bands: [List<Int>], start: [Int], points: Size) -> List<Int> {
   proved require are_bands(bands, points)
-  claim is_permutation(result, start) and is_settled(bands, result, points)
+  claim is_permutation(result, start) and is_settled(arranged(bands, result), points)
   claim wobble_of(bands, result, points) <= wobble_of(bands, start, points)
 
   var order = copy start, least = measure(bands, start, points)
@@ -86,12 +88,13 @@ fn swap_until_settled(bands: [List<Int>], start: [Int], points: Size) -> List<In
     for at in 1..order.size {
       invariant is_permutation(order, start) and least == wobble_of(bands, order, points)
       invariant least <= before
-      invariant least < before
-        or every tried in 1..at { least <= wobble_of(bands, swapped(order, tried), points) }
+      invariant least < before or every tried in 1..at {
+        least <= stacking.calmest_wobble(swapped(arranged(bands, order), tried), points)
+      }
 
       var other = copy order
       other.swap(at - 1, at)
-      prove other == swapped(order, at)
+      prove arranged(bands, other) == swapped(arranged(bands, order), at)
       wobble = measure(bands, other, points)
       if wobble < least {
         order = other

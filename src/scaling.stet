@@ -16,7 +16,7 @@ pub spec fn is_stack(edges: [List<Int>], points: Int) -> Bool {
 
 // Returns the y of each edge at each point. They fill the stream's height, and y runs down.
 pub fn to_pixels(edges: [List<Int>], points: Size) -> List<List<F64>> {
-  proved require is_stack(edges, points)
+  proved require points > 0 and is_stack(edges, points)
   claim result.size == edges.size and every edge in result { edge.size == points }
 
   // A band has thickness just where it had some before.

@@ -49,13 +49,13 @@ pub fn thickness(counts: [Size], steps: Steps, blend: Size) -> List<Int> {
   band
 }
 
-spec fn is_empty(band: [Int], first: Int, last: Int) -> Bool {
+pub spec fn is_empty(band: [Int], first: Int, last: Int) -> Bool {
   every point in 0..band.size {
     if first <= point <= last { band[point] == 0 }
   }
 }
 
-spec fn is_filled(band: [Int], first: Int, last: Int) -> Bool {
+pub spec fn is_filled(band: [Int], first: Int, last: Int) -> Bool {
   every point in 0..band.size {
     if first < point < last { band[point] > 0 }
   }

@@ -3,7 +3,7 @@ import ./ordering
 import ./scaling { height }
 import ./smoothing
 import ./stacking
-import ./survey { Survey }
+import ./survey { Character, Survey }
 
 const usual_width = 1200.0
 const narrowest_chapter = 2.0
@@ -22,25 +22,111 @@ pub data Band { who: Int, top: List<F64>, bottom: List<F64> }
 
 pub fn lay_out(found: Survey, blend: Size) -> Stream {
   require every character in found.characters { character.counts.size == found.labels.size }
+  claim result.chapters == found.labels.size and result.steps >= 2
+  claim are_the_mentioned(found.characters, result.bands.map(band => band.who))
+
+  spec points = result.chapters * result.steps + 1
+  claim every band in result.bands {
+    band.top.size == points
+      and band.bottom.size == points
+      and every point in 0..points { band.top[point] <= band.bottom[point] }
+  }
+
+  // A band is shut from edge to edge of a chapter with no mentions, and open inside any other.
+  claim every band in result.bands {
+    every chapter, count in found.characters[band.who].counts {
+      shows(band, chapter * result.steps, (chapter + 1) * result.steps, count)
+    }
+  }
+
+  // The bands are their own characters' smoothed counts, stacked, scaled and in a calm order.
+  spec smoothed = result.bands.map(
+    band => smoothing.thickness(found.characters[band.who].counts, result.steps, blend)
+  )
+  spec scaled = scaling.to_pixels(stacking.edges(smoothed, points), points)
+  claim every at, band in result.bands {
+    identical(band.bottom, scaled[at]) and identical(band.top, scaled[at + 1])
+  }
+
+  claim if smoothed.size <= ordering.small_cast { ordering.is_settled(smoothed, points) }
 
   chapters = found.labels.size
   steps = max(usual_points.ceil_div(chapters), 2)
-  points = chapters * steps + 1
-  mentioned = List
-    .filled_by(found.characters.size, who => who)
-    .filter(who => found.characters[who].total() > 0)
-  shapes = mentioned.map(who => smoothing.thickness(found.characters[who].counts, steps, blend))
-  order = ordering.calm_order(shapes, points)
-  edges = scaling.to_pixels(stacking.edges(order.map(at => shapes[at]), points), points)
+  (order, shapes) = calm_stack(found.characters, chapters, steps, blend)
   Stream {
     width: max(usual_width, F64(chapters) * narrowest_chapter),
     height,
     chapters,
     steps,
-    bands: List.filled_by(order.size, at => {
-      Band { who: mentioned[order[at]], top: edges[at + 1], bottom: edges[at] }
-    }),
+    bands: bands_of(order, shapes, chapters * steps + 1),
   }
+}
+
+// Every character who's mentioned is in `order` once, and nobody else is in it.
+spec fn are_the_mentioned(characters: [Character], order: [Int]) -> Bool {
+  (every who in order { 0 <= who < characters.size }) and every who, character in characters {
+    order.count_of(who) == if any count in character.counts { count > 0 } { 1 } else { 0 }
+  }
+}
+
+spec fn shows(band: Band, first: Int, last: Int, count: Int) -> Bool {
+  band.top.size == band.bottom.size and every point in 0..band.top.size {
+    (count > 0 or not first <= point <= last or band.top[point] == band.bottom[point])
+      and (count == 0 or not first < point < last or band.top[point] < band.bottom[point])
+  }
+}
+
+// Returns who has each band, from the bottom up, and each band's thickness.
+fn calm_stack(
+  characters: [Character],
+  chapters: Size,
+  steps: smoothing.Steps,
+  blend: Size,
+) -> (List<Int>, List<List<Int>>) {
+  proved require every character in characters { character.counts.size == chapters }
+  spec points = chapters * steps + 1
+  claim are_the_mentioned(characters, result.0)
+  claim result.1.size == result.0.size and stacking.are_bands(result.1, points)
+  claim every at, who in result.0 {
+    result.1[at] == smoothing.thickness(characters[who].counts, steps, blend)
+  }
+
+  claim if result.1.size <= ordering.small_cast { ordering.is_settled(result.1, points) }
+
+  mentioned = List.filled_by(characters.size, who => who).filter(who => characters[who].total() > 0)
+  prove are_the_mentioned(characters, mentioned)
+  shapes = mentioned.map(who => smoothing.thickness(characters[who].counts, steps, blend))
+  order = ordering.calm_order(shapes, chapters * steps + 1)
+  stacked = order.map(at => shapes[at])
+  prove stacked == ordering.arranged(shapes, order)
+  owners = order.map(at => mentioned[at])
+  proof permutation_map(order, range_list(0, mentioned.size), at => mentioned.get(at) else 0)
+  prove range_list(0, mentioned.size).map(at => mentioned.get(at) else 0) == mentioned
+  prove order.map(at => mentioned.get(at) else 0) == owners
+  prove is_permutation(owners, mentioned)
+  (owners, stacked)
+}
+
+fn bands_of(order: [Int], shapes: [List<Int>], points: Size) -> List<Band> {
+  proved require points > 0 and order.size == shapes.size and stacking.are_bands(shapes, points)
+  spec scaled = scaling.to_pixels(stacking.edges(shapes, points), points)
+  claim result.map(band => band.who) == order
+  claim every at, band in result {
+    identical(band.bottom, scaled[at]) and identical(band.top, scaled[at + 1])
+  }
+
+  claim every at, band in result {
+    band.top.size == points and band.bottom.size == points and every point in 0..points {
+      if shapes[at][point] > 0 {
+        band.top[point] < band.bottom[point]
+      } else {
+        band.top[point] == band.bottom[point]
+      }
+    }
+  }
+
+  edges = scaling.to_pixels(stacking.edges(shapes, points), points)
+  List.filled_by(order.size, at => Band { who: order[at], top: edges[at + 1], bottom: edges[at] })
 }
 
 pub fn Stream.point_x(self, point: Int) -> F64 { @width * F64(point) / F64(@chapters * @steps) }

@@ -111,7 +111,11 @@ fn shared_names(cast: Cast, uses: [Size]) -> List<SharedName> {
   shared
 }
 
-pub fn Character.total(self) -> Int { @counts.sum(count => Int(count)) }
+pub fn Character.total(self) -> Int {
+  claim (result > 0) == any count in @counts { count > 0 }
+
+  @counts.sum(count => Int(count))
+}
 
 pub fn Survey.total(self) -> Int { @characters.sum(character => character.total()) }
 
