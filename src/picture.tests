@@ -68,6 +68,32 @@ test "the outlines show just the chapters with mentions" (rows: samples.Rows, bl
   expect shows_just_the_mentions(samples.generated(rows), blend)
 }
 
+fn attribute(line: Str, name: Str) -> F64 {
+  (line.cut_text(" {name}=\"").1 else "").cut('"').0.to_float() else panic("{name} is a number")
+}
+
+test "a name that's written over the stream is inside its own character's band" (
+  rows: samples.Rows,
+) {
+  found = samples.generated(rows)
+  flow = stream.lay_out(found, 1)
+  lines = svg(found, "Title", 1).lines().filter(line => line.contains("class=\"name\""))
+  slack = 0.02  // The SVG rounds the text's place and size.
+  for band in flow.bands {
+    name = found.characters[band.who].name
+    line = lines.first_where(it => it.ends_with(">{name}</text>")) else continue
+    (x, y, size) = (attribute(line, "x"), attribute(line, "y"), attribute(line, "font-size"))
+    for point in 0..band.top.size {
+      if (flow.point_x(point) - x).abs() > attribute(line, "textLength") / 2.0 { continue }
+      top = y - 0.9 * size + slack
+      bottom = y + 0.25 * size - slack
+      is_clear =
+        bottom < flow.bands[flow.bands.size - 1].top[point] or top > flow.bands[0].bottom[point]
+      expect is_clear or (band.top[point] <= top and bottom <= band.bottom[point])
+    }
+  }
+}
+
 test "markup in a title is only text" {
   expect svg(samples.survey_of([[0]]), "<b>&", 1).contains("<title>&lt;b&gt;&amp;</title>")
 }

@@ -152,8 +152,30 @@ pub fn Band.thickness(self, point: Int) -> F64 { @bottom[point] - @top[point] }
 
 // The first and last point of each piece of the band that has any thickness.
 pub fn Band.pieces(self) -> List<(Int, Int)> {
+  require @top.size == @bottom.size
+
+  // A piece never bridges a gap, and the pieces leave out no step that starts with any thickness.
+  claim every (first, last) in result {
+    0 <= first < last < @top.size and every point in first + 1..last { @thickness(point) > 0.0 }
+  }
+
+  claim every point in 0..@top.size - 1 {
+    if @thickness(point) > 0.0 {
+      any (first, last) in result { first <= point < last }
+    }
+  }
+
   var found = List<(Int, Int)>(), first = 0
   for point in 1..@top.size {
+    invariant 0 <= first < point
+    invariant point < @top.size or first == point - 1
+    invariant every inside in first + 1..point { @thickness(inside) > 0.0 }
+    invariant every done in 0..first {
+      if @thickness(done) > 0.0 {
+        any (from, to) in found { from <= done < to }
+      }
+    }
+
     if @thickness(point) > 0.0 and point < @top.size - 1 { continue }
     if @thickness(point - 1) > 0.0 { found.push((first, point)) }
     first = point
