@@ -56,7 +56,11 @@ pub fn to_pixels(edges: [List<Int>], points: Size) -> List<List<F64>> {
   dots.map(edge => edge.map(pixels))
 }
 
-fn pixels(dots: Int) -> F64 { F64(dots) / F64(dots_per_pixel) }
+fn pixels(dots: Int) -> F64 {
+  claim if -1_000_000 <= dots <= 1_000_000 { (result * 100.0 - F64(dots)).abs() <= 1e-6 }
+
+  F64(dots) / F64(dots_per_pixel)
+}
 
 proof fn keeps_order(a: Int, b: Int) {
   require -(1 << 49) <= a <= b <= height_in_dots
@@ -73,6 +77,7 @@ spec fn Scale.covers(self, edges: [List<Int>]) -> Bool {
 }
 
 fn Scale.of(edges: [List<Int>]) -> Scale {
+  proved require edges.size > 0 and every edge in edges { edge.size > 0 }
   claim result.covers(edges)
   claim (any edge in edges { edge.has(result.lowest) })
     and any edge in edges { edge.has(result.highest) }
