@@ -43,18 +43,23 @@ pub fn is_word(token: Str) -> Bool {
 }
 
 fn plain_chars(text: Str) -> List<Char> {
-  var visible = ""
-  for c in text.replace("\r\n", "\n").chars {
+  var visible = "", previous = Char(' ')
+  for c in text.chars {
     match c {
+      ' '..='~' => visible.push_char(c)
+      '\n' => if previous != '\r' { visible.push('\n') }
       '\r' | '\u{c}' => visible.push('\n')
       '’' | '‘' | 'ʼ' => visible.push('\'')
       '\u{2010}' | '\u{2011}' => visible.push('-')
       '\u{200b}' => visible.push(' ')  // A zero-width space still ends a word.
       else => if not unicode.is_default_ignorable(c) { visible.push_char(c) }
     }
+
+    previous = c
   }
 
-  unwrap_compounds(unicode.nfc(visible).char_list())
+  chars = unicode.nfc(visible).char_list()
+  if visible.contains("-\n") { unwrap_compounds(chars) } else { chars }
 }
 
 // Takes out the line break in a compound that has been wrapped at its hyphen.
@@ -155,7 +160,7 @@ fn is_between_words(chars: [Char], at: Int) -> Bool {
 
 // Chinese and Japanese put no spaces between words, so each of their characters is a token. A run
 // of katakana, which is how Japanese spells foreign names, is still one word.
-fn is_word_char(c: Char) -> Bool {
+inline fn is_word_char(c: Char) -> Bool {
   claim if c is 'a'..='z' | 'A'..='Z' | '0'..='9' { result }
   claim if c is '-' | '\'' or c.is_space() { not result }
 
