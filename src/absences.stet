@@ -33,7 +33,6 @@ pub fn find(counts: [Size], long: Int) -> List<Absence> {
   var found = List<Absence>(), since = 0
   for chapter, count in counts {
     invariant 0 <= since <= chapter and (since == 0 or counts[since - 1] > 0)
-    invariant every absence in found { absence.end < since }
     invariant every quiet in since..chapter { counts[quiet] == 0 }
 
     if count == 0 { continue }

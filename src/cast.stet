@@ -68,7 +68,6 @@ pub proof fn owners_are_as_listed(cast: Cast, name: Name, listing: Listing) {
     == any other in cast.listings { other.key == name.key and other.who != listing.who }
   claim name.is_shared() or name.owners == [listing.who]
 
-  prove name.owners.has(listing.who)
   prove if name.is_shared() { name.owners[0] != name.owners[1] }
 }
 

@@ -67,8 +67,6 @@ fn count_uses(chapters: [List<Match>], names: Size) -> List<Size> {
 
   var totals = List<Size>.filled(names, 0)
   for done, mentions in chapters {
-    invariant every name in 0..names { totals[name] == uses(chapters[..done], name) }
-
     for at, mention in mentions {
       invariant every name in 0..names {
         totals[name] == uses(chapters[..done], name) + mentions[..at].count(it => it.name == name)
@@ -132,11 +130,6 @@ fn find(names: [Name], index: Index, tokens: [Text]) -> List<Match> {
 
   var found = List<Match>()
   for start, token in tokens {
-    invariant every candidate in found { is_match(names, tokens, candidate) }
-    invariant every candidate: Match {
-      if is_match(names, tokens, candidate) and candidate.start < start { found.has(candidate) }
-    }
-
     spellings = index.get(token) else continue
     for done, spelling in spellings {
       invariant every candidate in found { is_match(names, tokens, candidate) }

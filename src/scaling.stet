@@ -140,9 +140,6 @@ fn to_dots(edges: [List<Int>], points: Size, scale: Scale) -> List<List<Int>> {
       points,
       point => scale.dot_above(edges[at][point], edges[at - 1][point], dots[at - 1][point]),
     )
-    prove every point in 0..points {
-      scale.places(edges[at - 1][point], dots[at - 1][point], at - 1)
-    }
 
     dots.push(above)
   }

@@ -85,14 +85,7 @@ pub fn least_wobble(bands: [List<Int>], points: Size) -> i128 {
     and every point in 1..points { is_calmest_rise(bands, point, calmest_rise(bands, point)) }
 
   var total: i128 = 0
-  for point in 1..points {
-    invariant total == calmest_wobble(bands, point)
-    invariant every earlier in 1..point {
-      is_calmest_rise(bands, earlier, calmest_rise(bands, earlier))
-    }
-
-    total += calmest_step(bands, point).wobble
-  }
+  for point in 1..points { total += calmest_step(bands, point).wobble }
 
   total
 }
@@ -106,10 +99,6 @@ fn baseline(bands: [List<Int>], points: Size) -> List<Int> {
 
   var line = List.filled(points, 0)
   for point in 1..points {
-    invariant every earlier in 1..point {
-      is_calmest_rise(bands, earlier, line[earlier] - line[earlier - 1])
-    }
-
     line[point] = line[point - 1] + calmest_step(bands, point).rise
   }
 

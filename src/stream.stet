@@ -100,10 +100,7 @@ fn calm_stack(
   stacked = order.map(at => shapes[at])
   prove stacked == ordering.arranged(shapes, order)
   owners = order.map(at => mentioned[at])
-  proof permutation_map(order, range_list(0, mentioned.size), at => mentioned.get(at) else 0)
   prove range_list(0, mentioned.size).map(at => mentioned.get(at) else 0) == mentioned
-  prove order.map(at => mentioned.get(at) else 0) == owners
-  prove is_permutation(owners, mentioned)
   (owners, stacked)
 }
 
@@ -168,7 +165,6 @@ pub fn Band.pieces(self) -> List<(Int, Int)> {
   var found = List<(Int, Int)>(), first = 0
   for point in 1..@top.size {
     invariant 0 <= first < point
-    invariant point < @top.size or first == point - 1
     invariant every inside in first + 1..point { @thickness(inside) > 0.0 }
     invariant every done in 0..first {
       if @thickness(done) > 0.0 {

@@ -78,11 +78,9 @@ fn ranked(names: [Text], counts: [List<Size>], long_absence: Int) -> List<Charac
     absences: absences.find(counts[who], long_absence),
   })
 
-  spec listed = characters
   prove characters.map(character => (character.name, character.counts))
     == range_list(0, names.size).map(who => (names[who], counts[who]))
   characters.sort_by(character => -character.total())
-  proof permutation_map(characters, listed, character => (character.name, character.counts))
   characters
 }
 

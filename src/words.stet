@@ -27,6 +27,8 @@ fn cuts(chars: [Char]) -> List<Int> {
   var found: List<Int> = [0], start = 0
   while start < chars.size {
     invariant found.size > 0 and found[0] == 0 and found[found.size - 1] == start
+
+    // Each token begins where the last one ended, which is outside any word.
     invariant 0 <= start <= chars.size and not is_inside_word(chars, start)
     invariant every i in 1..found.size { is_token(chars, found[i - 1], found[i]) }
 
@@ -99,11 +101,7 @@ fn text_of(chars: [Char]) -> Text {
   claim result.chars.remaining() == chars
 
   var text = ""
-  for at, c in chars {
-    invariant text.chars.remaining() == chars[..at]
-
-    text.push_char(c)
-  }
+  for c in chars { text.push_char(c) }
 
   text
 }
@@ -115,17 +113,25 @@ fn token_end(chars: [Char], start: Int) -> Int {
   if chars[start].is_space() { return run_end(chars, start, c => c.is_space()) }
   if not is_word_char(chars[start]) and not is_ending(chars, start) { return start + 1 }
 
-  var end = run_end(chars, start + 1, is_word_char)
+  var end = word_end(chars, start + 1)
   while joins_words(chars, end) {
     invariant start < end <= chars.size
       and not has_word_char(chars, end)
       and has_word_char(chars, end - 1)
     invariant every at in start + 1..end { is_inside_word(chars, at) }
 
-    end = run_end(chars, end + 1, is_word_char)
+    end = word_end(chars, end + 1)
   }
 
   end
+}
+
+fn word_end(chars: [Char], start: Int) -> Int {
+  proved require 0 <= start <= chars.size
+  claim start <= result <= chars.size and not has_word_char(chars, result)
+  claim every at in start..result { has_word_char(chars, at) }
+
+  run_end(chars, start, is_word_char)
 }
 
 fn run_end(chars: [Char], start: Int, belongs: fn(Char) -> Bool) -> Int {
@@ -145,7 +151,7 @@ fn is_ending(chars: [Char], at: Int) -> Bool {
   claim result == has_ending(chars, at)
 
   if chars[at] != '\'' or not is_between_words(chars, at) { return false }
-  end = run_end(chars, at + 1, is_word_char)
+  end = word_end(chars, at + 1)
   if is_between_words(chars, end) and chars[end] == '-' { return false }
   chars[at + 1..end].map(c => c.lower_ascii()) is ['s']
     | ['d']
