@@ -44,27 +44,23 @@ output can't be written. [NOTES.md](NOTES.md) has the finer rules of matching.
 
 ## What's proved, and what's only tested
 
-Proved, for every input on which these steps finish:
-- Sorting a folder's chapters by number neither drops nor repeats one, and each keeps its text and its
-  number. The sort leaves their numbers rising if each has its own, and otherwise moves nothing.
-- Of the matches found in a chapter, no two that are kept share a word, and one is only dropped for
-  an overlapping one that's at least as long.
-- A character's count for a chapter is exactly the kept matches of names that are theirs alone, so a
-  shared nickname counts for nobody.
-- A smoothed band is never negative. It's zero across the whole of a chapter with no mentions, and
-  above zero inside every other chapter.
-- Reordering neither drops nor repeats a band, and stacking keeps each one's thickness, with no gaps
-  or overlaps.
-- The absences found in a character's counts are all of the long ones, and no others.
+The proofs cover every input on which these steps finish. Overflow and indexes are checked as it runs.
 
-Only tested:
-- Reading the list of names and the chapters, telling which nicknames are shared and reporting them,
-  and finding the matches, which includes never finding a name inside another word.
-- Listing a folder's files, working out each one's number, and keeping the prologue first and the
-  epilogue last.
-- That the baseline wobbles least for its order, and that in a small cast no one band could be moved
-  to a calmer place. The order comes from a search, and may not be the best of all.
-- Passing the results from step to step, and all of the drawing: scaling to pixels, keeping names
-  inside their bands, and marking the absences.
+| Step | Proved | Only tested |
+|-|-|-|
+| The list | Once its lines are read, a name is shared just if two characters list it, and otherwise belongs to the one who does. | Reading the lines, which names differ only in case, and which spellings a name has, such as "the Doctor" for "The Doctor". |
+| A folder | Putting its chapters in order neither drops nor repeats one, and each keeps its text and its number. Prologues and epilogues keep their places at the ends. The rest go by their numbers if each has its own, and otherwise nothing moves. | Listing and reading the files, the order of their names, which are prologues and epilogues, and each one's number. |
+| One file | Nothing. | Splitting it at its headings. |
+| Words | The text is cut at the edges of its words, and never inside one, by the rules for hyphens and apostrophes in NOTES.md. A name only matches from one cut to another, so it's never found inside another word. | Which characters beyond ASCII are letters, and the tidying that comes first: curly apostrophes, accents, invisible characters and line ends. Telling a wrapped line from a blank one. |
+| Counts | Every spelling is matched wherever it stands as whole words. No two matches that are kept overlap, and one is only dropped for an overlapping one that's kept and is longer, or as long and no later. A character's count for a chapter is exactly the kept matches of names that are theirs alone. Each character comes out once, with their own counts. | Putting the most mentioned first, and writing the table and the CSV. |
+| Shared nicknames | One counts for nobody, and has a line in the report, made from its owners and its number of uses. A run that succeeds prints the report, of the same counts as its picture or CSV. | The wording, joining the report's lines, and the footnote in the picture. |
+| Absences | A character's absences are all of the long ones in their counts, each once, and no others. | Their wording, and drawing their marks. |
+| Bands | Each character who's mentioned has one band, and nobody else has any. In pixels, it never has negative thickness, has none from edge to edge of a chapter with no mentions, and has some inside every other. The bands are those characters' smoothed counts, stacked with no gaps or overlaps, on one scale. Rounding moves an edge by at most 0.005 pixels, and 0.01 more for each band below it. | How close a smoothed count is to the real ones, and writing the outlines as SVG. |
+| Wobble | Before scaling, no baseline in whole units (4,096 to a mention) wobbles less for that order. The order wobbles no more than the one that the search starts from. With up to 40 bands, no two neighbors would be calmer swapped. | That the search calms a larger cast, and that in a small one no band could be moved to a calmer place. The order may not be the best of all. |
+| Names in the picture | Nothing. | That a name stays inside its own band, and that those outside cover neither the stream nor each other. |
 
-Overflow and indexes are checked as it runs.
+The search for an order isn't itself proved. Its answer is measured exactly on every run, and is
+replaced or improved if it falls short of the two promises above.
+
+The tests also compare the counts with plain models, on drawn lists and stories that have mixed case,
+apostrophes, punctuation, accents and line wraps. That `-o` never overwrites an input is only tested.
