@@ -9,6 +9,11 @@ test "each line is a character and their nicknames" {
     == [("Mira Vale", [0]), ("Mira", [0]), ("Cap", [0]), ("Tobin", [1]), ("Oda", [2]), ("Doc", [2])]
 }
 
+test "a list's lines may end with CR alone" {
+  expect owners("Mira Vale: Mira\rTobin Ash: Toby\r")
+    == [("Mira Vale", [0]), ("Mira", [0]), ("Tobin Ash", [1]), ("Toby", [1])]
+}
+
 test "a nickname is shared if two characters list it, in any case" {
   expect owners("A: the Kid\nB: The kid") == [("A", [0]), ("the Kid", [0, 1]), ("B", [1])]
   expect owners("Sam\nSamira: Sam") == [("Sam", [0, 1]), ("Samira", [1])]

@@ -217,6 +217,13 @@ test "a chapter has the same counts in a folder as in a file of its own" with sc
   })
 }
 
+test "a word processor's line and paragraph separators end lines" with scenarios {
+  text = "Chapter 1\u{2028}Ann\u{2028}Lee\u{2029}Chapter 2\u{2029}Ann\u{2029}Lee"
+  with_tool(() => {
+    expect count_story("Ann Lee", text).stdout == "Chapter,Ann Lee\n1,1\n2,0\n"
+  })
+}
+
 test "a story in one file is never reordered" with scenarios {
   with_tool(() => {
     expect count_story("Mira", "Chapter 2\nMira\nChapter 1\n").stdout == "Chapter,Mira\n2,1\n1,0\n"
