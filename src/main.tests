@@ -224,6 +224,51 @@ test "a word processor's line and paragraph separators end lines" with scenarios
   })
 }
 
+// Every way that Unicode has to end a line, and to end a paragraph.
+table LineEnd | line: Str  | paragraph: Str {
+  lf          | "\n"       | "\n\n"
+  cr_lf       | "\r\n"     | "\r\n\r\n"
+  cr          | "\r"       | "\r\r"
+  tab         | "\u{b}"    | "\u{b}\u{b}"
+  page        | "\u{c}"    | "\u{c}\u{c}"
+  next_line   | "\u{85}"   | "\u{85}\u{85}"
+  separator   | "\u{2028}" | "\u{2029}"
+}
+
+table Line | text: Str {
+  heading  | "Chapter 2"
+  first    | "Ann"
+  last     | "Lee"
+  wrapped  | "Bo-"
+  comment  | "# Cy"
+}
+
+type Lines = List<(Line, Bool)> where it.size <= 8
+
+// Each line has a flag that says whether it ends a paragraph.
+fn with_ends(lines: [(Line, Bool)], end: LineEnd) -> Text {
+  lines
+    .map(((line, is_last)) => line.text + if is_last { end.paragraph } else { end.line })
+    .join("")
+}
+
+test "how lines end makes no difference, in a list, a file or a folder" (
+  listed: Lines,
+  told: Lines,
+  other: LineEnd,
+) with scenarios {
+  with_tool(() => {
+    runs = [LineEnd.lf, other].map(end => {
+      text = "Chapter 1: Ann{end.line}{with_ends(told, end)}"
+      write_file("serial/a.txt", "{end.line}{text}")
+      in_file = count_story("Ann Lee{end.line}{with_ends(listed, end)}", text)
+      [in_file, run_command("names serial --counts")]
+    })
+
+    expect runs[0] == runs[1]
+  })
+}
+
 test "a story in one file is never reordered" with scenarios {
   with_tool(() => {
     expect count_story("Mira", "Chapter 2\nMira\nChapter 1\n").stdout == "Chapter,Mira\n2,1\n1,0\n"
