@@ -1,5 +1,6 @@
 // The list of characters, and every name that they go by.
 import unicode
+import ./typography
 import ./words
 
 // A full name or a nickname, as the list has it for the character at position `who`.
@@ -78,7 +79,7 @@ pub fn parse(list: Str) -> Cast {
   }
 
   var characters = List<Text>(), seen = Set<Text>(), listings = List<Listing>()
-  for index, line in list.lines() {
+  for index, line in typography.lines(list) {
     parts = line.replace(":", ",").split(',').map(part => tidy(part))
     character = parts[0]
     if parts.all(part => part.is_empty()) or character.starts_with("#") { continue }

@@ -1,6 +1,7 @@
 // Splits a story into chapters at its headings.
 import unicode
 import ./numbers
+import ./typography
 
 // `label` is what the authors call the chapter, such as "12" or "Prologue".
 pub data Chapter { label: Text, text: Text }
@@ -11,13 +12,12 @@ pub data Sections { front_matter: Text, chapters: List<Chapter> }
 type Heading { label: Text, title: Text }
 
 const unnumbered: List<Text> = ["Prologue", "Interlude", "Epilogue"]
-const line_ends = ascii_set("\r\n\u{c}")
 const decoration = ascii_set("#*=_~- \t")
 
 // If there's a `marker`, the headings are the lines that begin with it.
 pub fn split(story: Str, marker: Text?) -> Sections {
   var front_matter = "", chapters = List<Chapter>(), starts_paragraph = true
-  for line in story.trim_prefix("\u{feff}").replace("\r\n", "\n").split_in(line_ends) {
+  for line in typography.lines(story.trim_prefix("\u{feff}")) {
     // Only a heading's title is text, so "Chapter Seven" doesn't mention someone called Seven.
     if heading(line, marker, "{chapters.size + 1}", starts_paragraph) is some(found) {
       chapters.push(Chapter { label: found.label, text: "{found.title}\n\n" })
@@ -36,8 +36,9 @@ pub fn split(story: Str, marker: Text?) -> Sections {
 // Makes one chapter of all of `text`. It has `label`, unless it begins with a heading that has
 // another.
 pub fn whole(text: Str, marker: Text?, label: Str) -> Chapter {
-  trimmed = text.trim_prefix("\u{feff}").trim_start()
-  line = trimmed[..trimmed.find_in(line_ends) else trimmed.size]
+  plain = typography.with_lf(text)
+  trimmed = plain.trim_prefix("\u{feff}").trim_start()
+  line = trimmed.cut('\n').0
   found = heading(line, marker, label, true) else return Chapter { label, text }
   Chapter { label: found.label, text: "{found.title}\n{trimmed[line.size..]}" }
 }

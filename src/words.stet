@@ -1,6 +1,7 @@
 // Cuts text into tokens: whole words, single punctuation marks and spaces. Names are matched token
 // by token, which is why one can't be found inside another word.
 import unicode
+import ./typography
 
 // Returns the tokens of `text`, after removing the differences that a reader wouldn't notice.
 pub fn tokens(text: Str) -> List<Text> {
@@ -45,19 +46,15 @@ pub fn is_word(token: Str) -> Bool {
 }
 
 fn plain_chars(text: Str) -> List<Char> {
-  var visible = "", previous = Char(' ')
-  for c in text.chars {
+  var visible = ""
+  for c in typography.with_lf(text).chars {
     match c {
-      ' '..='~' => visible.push_char(c)
-      '\n' => if previous != '\r' { visible.push('\n') }
-      '\r' | '\u{c}' => visible.push('\n')
+      ' '..='~' | '\n' => visible.push_char(c)
       '’' | '‘' | 'ʼ' => visible.push('\'')
       '\u{2010}' | '\u{2011}' => visible.push('-')
       '\u{200b}' => visible.push(' ')  // A zero-width space still ends a word.
       else => if not unicode.is_default_ignorable(c) { visible.push_char(c) }
     }
-
-    previous = c
   }
 
   chars = unicode.nfc(visible).char_list()
