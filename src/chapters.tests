@@ -24,6 +24,19 @@ test "headings come in many styles" {
   expect labels(line) == ["12"]
 }
 
+test "files that are joined into one keep their headings, though each has a byte-order mark" {
+  expect labels("\u{feff}Chapter 1\nAnn\n\u{feff}Chapter 2\nBo\n\u{feff}Epilogue")
+    == ["1", "2", "Epilogue"]
+}
+
+test "a number may have a hyphen or a space that doesn't break" {
+  expect labels("Chapter Twenty\u{2011}One\nChapter Twenty\u{a0}Two") == ["21", "22"]
+}
+
+test "a file's heading may follow a line that only looks blank" {
+  expect whole("\u{a0}\n\u{200b}\nChapter 2", none, "draft").label == "2"
+}
+
 test "a prologue doesn't shift the numbers" {
   expect labels("# PROLOGUE\nChapter 1\nInterlude: Ann\nChapter 2\nEpilogue")
     == ["Prologue", "1", "Interlude", "2", "Epilogue"]
