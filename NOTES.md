@@ -45,6 +45,8 @@ Names
 
 Chapters
 - A line isn't a heading if it reads on as a sentence, as "Chapter 12 is coming soon" does.
+- Characters that can't be seen make no difference to a heading, so files can be joined into one even
+  if each begins with a byte-order mark.
 - A heading's title is counted, but its number isn't. Text before the first heading isn't counted,
   and the report says so. A file with no headings is refused.
 - Chapters keep their own numbers. The report points out any that don't count up by one, as happens

@@ -17,17 +17,19 @@ const decoration = ascii_set("#*=_~- \t")
 // If there's a `marker`, the headings are the lines that begin with it.
 pub fn split(story: Str, marker: Text?) -> Sections {
   var front_matter = "", chapters = List<Chapter>(), starts_paragraph = true
-  for line in typography.lines(story.trim_prefix("\u{feff}")) {
+  for line in typography.lines(story) {
+    plain = typography.plain(line)
+
     // Only a heading's title is text, so "Chapter Seven" doesn't mention someone called Seven.
-    if heading(line, marker, "{chapters.size + 1}", starts_paragraph) is some(found) {
+    if heading(plain, marker, "{chapters.size + 1}", starts_paragraph) is some(found) {
       chapters.push(Chapter { label: found.label, text: "{found.title}\n\n" })
     } else if chapters.is_empty() {
-      front_matter.add("{line}\n")
+      front_matter.add("{plain}\n")
     } else {
       chapters[chapters.size - 1].text.add("{line}\n")
     }
 
-    starts_paragraph = line.is_blank()
+    starts_paragraph = plain.is_blank()
   }
 
   Sections { front_matter, chapters }
@@ -36,15 +38,20 @@ pub fn split(story: Str, marker: Text?) -> Sections {
 // Makes one chapter of all of `text`. It has `label`, unless it begins with a heading that has
 // another.
 pub fn whole(text: Str, marker: Text?, label: Str) -> Chapter {
-  plain = typography.with_lf(text)
-  trimmed = plain.trim_prefix("\u{feff}").trim_start()
-  line = trimmed.cut('\n').0
-  found = heading(line, marker, label, true) else return Chapter { label, text }
-  Chapter { label: found.label, text: "{found.title}\n{trimmed[line.size..]}" }
+  lines = typography.lines(text)
+  at = lines.find_where(line => not typography.plain(line).is_blank())
+    else return Chapter { label, text }
+  first = typography.plain(lines[at])
+  found = heading(first.trim_start(), marker, label, true) else return Chapter { label, text }
+  Chapter { label: found.label, text: "{found.title}\n\n{lines[at + 1..].join("\n")}" }
 }
 
+// The line is as `typography.plain` returns it.
 fn heading(line: Str, marker: Text?, default_label: Str, starts_paragraph: Bool) -> Heading? {
-  if marker is some(prefix) { return marked_heading(line, prefix, default_label) }
+  if marker is some(prefix) {
+    return marked_heading(line, typography.plain(prefix), default_label)
+  }
+
   usual_heading(line, starts_paragraph)
 }
 
@@ -56,10 +63,10 @@ fn marked_heading(line: Str, marker: Str, default_label: Str) -> Heading? {
 
 // A sentence may begin with these words too, or be wrapped so that a line does.
 fn usual_heading(line: Str, starts_paragraph: Bool) -> Heading? {
-  text = unicode.trim(line).trim_chars(decoration)
+  text = line.trim_chars(decoration)
   if starts_in_lower_case(text) and not starts_paragraph { return none }
   (label, title) = try cut_label(text)
-  if starts_in_lower_case(unicode.trim(title)) or ["'", "’", ","].any(it => title.starts_with(it)) {
+  if starts_in_lower_case(title.trim()) or ["'", ","].any(it => title.starts_with(it)) {
     return none
   }
 
@@ -68,7 +75,7 @@ fn usual_heading(line: Str, starts_paragraph: Bool) -> Heading? {
 
 fn cut_label(text: Str) -> (Text, Str)? {
   (word, rest) = unicode.split_prefix_where(text, unicode.is_letter)
-  if word.equals_no_case_ascii("chapter") { return numbers.cut_number(unicode.trim(rest)) }
+  if word.equals_no_case_ascii("chapter") { return numbers.cut_number(rest.trim()) }
   (try unnumbered.first_where(name => name.equals_no_case_ascii(word)), rest)
 }
 

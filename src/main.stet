@@ -7,9 +7,10 @@ import ./chapters { Chapter }
 import ./picture
 import ./report
 import ./survey
+import ./typography
 
 type ChapterCount = Int where it >= 1, "must be at least 1"
-type Marker = Text where not it.is_blank(), "can't be blank"
+type Marker = Text where not typography.plain(it).is_blank(), "can't be blank"
 
 // Draws who is mentioned in each chapter of a story, as a streamgraph in SVG.
 data Options {

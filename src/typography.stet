@@ -1,17 +1,35 @@
 // Removes the differences in how text was typed that a reader wouldn't notice. The list, the
 // headings and the words all come through here, so that they agree.
+import unicode
 
 const other_line_ends: List<Text> = ["\r\n", "\r", "\u{b}", "\u{c}", "\u{85}", "\u{2028}"]
 const paragraph_end = "\u{2029}"
 
-// Returns `text` with LF for each line end, and a blank line for each paragraph separator.
-pub fn with_lf(text: Str) -> Text {
-  var plain = text.replace(paragraph_end, "\n\n")
-  for end in other_line_ends {
-    if plain.contains(end) { plain = plain.replace(end, "\n") }
+pub fn lines(text: Str) -> List<Text> { with_lf(text).split('\n').map(line => "{line}") }
+
+// Returns `text` with one way to write each line end, space, apostrophe, hyphen and accent, and
+// without the characters that can't be seen.
+pub fn plain(text: Str) -> Text {
+  var visible = ""
+  for c in with_lf(text).chars {
+    match c {
+      ' '..='~' | '\n' | '\t' => visible.push_char(c)
+      '’' | '‘' | 'ʼ' => visible.push('\'')
+      '\u{2010}' | '\u{2011}' => visible.push('-')
+      '\u{200b}' => if not visible.is_empty() { visible.push(' ') }  // It still ends a word.
+      _ if c.is_space() => visible.push(' ')
+      else => if not unicode.is_default_ignorable(c) { visible.push_char(c) }
+    }
   }
 
-  plain
+  unicode.nfc(visible)
 }
 
-pub fn lines(text: Str) -> List<Text> { with_lf(text).split('\n').map(line => "{line}") }
+fn with_lf(text: Str) -> Text {
+  var same = text.replace(paragraph_end, "\n\n")
+  for end in other_line_ends {
+    if same.contains(end) { same = same.replace(end, "\n") }
+  }
+
+  same
+}

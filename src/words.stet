@@ -46,18 +46,8 @@ pub fn is_word(token: Str) -> Bool {
 }
 
 fn plain_chars(text: Str) -> List<Char> {
-  var visible = ""
-  for c in typography.with_lf(text).chars {
-    match c {
-      ' '..='~' | '\n' => visible.push_char(c)
-      '’' | '‘' | 'ʼ' => visible.push('\'')
-      '\u{2010}' | '\u{2011}' => visible.push('-')
-      '\u{200b}' => visible.push(' ')  // A zero-width space still ends a word.
-      else => if not unicode.is_default_ignorable(c) { visible.push_char(c) }
-    }
-  }
-
-  chars = unicode.nfc(visible).char_list()
+  visible = typography.plain(text)
+  chars = visible.char_list()
   if visible.contains("-\n") { unwrap_compounds(chars) } else { chars }
 }
 
