@@ -72,6 +72,15 @@ test "a compound that wraps at its hyphen is still one word" {
   expect counts("Anne\nMarie", "Anne--{end}Marie, Anne -{end}Marie, Anne-{end}{end}Marie") == [3, 3]
 }
 
+test "a word that wraps at a soft hyphen is still one word" {
+  expect counts("Ann\nTobin", "The Ann\u{ad}\nual Ball bored To\u{ad}\r\n  bin.") == [0, 1]
+  expect counts("Ann\nTobin", "Ann\u{ad}\n\nTobin\u{ad}\n") == [1, 1]
+}
+
+test "an accent that's typed for an apostrophe is one" {
+  expect counts("Don\nO'Dell", "Don´t, Don`t, said O´Dell´s friend `Don`.") == [1, 1]
+}
+
 test "a shared nickname counts for nobody, and hides the names inside it" {
   found = tally(cast.parse("A: Old Tom\nB: Old Tom\nTom"), ["Old Tom, OLD TOM and Tom"])
   expect found == Tally { by_character: [[0], [0], [1]], by_name: [0, 2, 0, 1] }
