@@ -68,7 +68,7 @@ pub fn typed(plain: Str, may_wrap: Bool, edit rng: random.Rng) -> Text {
       'q' => ["é", "e\u{301}"]
       'Q' => ["É", "E\u{301}"]
       'A' => ["A", "A\u{ad}"]
-      '\'' => ["'", "’"]
+      '\'' => ["'", "’", "‘", "‛", "ʼ", "´", "`", "′", "＇"]
       '-' => ["-", "\u{2011}"]
       ' ' => [" ", "  ", "\u{a0}"]
       '|' => ["\n\n", " \r\n \r\n", "\r\r"]
@@ -79,6 +79,11 @@ pub fn typed(plain: Str, may_wrap: Bool, edit rng: random.Rng) -> Text {
     if may_wrap and byte == ' ' and plain[at - 1] != '-' { ways.push("\n") }
     if may_wrap and shape(plain, at - 1, 3) == "w-w" { ways.extend(["-\n", "-\r\n  "]) }
     text.add(ways[rng.below(ways.size)])
+
+    // Any word may be wrapped at a soft hyphen.
+    if may_wrap and shape(plain, at, 2) == "ww" {
+      text.add(["", "", "\u{ad}\n", "\u{ad}\r\n  "][rng.below(4)])
+    }
   }
 
   text
