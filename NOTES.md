@@ -32,10 +32,12 @@ Names
   so Don isn't found in "Don't", nor Anne in "d'Anne".
 - A hyphenated compound is one word, so Anne isn't found in "Anne-Marie", and "Mira-chan" only counts
   if it's listed as a nickname. Neither Cat nor Eye is found in "Cat's-Eye".
-- Curly and straight apostrophes are the same, and so are the two ways to encode an accent.
+- Curly and straight apostrophes are the same, as is a ´, ` or ′ that's typed for one. So are the two
+  ways to encode an accent.
 - A line may end with LF, CR LF, CR or any of Unicode's other line ends, in the list or the story. A
   paragraph separator is a blank line.
-- A name can wrap onto the next line, but not across a blank one. A compound can wrap at its hyphen.
+- A name can wrap onto the next line, but not across a blank one. A compound can wrap at its hyphen,
+  and any word at a soft hyphen.
 - "Longest" is in characters. Of two overlapping names that are as long, the first in the text wins.
 - Two characters share a name if both list it, in any case, even as one's full name. A shared
   nickname still wins over the shorter names inside it.

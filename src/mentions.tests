@@ -75,6 +75,7 @@ test "a compound that wraps at its hyphen is still one word" {
 test "a word that wraps at a soft hyphen is still one word" {
   expect counts("Ann\nTobin", "The Ann\u{ad}\nual Ball bored To\u{ad}\r\n  bin.") == [0, 1]
   expect counts("Ann\nTobin", "Ann\u{ad}\n\nTobin\u{ad}\n") == [1, 1]
+  expect counts("Ann\nAnn-Marie", "Ann-\u{ad}\nMarie") == [0, 1]
 }
 
 test "an accent that's typed for an apostrophe is one" {

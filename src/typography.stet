@@ -4,22 +4,26 @@ import unicode
 
 const other_line_ends: List<Text> = ["\r\n", "\r", "\u{b}", "\u{c}", "\u{85}", "\u{2028}"]
 const paragraph_end = "\u{2029}"
+pub const soft_hyphen: Char = '\u{ad}'
 
 pub fn lines(text: Str) -> List<Text> { with_lf(text).split('\n').map(line => "{line}") }
 
 // Returns `text` with one way to write each line end, space, apostrophe, hyphen and accent, and
-// without the characters that can't be seen.
+// without the characters that can't be seen. A soft hyphen is only seen at the end of a line.
 pub fn plain(text: Str) -> Text {
-  var visible = ""
+  var visible = "", previous = Char(' ')
   for c in with_lf(text).chars {
     match c {
-      ' '..='~' | '\n' | '\t' => visible.push_char(c)
-      '’' | '‘' | 'ʼ' => visible.push('\'')
+      '’' | '‘' | '‛' | 'ʼ' | '´' | '`' | '′' | '＇' => visible.push('\'')
+      ' '..='~' | '\t' => visible.push_char(c)
+      '\n' => visible.add(if previous == soft_hyphen { "\u{ad}\n" } else { "\n" })
       '\u{2010}' | '\u{2011}' => visible.push('-')
       '\u{200b}' => if not visible.is_empty() { visible.push(' ') }  // It still ends a word.
       _ if c.is_space() => visible.push(' ')
       else => if not unicode.is_default_ignorable(c) { visible.push_char(c) }
     }
+
+    previous = c
   }
 
   unicode.nfc(visible)

@@ -48,19 +48,22 @@ pub fn is_word(token: Str) -> Bool {
 fn plain_chars(text: Str) -> List<Char> {
   visible = typography.plain(text)
   chars = visible.char_list()
-  if visible.contains("-\n") { unwrap_compounds(chars) } else { chars }
+  if visible.contains("-\n") or visible.contains("\u{ad}\n") { unwrap_words(chars) } else { chars }
 }
 
-// Takes out the line break in a compound that has been wrapped at its hyphen.
-fn unwrap_compounds(take chars: List<Char>) -> List<Char> {
+// Takes out the line break in a word that has been wrapped at a hyphen. A soft hyphen goes too.
+fn unwrap_words(take chars: List<Char>) -> List<Char> {
   var kept = 0, at = 0
   while at < chars.size {
-    if kept >= 2
-        and chars[at] == '\n'
-        and chars[kept - 1] == '-'
-        and is_word_char(chars[kept - 2]) {
-      next = run_end(chars, at + 1, c => c is ' ' | '\t')
-      if next < chars.size and is_word_char(chars[next]) { at = next }
+    if chars[at] == '\n' {
+      is_soft = kept >= 1 and chars[kept - 1] == typography.soft_hyphen
+      if is_soft { kept -= 1 }
+      is_hard = kept >= 1 and chars[kept - 1] == '-'
+      last = if is_hard { kept - 2 } else { kept - 1 }
+      if (is_soft or is_hard) and last >= 0 and is_word_char(chars[last]) {
+        next = run_end(chars, at + 1, c => c is ' ' | '\t')
+        if next < chars.size and is_word_char(chars[next]) { at = next }
+      }
     }
 
     chars[kept] = chars[at]
