@@ -100,6 +100,17 @@ test "a marker replaces the usual headings" {
   expect labels("## Storm\n### Scene\n## Calm", "## ") == ["1", "2"]
 }
 
+test "a word isn't a number because it begins like one" {
+  expect labels("CHAPTER DÉJÀ VU").is_empty()
+  expect split("## Léa Returns", "## ").chapters
+    == [Chapter { label: "1", text: "Léa Returns\n\n" }]
+}
+
+test "a word isn't a marker because it begins like one" {
+  expect labels("PART 1\nPARTED AT LAST\nPART2\nPARTIII\nPART: END", "PART") == ["1", "2", "3", "4"]
+  expect labels("第一章\n第二章", "第") == ["1", "2"]
+}
+
 test "numbers that don't count up are found" {
   expect jumps(["Prologue", "1", "1.5", "2", "4", "1"]) == [(2, 4), (4, 1)]
   expect jumps([]).is_empty()
