@@ -1,4 +1,5 @@
 import random
+import unicode
 import ./prose
 import ./words
 
@@ -109,6 +110,30 @@ test "a word isn't a number because it begins like one" {
 test "a word isn't a marker because it begins like one" {
   expect labels("PART 1\nPARTED AT LAST\nPART2\nPARTIII\nPART: END", "PART") == ["1", "2", "3", "4"]
   expect labels("第一章\n第二章", "第") == ["1", "2"]
+}
+
+table Piece | text: Str {
+  space     | " "
+  roman     | "L"
+  english   | "Ten"
+  plain     | "ED"
+  accented  | "É"
+  cyrillic  | "Я"
+  hyphen    | "-"
+  stop      | "."
+}
+
+fn letter_runs(text: Str) -> List<Str> {
+  unicode.split_where(text, c => not unicode.is_letter(c)).filter(run => not run.is_empty())
+}
+
+test "cutting off a heading makes no word that wasn't there" (pieces: List<Piece>) {
+  start = each("Chapter ", "Prologue", "PART", "## ")
+  marker: Text? = each(none, start)
+  line = start + pieces.map(piece => piece.text).join("")
+  for chapter in split(line, marker).chapters + [whole(line, marker, "file")] {
+    expect letter_runs(chapter.text).all(run => letter_runs(line).has(run))
+  }
 }
 
 test "numbers that don't count up are found" {
