@@ -46,7 +46,8 @@ Names
   a character twice is an error.
 
 Chapters
-- A line isn't a heading if it reads on as a sentence, as "Chapter 12 is coming soon" does.
+- A line isn't a heading if it reads on as a sentence, as "Chapter 12 is coming soon" does. With
+  `--heading` it is, unless the marker is only the start of a word, as Part is in "Party".
 - Characters that can't be seen make no difference to a heading, so files can be joined into one even
   if each begins with a byte-order mark.
 - A heading's title is counted, but its number isn't. Text before the first heading isn't counted,

@@ -2,6 +2,7 @@
 import unicode
 import ./numbers
 import ./typography
+import ./words
 
 // `label` is what the authors call the chapter, such as "12" or "Prologue".
 pub data Chapter { label: Text, text: Text }
@@ -57,8 +58,12 @@ fn heading(line: Str, marker: Text?, default_label: Str, starts_paragraph: Bool)
 
 fn marked_heading(line: Str, marker: Str, default_label: Str) -> Heading? {
   rest = try line.strip_prefix(marker)
-  (label, title) = numbers.cut_number(rest.trim()) else ("{default_label}", rest)
-  Heading { label, title }
+  if numbers.cut_number(rest.trim()) is some((label, title)) { return Heading { label, title } }
+  if words.runs_on(line, marker.size) {
+    none
+  } else {
+    Heading { label: default_label, title: rest }
+  }
 }
 
 // A sentence may begin with these words too, or be wrapped so that a line does.

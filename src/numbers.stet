@@ -1,4 +1,5 @@
 // Reads a chapter's number, however it's written: 21, XXI or Twenty-One.
+import ./words
 
 const small: List<Text> = [
   "", "one", "two", "three", "four", "five", "six", "seven", "eight", "nine", "ten", "eleven",
@@ -19,9 +20,8 @@ pub fn cut_number(text: Str) -> (Text, Str)? {
     word = text.slice(0, end) else continue
     if word.parse_digits(10) is some(number) { return ("{number}", text[end..]) }
     if is_fraction(word) { return (word, text[end..]) }
-    if spelled_numbers.get(word.lower_ascii().replace("-", " ")) is some(number) {
-      return ("{number}", text[end..])
-    }
+    number = spelled_numbers.get(word.lower_ascii().replace("-", " ")) else continue
+    if not words.runs_on(text, end) { return ("{number}", text[end..]) }
   }
 
   none

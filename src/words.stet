@@ -45,6 +45,13 @@ pub fn is_word(token: Str) -> Bool {
   token.decode_char(0) is some((first, _)) and (unicode.is_letter(first) or is_word_char(first))
 }
 
+// Whether the byte at `at` in `text` is a letter that carries on the word before it.
+pub fn runs_on(text: Str, at: Int) -> Bool {
+  (next, _) = text.decode_char(at) else return false
+  last = text[..at].char_list().last() else return false
+  is_word_char(last) and is_word_char(next) and not unicode.is_digit(next)
+}
+
 fn plain_chars(text: Str) -> List<Char> {
   visible = typography.plain(text)
   chars = visible.char_list()
