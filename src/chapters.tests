@@ -101,6 +101,12 @@ test "a marker replaces the usual headings" {
   expect labels("## Storm\n### Scene\n## Calm", "## ") == ["1", "2"]
 }
 
+test "chapters keep their own numbers after a marker" {
+  expect labels("## Prologue\n## Chapter 1\n## Chapter Seven", "## ") == ["Prologue", "1", "7"]
+  expect labels("## Prologue\n## Storm\n## Interlude\n## Calm", "## ")
+    == ["Prologue", "1", "Interlude", "2"]
+}
+
 test "a word isn't a number because it begins like one" {
   expect labels("CHAPTER DÉJÀ VU").is_empty()
   expect split("## Léa Returns", "## ").chapters

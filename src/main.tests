@@ -184,6 +184,16 @@ test "headings order a folder, between its prologue and its epilogue" with scena
   })
 }
 
+test "a title isn't taken for its chapter's number" with scenarios {
+  with_tool(() => {
+    write_file("names", "Liv")
+    write_file("serial/1.md", "# Liv")
+    write_file("serial/2.md", "# Ten Years Later")
+    write_file("serial/3.md", "# Calm")
+    expect run_command("names serial --counts --heading #").stdout == "Chapter,Liv\n1,1\n2,0\n3,0\n"
+  })
+}
+
 test "chapter 9.5 comes between 9 and 10" with scenarios {
   with_tool(() => {
     counted = count_folder([
