@@ -107,6 +107,53 @@ test "chapters keep their own numbers after a marker" {
     == ["Prologue", "1", "Interlude", "2"]
 }
 
+// Each of these could begin a title, and also reads as a number.
+table Opening | text: Str    | number: Str {
+  one         | "One"        | "1"
+  compound    | "Twenty-One" | "21"
+  pronoun     | "I"          | "1"
+  shouted     | "XI"         | "11"
+  letter      | "X"          | "10"
+}
+
+table Sequel | text: Str | is_apart: Bool {
+  nothing    | ""        | true
+  full_stop  | "."       | true
+  colon      | ": Ann"   | true
+  numbered   | ". Ann"   | true
+  dash       | " - Ann"  | true
+  long_dash  | "—Ann"    | true
+  phrase     | " Ann"    | false
+  compound   | "-Ann"    | false
+  initials   | ".J. Ann" | false
+  possessive | "'s Ann"  | false
+  comma      | ", Ann"   | false
+}
+
+test "after a marker, a chapter has the number that a reader would give it, and all its title" (
+  headings: List<(Opening, Sequel, Bool)>,
+) {
+  marker = each("## ", "***", "POV: ")
+  var story = "{marker}Prologue", expected: List<(Text, Text)> = [("Prologue", "")]
+  for at, (opening, sequel, says_chapter) in headings {
+    story.add("\n{marker}{if says_chapter { "Chapter " } else { "" }}{opening.text}{sequel.text}")
+    expected.push(
+      if says_chapter or sequel.is_apart {
+        (opening.number, sequel.text.trim())
+      } else {
+        ("{at + 1}", opening.text + sequel.text)
+      }
+    )
+  }
+
+  expect split(story, marker).chapters.map(as_read) == expected
+}
+
+test "a name is a title, even if its letters are numerals" {
+  name = each("Liv", "Vi", "Di", "Li", "Xi", "Clix")
+  expect split("## {name}", "## ").chapters.map(as_read) == [("1", name)]
+}
+
 test "a word isn't a number because it begins like one" {
   expect labels("CHAPTER DÉJÀ VU").is_empty()
   expect split("## Léa Returns", "## ").chapters
