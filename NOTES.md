@@ -48,6 +48,10 @@ Names
 Chapters
 - A line isn't a heading if it reads on as a sentence, as "Chapter 12 is coming soon" does. With
   `--heading` it is, unless the marker is only the start of a word, as Part is in "Party".
+- After a `--heading` marker, "Chapter 7" and "Prologue" keep their meanings. If the marker doesn't end
+  in a word, a number in letters has to stand apart, so "## Ten: Home" is chapter 10, but "## Ten Years
+  Later" and "## Liv" are titles. In one file, a heading with no number gets its place in the story,
+  not counting prologues, interludes and epilogues.
 - Characters that can't be seen make no difference to a heading, so files can be joined into one even
   if each begins with a byte-order mark.
 - A heading's title is counted, but its number isn't. Text before the first heading isn't counted,

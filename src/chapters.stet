@@ -17,12 +17,13 @@ const decoration = ascii_set("#*=_~- \t")
 
 // If there's a `marker`, the headings are the lines that begin with it.
 pub fn split(story: Str, marker: Text?) -> Sections {
-  var front_matter = "", chapters = List<Chapter>(), starts_paragraph = true
+  var front_matter = "", chapters = List<Chapter>(), numbered = 0, starts_paragraph = true
   for line in typography.lines(story) {
     plain = typography.plain(line)
 
     // Only a heading's title is text, so "Chapter Seven" doesn't mention someone called Seven.
-    if heading(plain, marker, "{chapters.size + 1}", starts_paragraph) is some(found) {
+    if heading(plain, marker, "{numbered + 1}", starts_paragraph) is some(found) {
+      if not unnumbered.has(found.label) { numbered += 1 }
       chapters.push(Chapter { label: found.label, text: "{found.title}\n\n" })
     } else if chapters.is_empty() {
       front_matter.add("{plain}\n")
@@ -58,12 +59,17 @@ fn heading(line: Str, marker: Text?, default_label: Str, starts_paragraph: Bool)
 
 fn marked_heading(line: Str, marker: Str, default_label: Str) -> Heading? {
   rest = try line.strip_prefix(marker)
-  if numbers.cut_number(rest.trim()) is some((label, title)) { return Heading { label, title } }
-  if words.runs_on(line, marker.size) {
-    none
-  } else {
-    Heading { label: default_label, title: rest }
-  }
+  if cut_label_after(marker, rest) is some((label, title)) { return Heading { label, title } }
+  if words.runs_on(line, marker.size) { return none }
+  Heading { label: default_label, title: rest }
+}
+
+// A word such as "Episode" or "Ep." says that a number comes next, but "##" doesn't.
+fn cut_label_after(marker: Str, rest: Str) -> (Text, Str)? {
+  if cut_label(rest.trim_chars(decoration)) is some(found) { return found }
+  last = marker.trim_end().trim_suffix(".").char_list().last()
+  if last is some(c) and unicode.is_letter(c) { return numbers.cut_number(rest.trim()) }
+  numbers.cut_bare_number(rest.trim())
 }
 
 // A sentence may begin with these words too, or be wrapped so that a line does.

@@ -12,6 +12,7 @@ const tens: List<Text> = [
 
 const spelled_numbers = spell_numbers()
 const longest_spelling = "seven hundred and seventy-seven".size
+const separators: List<Text> = [":", ". ", ")", "- ", "--", "–", "—", "|"]
 
 // Returns the number that `text` begins with, in digits, and the text after it.
 pub fn cut_number(text: Str) -> (Text, Str)? {
@@ -25,6 +26,20 @@ pub fn cut_number(text: Str) -> (Text, Str)? {
   }
 
   none
+}
+
+// The same, for text that may as well be a title, such as "Ten Years Later" or "Liv". A number in
+// letters has to be set apart from any words after it, and a numeral has to be in one case.
+pub fn cut_bare_number(text: Str) -> (Text, Str)? {
+  (number, rest) = try cut_number(text)
+  word = text[..text.size - rest.size]
+  if word[0].is_digit() { return (number, rest) }
+
+  is_numeral = word.lower_ascii().bytes.all(letter => "ivxlcdm".has(letter))
+  is_name = is_numeral and word != word.lower_ascii() and word != word.upper_ascii()
+  is_apart = separators.any(separator => rest.trim_start().starts_with(separator))
+    or not words.tokens(rest).any(token => words.is_word(token))
+  if is_apart and not is_name { (number, rest) } else { none }
 }
 
 // Compares as the number does, since the digits after the point have no zeros at their end.
