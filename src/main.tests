@@ -69,6 +69,22 @@ test "it points out text that it skips, and headings that it may have missed" wi
   })
 }
 
+test "it points out a chapter such as 7.5 that's out of place, or there twice" with scenarios {
+  (told, before, after) =
+    each(("1 7.5", "1", "7.5"), ("2 1.5", "2", "1.5"), ("1.5 1.5", "1.5", "1.5"))
+  with_tool(() => {
+    text = told.words().map(number => "Chapter {number}\n").join("")
+    expect count_story("Ann", text).stderr.ends_with("chapter {after} follows chapter {before}.\n")
+  })
+}
+
+test "a file's name is never a negative chapter number" with scenarios {
+  with_tool(() => {
+    counted = count_folder([("+1.txt", "Chapter 1"), ("-9223372036854775808.txt", "Mira")])
+    expect counted.exit_code == 0 and not counted.stderr.contains("Check the headings")
+  })
+}
+
 test "it refuses input that it can't use" with scenarios {
   with_tool(() => {
     expect run_command("names x") == refusal("\"x\": no such file or folder")
