@@ -97,6 +97,12 @@ fn starts_in_lower_case(text: Str) -> Bool {
 // Returns each pair of numbered chapters that don't count up by one. They usually mean that a
 // heading was missed, or that a table of contents was taken for the story.
 pub fn jumps(labels: [Text]) -> List<(Int, Int)> {
+  // With no warning, no numbered chapter is out of order or there twice.
+  spec values = labels.filter_map(label => numbers.value(label))
+  claim if result.is_empty() {
+    every at in 1..values.size { values[at - 1] < values[at] }
+  }
+
   numbered = labels.filter_map(label => label.to_int())
   var found = List<(Int, Int)>()
   for at in 1..numbered.size {
