@@ -57,7 +57,8 @@ Chapters
 - A heading's title is counted, but its number isn't. Text before the first heading isn't counted,
   and the report says so. A file with no headings is refused.
 - Chapters keep their own numbers. The report points out any that don't count up by one, as happens
-  with a table of contents. A prologue, an interlude or an epilogue is a chapter too.
+  with a table of contents, and any such as 12.5 that's out of place. A prologue, an interlude or an
+  epilogue is a chapter too.
 - In a folder, a file's number is the one that it's shown with. Without a heading, that's the one run
   of digits in its name, unless two names have the same one. Otherwise it's shown by its name, which
   is a number in 12.5.txt but not in ch12.5.txt. A file headed "Prologue" has no number.

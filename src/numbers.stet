@@ -47,6 +47,12 @@ pub type Value { whole: Int, fraction: Text }
 
 Value is Ordered
 
+pub fn Value.is_whole(self) -> Bool { @fraction.is_empty() }
+
+pub fn Value.can_follow(self, before: Value) -> Bool {
+  before < self and @whole - before.whole <= 1
+}
+
 // Returns the value of a chapter's label, if it's a number such as "12" or "12.5".
 pub fn value(label: Str) -> Value? {
   (whole, part) = label.cut('.')
