@@ -42,6 +42,10 @@ test "case matters, apart from capitals" {
   expect counts("Will\nthe Captain", "Will will. WILL! The Captain saw the captain.") == [2, 1]
 }
 
+test "a name's first letter may be a capital after an apostrophe" {
+  expect counts("'arry", "'Arry waved, so we waved to 'arry.") == [2]
+}
+
 test "a match with \"the\" beats a shorter name inside it" {
   story = "Ask the Doctor. Yes, Doctor, you must ask the Doctor."
   expect counts("John Smith: The Doctor\nMartha: Doctor", story) == [2, 1]
