@@ -46,6 +46,23 @@ test "a name's first letter may be a capital after an apostrophe" {
   expect counts("'arry", "'Arry waved, so we waved to 'arry.") == [2]
 }
 
+type Marks = List<Mark> where it.size <= 3
+
+table Mark   | text: Str {
+  apostrophe | "'"
+  quote      | "“"
+  bracket    | "("
+  question   | "¿"
+  emphasis   | "*"
+}
+
+test "a name's first letter may be a capital, whatever comes before it" (marks: Marks) {
+  before = marks.map(mark => mark.text).join("")
+  (listed, capital, wrong) = each(("kid", "Kid", "kId"), ("él cid", "Él cid", "él Cid"))
+  story = [listed, capital, wrong].map(name => before + name).join(" and ")
+  expect counts(before + listed, story) == [2]
+}
+
 test "a match with \"the\" beats a shorter name inside it" {
   story = "Ask the Doctor. Yes, Doctor, you must ask the Doctor."
   expect counts("John Smith: The Doctor\nMartha: Doctor", story) == [2, 1]
