@@ -151,9 +151,15 @@ fn key_of(name: Str) -> Text { tidy(unicode.upper(unicode.lower(name))) }
 // Case matters, or Will and Rose would be found everywhere. But a name may also begin a sentence,
 // or be shouted.
 fn spellings(name: Str) -> List<Text> {
-  first = name.char_list()[0]
-  [name, "{unicode.title_char(first)}{name[first.utf8_size()..]}", unicode.upper(name)]
-    + article_spellings(name)
+  [name, capitalized(name), unicode.upper(name)] + article_spellings(name)
+}
+
+// The first letter may come after punctuation, as in 'Arry.
+fn capitalized(name: Str) -> Text {
+  (marks, rest) =
+    unicode.split_prefix_where(name, c => not unicode.is_letter(c) and not unicode.is_digit(c))
+  (first, size) = rest.decode_char(0) else return name
+  "{marks}{unicode.title_char(first)}{rest[size..]}"
 }
 
 // "The Doctor" is "the Doctor" in the middle of a sentence, and a list may have either.
