@@ -1,4 +1,5 @@
 import ./samples
+import ./survey
 
 fn numbered(count: Int) -> List<Text> { List.filled_by(count, at => "{at + 1}") }
 
@@ -92,6 +93,20 @@ test "a name that's written over the stream is inside its own character's band" 
       expect is_clear or (band.top[point] <= top and bottom <= band.bottom[point])
     }
   }
+}
+
+fn page_width(drawn: Str) -> F64 { attribute(drawn.lines()[0], "width") }
+
+test "the page is wide enough for a nickname that a whole crew shares" {
+  var found = samples.survey_of([[1]])
+  found.shared.push(survey.SharedName {
+    text: "Ensign",
+    owners: List.filled_by(20, at => "Crew Member {at}"),
+    uses: 7,
+  })
+
+  needed = margin + lettering.width(found.shared[0].describe(), 12.0)
+  expect page_width(svg(found, "Title", 1)) >= needed
 }
 
 test "markup in a title is only text" {
