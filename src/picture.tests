@@ -109,6 +109,39 @@ test "the page is wide enough for a nickname that a whole crew shares" {
   expect page_width(svg(found, "Title", 1)) >= needed
 }
 
+test "no text runs off either side of the page" (rows: samples.Rows, lengths: [u8; 4]) {
+  [title, name, label, nickname] =
+    lengths.map(length => "W".repeat(Int(length) + 1)) else panic("there are four lengths")
+  var found = samples.generated(rows)
+  found.characters[0].name = name
+  found.labels[5] = label
+  found.shared.push(survey.SharedName { text: nickname, owners: [name, "Bo"], uses: 1 })
+
+  drawn = svg(found, title, 1)
+  var origin = 0.0
+  for line in drawn.lines() {
+    if line.strip_prefix("<g transform=\"translate(") is some(rest) and origin == 0.0 {
+      origin = rest.cut(' ').0.to_float() else panic("the stream has a left edge")
+    }
+
+    if line.ends_with("</g></g>") { origin = 0.0 }
+    (_, some(element)) = line.cut_text("<text") else continue
+    (tag, some(rest)) = element.replace("'", "\"").cut('>') else panic("a tag ends")
+    size = if tag.contains("font-size") { attribute(tag, "font-size") } else { 12.0 }
+    width = lettering.width(rest.cut('<').0, size)
+    before = if tag.contains("\"end\"") {
+      width
+    } else if tag.contains("\"middle\"") {
+      width / 2.0
+    } else {
+      0.0
+    }
+
+    left = origin + attribute(tag, "x") - before
+    expect 0.0 <= left and left + width <= page_width(drawn)
+  }
+}
+
 test "markup in a title is only text" {
   expect svg(samples.survey_of([[0]]), "<b>&", 1).contains("<title>&lt;b&gt;&amp;</title>")
 }
