@@ -77,5 +77,6 @@ The picture
   The bars under the stream are unsmoothed, and each row has its own scale.
 - A band that would be thinner than a hundredth of a pixel is drawn that thick, and the bands above it
   make way.
+- The page grows wider for a title or a footnote that wouldn't fit.
 - A name that would be under 9 pixels goes outside the stream, with a line to its band. If there's no
   room there either, the color of its row identifies it.

@@ -14,6 +14,9 @@ const margin = 40.0
 const header_height = 120.0
 const axis_height = 58.0
 const totals_width = 48.0
+const title_size = 30.0
+const serif_allowance = 1.15  // The title's font is wider than the one that's measured.
+const text_size = 12.0
 const footnote_height = 22.0
 const least_tick_gap = 55.0
 const longest_tick = 10  // In characters.
@@ -25,14 +28,14 @@ pub fn svg(found: Survey, title: Str, blend: Size) -> Text {
   roll_call_top = flow.height + axis_height
   notes_top = header_height + roll_call_top + roll_call.height(found)
   notes = footnotes(found, notes_top)
-  width = px(left + flow.width + totals_width + margin)
+  width = px(max(left + flow.width + totals_width, margin + widest_line(found, title)) + margin)
   height = px(notes_top + F64(notes.size) * footnote_height + margin)
   page: Html = """
     <svg xmlns="http://www.w3.org/2000/svg" width="{width}" height="{height}" viewBox="0 0 {width} {height}"
-      font-family="Helvetica, Arial, 'Liberation Sans', sans-serif" font-size="12" fill="{ink}">
+      font-family="Helvetica, Arial, 'Liberation Sans', sans-serif" font-size="{px(text_size)}" fill="{ink}">
     <title>{title}</title>
     <rect width="100%" height="100%" fill="{paper}"/>
-    <text x="{px(margin)}" y="56" font-family="Georgia, serif" font-size="30">{title}</text>
+    <text x="{px(margin)}" y="56" font-family="Georgia, serif" font-size="{px(title_size)}">{title}</text>
     <text x="{px(margin)}" y="80" font-size="14" fill="{faint_ink}">{found.summary()}. The thicker a band, the more its character is mentioned. Dashed lines below are long absences.</text>
     <g transform="translate({px(left)} {px(header_height)})">
     {axis(found, flow)}{bands(found, flow)}{names(found, flow)}<g transform="translate(0 {px(roll_call_top)})">
@@ -41,6 +44,16 @@ pub fn svg(found: Survey, title: Str, blend: Size) -> Text {
 
     """
   page.xml()
+}
+
+// The title or a footnote may be wider than the stream.
+fn widest_line(found: Survey, title: Str) -> F64 {
+  var widest = lettering.width(title, title_size) * serif_allowance
+  for name in found.shared {
+    widest = max(widest, lettering.width(name.describe(), text_size))
+  }
+
+  widest
 }
 
 fn axis(found: Survey, flow: Stream) -> List<Html> {
