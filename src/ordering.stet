@@ -8,7 +8,7 @@ import ./stacking { are_bands }
 // These keep the search quick for a cast of thousands. They only limit how calm the result is.
 const max_rounds = 12
 const max_slide = 40
-pub const small_cast = 40
+const small_cast = 40
 
 // A stack of bands, with what's needed to price a swap of two neighbors without restacking.
 type Stack {
@@ -28,6 +28,11 @@ pub spec fn arranged(bands: [List<Int>], order: [Int]) -> [List<Int>] {
 // The wobble of the bands in this order, on their best baseline.
 spec fn wobble_of(bands: [List<Int>], order: [Int], points: Int) -> Int {
   stacking.calmest_wobble(arranged(bands, order), points)
+}
+
+// The wobble with the first bands in the middle, which is where the search starts.
+pub spec fn starting_wobble(bands: [List<Int>], points: Int) -> Int {
+  wobble_of(bands, inside_out(bands.size), points)
 }
 
 spec fn swapped<T: Exact>(items: [T], at: Int) -> [T] {
@@ -51,7 +56,7 @@ pub fn calm_order(bands: [List<Int>], points: Size) -> List<Int> {
   // No band is dropped, or drawn twice.
   claim is_permutation(result, range_list(0, bands.size))
 
-  claim wobble_of(bands, result, points) <= wobble_of(bands, inside_out(bands.size), points)
+  claim wobble_of(bands, result, points) <= starting_wobble(bands, points)
   claim if bands.size <= small_cast { is_settled(arranged(bands, result), points) }
 
   start = inside_out(bands.size)

@@ -48,7 +48,7 @@ pub fn lay_out(found: Survey, blend: Size) -> Stream {
     identical(band.bottom, scaled[at]) and identical(band.top, scaled[at + 1])
   }
 
-  claim if smoothed.size <= ordering.small_cast { ordering.is_settled(smoothed, points) }
+  claim is_calm(smoothed, unordered(found.characters, result.steps, blend), points)
 
   chapters = found.labels.size
   steps = max(usual_points.ceil_div(chapters), 2)
@@ -67,6 +67,17 @@ spec fn are_the_mentioned(characters: [Character], order: [Int]) -> Bool {
   (every who in order { 0 <= who < characters.size }) and every who, character in characters {
     order.count_of(who) == if any count in character.counts { count > 0 } { 1 } else { 0 }
   }
+}
+
+// The bands of those who are mentioned, in the survey's order.
+spec fn unordered(characters: [Character], steps: smoothing.Steps, blend: Size) -> [List<Int>] {
+  who_is_mentioned(characters).map(who => smoothing.thickness(characters[who].counts, steps, blend))
+}
+
+// The 40 is README.md's promise, so it's written here and not taken from the search.
+spec fn is_calm(stacked: [List<Int>], unstacked: [List<Int>], points: Int) -> Bool {
+  stacking.calmest_wobble(stacked, points) <= ordering.starting_wobble(unstacked, points)
+    and if stacked.size <= 40 { ordering.is_settled(stacked, points) }
 }
 
 spec fn shows(band: Band, first: Int, last: Int, count: Int) -> Bool {
@@ -91,17 +102,23 @@ fn calm_stack(
     result.1[at] == smoothing.thickness(characters[who].counts, steps, blend)
   }
 
-  claim if result.1.size <= ordering.small_cast { ordering.is_settled(result.1, points) }
+  claim is_calm(result.1, unordered(characters, steps, blend), points)
 
-  mentioned = List.filled_by(characters.size, who => who).filter(who => characters[who].total() > 0)
-  prove are_the_mentioned(characters, mentioned)
+  mentioned = who_is_mentioned(characters)
   shapes = mentioned.map(who => smoothing.thickness(characters[who].counts, steps, blend))
+  prove shapes == unordered(characters, steps, blend)
   order = ordering.calm_order(shapes, chapters * steps + 1)
   stacked = order.map(at => shapes[at])
   prove stacked == ordering.arranged(shapes, order)
   owners = order.map(at => mentioned[at])
   prove range_list(0, mentioned.size).map(at => mentioned.get(at) else 0) == mentioned
   (owners, stacked)
+}
+
+fn who_is_mentioned(characters: [Character]) -> List<Int> {
+  claim are_the_mentioned(characters, result)
+
+  List.filled_by(characters.size, who => who).filter(who => characters[who].total() > 0)
 }
 
 fn bands_of(order: [Int], shapes: [List<Int>], points: Size) -> List<Band> {
