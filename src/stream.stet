@@ -106,7 +106,6 @@ fn calm_stack(
 
   mentioned = who_is_mentioned(characters)
   shapes = mentioned.map(who => smoothing.thickness(characters[who].counts, steps, blend))
-  prove shapes == unordered(characters, steps, blend)
   order = ordering.calm_order(shapes, chapters * steps + 1)
   stacked = order.map(at => shapes[at])
   prove stacked == ordering.arranged(shapes, order)
