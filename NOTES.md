@@ -2,11 +2,28 @@
 
 ## Open questions
 - **Does chapter 12.10 come after 12.9?** Taken as no. Numbers are decimals, so 12.25 is before 12.5,
-  and 12.10 is the same number as 12.1.
+  and 12.10 is the same number as 12.1. A folder with 12.9, 12.10 and 12.11, and no 12.1, is therefore
+  read as 12.10, 12.11, 12.9, with no warning. Reading the digits as a whole number would mend that,
+  and put 12.25 after 12.5.
 - **Is "Anne-" at the end of a line, with "Marie" at the start of the next, one word?** Taken as yes,
   since a name must never be found inside another word. So a name that's broken off with a single
-  hyphen isn't counted if the next line begins with a word. Two hyphens, a dash, a closing quote or a
-  blank line all end the word.
+  hyphen isn't counted if the next line begins with a word, and nor is that word if it's a name. Two
+  hyphens, a dash, a closing quote, a space after the hyphen or a blank line all end the word.
+- **May the stream climb or sink across the page?** Taken as yes, since that's the baseline that
+  wobbles least. But if three characters take turns for ninety chapters, it becomes a thin diagonal
+  ribbon with no room for names. Leveling it would give thicker bands, and a little more wobble.
+- **Must a heading have a blank line before it?** Taken as no. So prose that's wrapped just before
+  "Prologue. She knew" starts a chapter, with no warning. Asking for the blank line would stop that,
+  and miss the headings in a file that has none.
+- **Are "Chapter 2, Part 1" and "Chapter 2b" headings?** Taken as no, so their text joins the chapter
+  before. The report only notices if a later heading skips a number. `--heading Chapter` finds them.
+- **Is Markdown read as plain text?** Taken as yes. So Ann is found in `*Ann*ual` and Don in `Don\'t`,
+  and `*Mira* Vale` is two mentions if both halves are listed. The alternative is to strip the markup.
+- **Are curly and straight double quotes the same?** Taken as no. So `Tobin "Toby" Ash` isn't found in
+  `Tobin “Toby” Ash`, though any names inside it are. Treating them alike would find it.
+- **Is every .txt or .md file in the folder a chapter?** Taken as yes, apart from the list. So notes.md,
+  or counts saved there as counts.txt, can be a last chapter that mentions everyone, and hide who has
+  been forgotten. The alternative is to skip or report files with neither a heading nor a number.
 
 ## Rules that must always hold
 1. No mention is counted twice. Where names overlap, the longest one wins.

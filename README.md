@@ -35,7 +35,7 @@ with the prologue first and the epilogue last. A story in one file is never reor
 | `--absence N` | Marks absences of N chapters or more. The default is 10. |
 | `--smooth N` | Blends each chapter with N on each side. The default is 2. |
 | `--title TEXT` | Sets the picture's title. |
-| `--heading TEXT` | Takes the lines that begin with TEXT as the headings, as in `--heading Episode`. |
+| `--heading TEXT` | Takes the lines that begin with TEXT as the headings, as in `--heading Episode` or `--heading "## "`. |
 | `--counts` | Writes the counts as CSV instead of the picture. |
 
 A report goes to standard error, with each character's totals and absences, and any nickname that
@@ -49,15 +49,16 @@ The proofs cover every input on which these steps finish. Overflow and indexes a
 | Step | Proved | Only tested |
 |-|-|-|
 | The list | Once its lines are read, a name is shared just if two characters list it, and otherwise belongs to the one who does. | Reading the lines, which names differ only in case, and which spellings a name has, such as "the Doctor" for "The Doctor". |
-| A folder | Putting its chapters in order neither drops nor repeats one, and each keeps its text and its number. Prologues and epilogues keep their places at the ends. The rest go by their numbers if each has its own, and otherwise nothing moves. | Listing and reading the files, the order of their names, which are prologues and epilogues, and each one's number. |
+| A folder | Putting its chapters in order neither drops nor repeats one, and each keeps its text and its number. Prologues and epilogues keep their places at the ends. The rest go by their numbers if each has its own, and otherwise nothing moves. | Listing and reading the files, the order of their names, which are prologues and epilogues, each one's number, and taking off its heading. |
 | One file | Nothing. | Splitting it at its headings. |
-| Words | The text is cut at the edges of its words, and never inside one, by the rules for hyphens and apostrophes in NOTES.md. A name only matches from one cut to another, so it's never found inside another word. | Which characters beyond ASCII are letters, and the tidying that comes first: curly apostrophes, accents, invisible characters and line ends. Telling a wrapped line from a blank one. |
+| Warnings about headings | If the check finds nothing, no numbered chapter is out of order or there twice. | Reading the numbers, noticing one that's skipped, not warning about a sound story, and printing the warnings. |
+| Words | The text is cut at the edges of its words, and never inside one, by the rules for hyphens and apostrophes in NOTES.md. A name only matches from one cut to another, so it's never found inside another word. | Which characters beyond ASCII are letters, and the tidying that comes first: kinds of apostrophe, accents, invisible characters, line ends and words that wrap at a hyphen. Telling a wrapped line from a blank one. |
 | Counts | Every spelling is matched wherever it stands as whole words. No two matches that are kept overlap, and one is only dropped for an overlapping one that's kept and is longer, or as long and no later. A character's count for a chapter is exactly the kept matches of names that are theirs alone. Each character comes out once, with their own counts. | Putting the most mentioned first, and writing the table and the CSV. |
 | Shared nicknames | One counts for nobody, and has a line in the report, made from its owners and its number of uses. A run that succeeds prints the report, of the same counts as its picture or CSV. | The wording, joining the report's lines, and the footnote in the picture. |
 | Absences | A character's absences are all of the long ones in their counts, each once, and no others. | Their wording, and drawing their marks. |
 | Bands | Each character who's mentioned has one band, and nobody else has any. In pixels, it never has negative thickness, has none from edge to edge of a chapter with no mentions, and has some inside every other. The bands are those characters' smoothed counts, stacked with no gaps or overlaps, on one scale. Rounding moves an edge by at most 0.005 pixels, and 0.01 more for each band below it. | How close a smoothed count is to the real ones, and writing the outlines as SVG. |
 | Wobble | Before scaling, no baseline in whole units (4,096 to a mention) wobbles less for that order. The order wobbles no more than the one that the search starts from. With up to 40 bands, no two neighbors would be calmer swapped. | That the search calms a larger cast, and that in a small one no band could be moved to a calmer place. The order may not be the best of all. |
-| Names in the picture | Nothing. | That a name stays inside its own band, and that those outside cover neither the stream nor each other. |
+| Names in the picture | Nothing. | That a name stays inside its own band, that those outside cover neither the stream nor each other, and that no text runs off the side of the page. |
 
 The search for an order isn't itself proved. Its answer is measured exactly on every run, and is
 replaced or improved if it falls short of the two promises above.
