@@ -31,16 +31,35 @@ test "in a small cast, no band could be moved to a calmer place" (shapes: [[u8; 
 
   // The exact steps after the search would hide many slips in it, so it's tried alone too.
   order = if each(true, false) { calm_order(bands, 5) } else { search(bands, 5) }
+  expect wobble_in(order, bands) <= wobble_in(inside_out(6), bands) * 1.000001
+  expect not has_calmer_move(order, bands)
+}
+
+// Whether moving one band would be calmer, by more than the rounding.
+fn has_calmer_move(order: [Int], bands: [List<Int>]) -> Bool {
   least = wobble_in(order, bands)
-  expect least <= wobble_in(inside_out(6), bands) * 1.000001
-  for from in 0..6 {
-    for to in 0..6 {
+  for from in 0..order.size {
+    for to in 0..order.size {
       var moved = copy order
       band = moved.remove(from)
       moved.insert(to, band)
-      expect least <= wobble_in(moved, bands) * 1.000001
+      if least > wobble_in(moved, bands) * 1.000001 { return true }
     }
   }
+
+  false
+}
+
+test "a swap that only rounding favors can open the way to a calmer order" {
+  bands = bands_of([
+    [1, 1, 1, 1, 1],
+    [1, 0, 1, 1, 2],
+    [2, 1, 1, 1, 0],
+    [2, 2, 0, 1, 2],
+    [2, 2, 2, 2, 2],
+    [2, 2, 1, 0, 2],
+  ])
+  expect not has_calmer_move(calm_order(bands, 5), bands)
 }
 
 test "swapping neighbors is enough to move a jumpy band out of the middle" {
