@@ -62,6 +62,18 @@ test "a swap that only rounding favors can open the way to a calmer order" {
   expect not has_calmer_move(calm_order(bands, 5), bands)
 }
 
+test "no band could be moved to a calmer place, in casts that are full of ties" {
+  var rng = random.new(1), shapes = List<[u8; 5]>.filled(6, [0; 5])
+  for _ in 0..20_000 {
+    for edit shape in shapes {
+      for edit value in shape { value = u8(rng.below(3)) }
+    }
+
+    bands = bands_of(shapes)
+    expect not has_calmer_move(calm_order(bands, 5), bands)
+  }
+}
+
 test "swapping neighbors is enough to move a jumpy band out of the middle" {
   bands = bands_of([[0, 90, 0, 90, 0], [20; 5], [20; 5], [20; 5], [20; 5]])
   order = swap_until_settled(bands, [1, 2, 3, 0, 4], 5)
