@@ -67,7 +67,40 @@ pub fn calm_order(bands: [List<Int>], points: Size) -> List<Int> {
     start
   }
 
-  if bands.size <= small_cast { swap_until_settled(bands, calmer, points) } else { calmer }
+  if bands.size <= small_cast { improve(bands, calmer, points) } else { calmer }
+}
+
+// A swap can open the way for a longer move, and the other way around, so they take turns.
+fn improve(bands: [List<Int>], start: [Int], points: Size) -> List<Int> {
+  require points > 0
+  proved require are_bands(bands, points)
+  claim is_permutation(result, start) and is_settled(arranged(bands, result), points)
+  claim wobble_of(bands, result, points) <= wobble_of(bands, start, points)
+
+  var order = swap_until_settled(bands, start, points)
+  while calmer_move(bands, order, points) is some(moved) {
+    order = swap_until_settled(bands, moved, points)
+  }
+
+  order
+}
+
+// Returns `order` with one band moved, if the search finds a move that's exactly calmer.
+fn calmer_move(bands: [List<Int>], order: [Int], points: Size) -> List<Int>? {
+  require points > 0
+  proved require are_bands(bands, points)
+  claim if result is some(moved) {
+    is_permutation(moved, order)
+      and wobble_of(bands, moved, points) < wobble_of(bands, order, points)
+  }
+
+  least = measure(bands, order, points)
+  for band in order {
+    var stack = Stack.new(bands, copy order, points - 1)
+    if stack.settle(band) and measure(bands, stack.order, points) < least { return stack.order }
+  }
+
+  none
 }
 
 fn measure(bands: [List<Int>], order: [Int], points: Size) -> i128 {
