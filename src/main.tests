@@ -368,3 +368,50 @@ test "any folder is in order, with each chapter once, and its own counts" (
 
   with_tool(() => { expect count_folder(files).stdout == rows })
 }
+
+test "notes beside the chapters don't bring a character back" with scenarios {
+  with_tool(() => {
+    counted = count_folder([
+      ("ch1.txt", "Mira met Tobin.\n"),
+      ("ch2.txt", "Mira slept.\n"),
+      ("ch3.txt", "Mira woke.\n"),
+      ("ch4.txt", "Mira left.\n"),
+      ("notes.md", "Remember Tobin.\n"),
+    ])
+    expect counted.stdout == "Chapter,Mira,Tobin\n1,1,1\n2,1,0\n3,1,0\n4,1,0\n"
+    expect counted.stderr.starts_with("notes.md isn't read as a chapter")
+    expect counted.stderr.contains("not seen since 1 (3 chapters)")
+  })
+}
+
+test "saved counts don't stop a folder from going by its headings" with scenarios {
+  with_tool(() => {
+    counted = count_folder([
+      ("ash.txt", "Chapter 2\n\nMira and Mira.\n"),
+      ("birch.txt", "Chapter 1\n\nMira met Tobin.\n"),
+      ("counts.txt", "Chapter,Mira,Tobin\n1,1,1\n"),
+    ])
+    expect counted.stdout == "Chapter,Mira,Tobin\n1,1,1\n2,2,0\n"
+    expect counted.stderr.starts_with("counts.txt isn't read as a chapter")
+  })
+}
+
+test "an interlude is a chapter, and an outline isn't" with scenarios {
+  with_tool(() => {
+    counted = count_folder([
+      ("ch1.txt", "Mira ran.\n"),
+      ("ch2.txt", "Mira hid.\n"),
+      ("Interlude.txt", "Tobin waited.\n"),
+      ("outline.md", "Tobin, Tobin and Tobin.\n"),
+    ])
+    expect counted.stdout == "Chapter,Mira,Tobin\n1,1,0\n2,1,0\nInterlude,0,1\n"
+    expect counted.stderr.starts_with("outline.md isn't read as a chapter")
+  })
+}
+
+test "every file is read if only half of them look like chapters" with scenarios {
+  with_tool(() => {
+    counted = count_folder([("arrival.txt", "Mira met Tobin.\n"), ("room 9.txt", "Mira slept.\n")])
+    expect counted.stdout == "Chapter,Mira,Tobin\narrival,1,1\n9,1,0\n"
+  })
+}
