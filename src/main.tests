@@ -415,3 +415,63 @@ test "every file is read if only half of them look like chapters" with scenarios
     expect counted.stdout == "Chapter,Mira,Tobin\narrival,1,1\n9,1,0\n"
   })
 }
+
+// What a file is to a reader who sees only its name and its first line.
+type Look = chapter | stray | not_text
+
+table FolderFile | file: Str          | opening: Str       | look: Look {
+  numbered       | "ch2.txt"          | ""                 | :chapter
+  wide_digit     | "第３章.md"        | ""                 | :chapter
+  headed         | "ash.txt"          | "HEADING Four"     | :chapter
+  headed_late    | "birch.MD"         | " \n\nHEADING 1"   | :chapter
+  prologue       | "PROLOGUE.txt"     | ""                 | :chapter
+  interlude      | "interlude, Bo.md" | ""                 | :chapter
+  epilogue       | "Epilogue.txt"     | ""                 | :chapter
+  notes          | "notes.md"         | "Ideas\nHEADING 5" | :stray
+  saved_counts   | "counts.txt"       | "Chapter,Ann"      | :stray
+  about_one      | "an interlude.txt" | ""                 | :stray
+  other_heading  | "plan.txt"         | "OTHER 6"          | :stray
+  cover          | "cover.png"        | ""                 | :not_text
+  document       | "ch7.doc"          | ""                 | :not_text
+}
+
+type FolderFiles = List<FolderFile> where it.size <= 10
+
+test "a file is counted once or named in the report, and one that's left out changes nothing" (
+  drawn: FolderFiles,
+  has_marker: Bool,
+) with scenarios {
+  files = Set.of(drawn).keys()
+  readable = files.filter(it => it.look != :not_text)
+  if readable.is_empty() { return }
+  likely = files.filter(it => it.look == :chapter)
+  counted = if likely.size > readable.size - likely.size { likely } else { readable }
+  (heading, other, options) = if has_marker {
+    ("Part", "Chapter", "--heading Part")
+  } else {
+    ("Chapter", "Part", "")
+  }
+
+  with_tool(() => {
+    // Each file has a character of its own.
+    write_file("names", FolderFile.all.map(it => "Only {Int(it)}").join("\n"))
+    for it in files {
+      text = it.opening.replace("HEADING", heading).replace("OTHER", other) + "\nOnly {Int(it)}"
+      write_file("serial/{it.file}", text)
+      if counted.has(it) { write_file("tidy/{it.file}", text) }
+    }
+
+    outcome = run_command("names serial --counts {options}")
+    expect outcome.stdout == run_command("names tidy --counts {options}").stdout
+    for it in files {
+      row = outcome.stderr.lines().first_where(line => line.starts_with("Only {Int(it)} "))
+      expect row?.words().get(2) == if counted.has(it) { "1" } else { "0" }
+      expect outcome.stderr.count("{it.file} isn't read") == if counted.has(it) { 0 } else { 1 }
+    }
+
+    for it in readable {
+      expect run_command("names serial {options} -o 'serial/{it.file}'")
+        == refusal("--out would overwrite an input")
+    }
+  })
+}
