@@ -21,9 +21,6 @@
   and `*Mira* Vale` is two mentions if both halves are listed. The alternative is to strip the markup.
 - **Are curly and straight double quotes the same?** Taken as no. So `Tobin "Toby" Ash` isn't found in
   `Tobin “Toby” Ash`, though any names inside it are. Treating them alike would find it.
-- **Is every .txt or .md file in the folder a chapter?** Taken as yes, apart from the list. So notes.md,
-  or counts saved there as counts.txt, can be a last chapter that mentions everyone, and hide who has
-  been forgotten. The alternative is to skip or report files with neither a heading nor a number.
 
 ## Rules that must always hold
 1. No mention is counted twice. Where names overlap, the longest one wins.
@@ -37,6 +34,8 @@
 8. "The Doctor" and "the Doctor" in the list give the same counts, and so does any other such name.
 9. However a folder is ordered, each chapter is counted exactly once, and its counts stay with its
    number.
+10. Every .txt or .md file in a folder that isn't hidden is either counted exactly once or named in
+    the report.
 
 ## Other rules
 Names
@@ -82,7 +81,10 @@ Chapters
 - Several prologue* or epilogue* files go by their names, whatever their numbers.
 - The counts, the picture, the absences and the warnings about headings all follow one order.
 - A folder's hidden files are ignored, and other skipped files are reported.
-- `-o` refuses to overwrite a file that was read.
+- A digit of any script makes a file's name look like a chapter's. With `--heading`, only a heading
+  of that kind makes its text look like one.
+- `-o` refuses to overwrite the list, the story, or any .txt or .md file in its folder that isn't
+  hidden, even one that's left out.
 
 Absences
 - A long absence is 10 chapters in a row, unless `--absence` says otherwise.

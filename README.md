@@ -23,6 +23,12 @@ Case matters, so Will isn't found in "will". But `The Doctor` is also found in "
 The story is a UTF-8 text file with headings such as `Chapter 12`, `## CHAPTER XII: The Storm`,
 `Chapter Twelve` or `Prologue`. It can also be a folder with a .txt or .md file for each chapter.
 
+A file looks like a chapter if it begins with a heading, or its name has a digit, or its name begins
+with "prologue", "interlude" or "epilogue" in any case. If more than half of a folder's .txt and .md
+files look like chapters, not counting the list or hidden files, then the others, such as notes.md,
+are left out and named in the report. Otherwise they're all read. To have a file counted that was left
+out, begin it with a heading such as `Chapter 5` or `Interlude`, or put its number in its name.
+
 A file in a folder takes its number from its heading, or else from its name, and the chapters go in
 order of their numbers. Files whose names begin with "prologue" come first, and "epilogue" last. If
 any other file has no number, as an interlude doesn't, or two have the same one, the numbers can't
@@ -49,6 +55,7 @@ The proofs cover every input on which these steps finish. Overflow and indexes a
 | Step | Proved | Only tested |
 |-|-|-|
 | The list | Once its lines are read, a name is shared just if two characters list it, and otherwise belongs to the one who does. | Reading the lines, which names differ only in case, and which spellings a name has, such as "the Doctor" for "The Doctor". |
+| Stray files | Each file that was read is either kept or left out, and never both. Just those that don't look like chapters are left out, and only if more than half do. | Which files look like chapters, and naming the others in the report. |
 | A folder | Putting its chapters in order neither drops nor repeats one, and each keeps its text and its number. Prologues and epilogues keep their places at the ends. The rest go by their numbers if each has its own, and otherwise nothing moves. | Listing and reading the files, the order of their names, which are prologues and epilogues, each one's number, and taking off its heading. |
 | One file | Nothing. | Splitting it at its headings. |
 | Warnings about headings | If the check finds nothing, no numbered chapter is out of order or there twice. | Reading the numbers, noticing one that's skipped, not warning about a sound story, and printing the warnings. |

@@ -1,9 +1,35 @@
 // Makes chapters of the files in a folder, one for each.
+import unicode
 import ./chapters { Chapter }
 import ./numbers
 
 pub fn is_chapter(name: Str) -> Bool {
   not name.starts_with(".") and [".txt", ".md"].any(ending => name.lower_ascii().ends_with(ending))
+}
+
+// Takes each file's name and text. Returns the files that are the story's, and then the strays,
+// such as the authors' notes.
+pub fn separate_strays(
+  files: [(Text, Text)],
+  marker: Text?,
+) -> (List<(Text, Text)>, List<(Text, Text)>) {
+  // No file is lost, or is in both lists, and most of them are always the story's.
+  claim is_permutation(result.0 + result.1, files)
+  claim result.1.is_empty() or result.1.size < result.0.size
+
+  spec likely = files.filter(file => looks_like_chapter(file, marker))
+  claim result.0 == if 2 * likely.size > files.size { likely } else { files }
+
+  strays = files.filter(file => not looks_like_chapter(file, marker))
+  if 2 * strays.size >= files.size { return (files, []) }
+  (files.filter(file => looks_like_chapter(file, marker)), strays)
+}
+
+fn looks_like_chapter(file: (Text, Text), marker: Text?) -> Bool {
+  (name, text) = file
+  name.chars.any(unicode.is_digit)
+    or ["prologue", "interlude", "epilogue"].any(word => name.lower_ascii().starts_with(word))
+    or chapters.begins_with_heading(text, marker)
 }
 
 // Sorts file names as a person would, with ch2 before ch10, a prologue first and an epilogue last.

@@ -41,11 +41,19 @@ pub fn split(story: Str, marker: Text?) -> Sections {
 // another.
 pub fn whole(text: Str, marker: Text?, label: Str) -> Chapter {
   lines = typography.lines(text)
-  at = lines.find_where(line => not typography.plain(line).is_blank())
-    else return Chapter { label, text }
-  first = typography.plain(lines[at])
-  found = heading(first.trim_start(), marker, label, true) else return Chapter { label, text }
+  (at, found) = opening_heading(lines, marker, label) else return Chapter { label, text }
   Chapter { label: found.label, text: "{found.title}\n\n{lines[at + 1..].join("\n")}" }
+}
+
+pub fn begins_with_heading(text: Str, marker: Text?) -> Bool {
+  opening_heading(typography.lines(text), marker, "") is not none
+}
+
+// Returns the first line that isn't blank, and its position, if it's a heading.
+fn opening_heading(lines: [Text], marker: Text?, default_label: Str) -> (Int, Heading)? {
+  at = try lines.find_where(line => not typography.plain(line).is_blank())
+  first = typography.plain(lines[at])
+  (at, try heading(first.trim_start(), marker, default_label, true))
 }
 
 // The line is as `typography.plain` returns it.

@@ -110,7 +110,14 @@ fn read_folder(folder: Path, marker: Text?, names: Path, out: Path?) -> List<Cha
     fail Failure.bad_input("{folder}: it has no chapters in .txt or .md files")
   }
 
-  chapter_files.read(files, marker)
+  (story, strays) = chapter_files.separate_strays(files, marker)
+  for (name, _) in strays {
+    io.print_error(
+      "{name} isn't read as a chapter. If it's one, begin it with a heading, or number its name."
+    )
+  }
+
+  chapter_files.read(story, marker)
 }
 
 fn read_story_file(story: Path, marker: Text?, out: Path?) -> List<Chapter> {

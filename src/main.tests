@@ -348,8 +348,9 @@ test "any folder is in order, with each chapter once, and its own counts" (
   var story_order =
     Number.all.filter_map(number => drafts.first_where(draft => draft.number == number)?.written())
   if misfit is some(kind) {
-    label: Text = if kind == :repeated { story_order[0].label } else { "more" }
-    story_order.push(Written { name: "more.txt", heading: "Chapter {label}", label })
+    label: Text = if kind == :repeated { story_order[0].label } else { "Interlude" }
+    heading: Text = if kind == :repeated { "Chapter {label}" } else { label }
+    story_order.push(Written { name: "more.txt", heading, label })
     by_name = chapter_files.in_order(story_order.map(file => file.name))
     story_order.sort_by(file => by_name.find(file.name) else panic("every name is sorted"))
   }
@@ -470,8 +471,10 @@ test "a file is counted once or named in the report, and one that's left out cha
     }
 
     for it in readable {
-      expect run_command("names serial {options} -o 'serial/{it.file}'")
-        == refusal("--out would overwrite an input")
+      before = read_file("serial/{it.file}")
+      refused = run_command("names serial {options} -o 'serial/{it.file}'")
+      expect refused.exit_code == 2 and refused.stderr.ends_with("would overwrite an input\n")
+      expect read_file("serial/{it.file}") == before
     }
   })
 }
