@@ -478,3 +478,16 @@ test "a file is counted once or named in the report, and one that's left out cha
     }
   })
 }
+
+test "it draws ninety chapters in which three characters take turns" with scenarios {
+  turns: List<Text> = ["Tobin met Pip.", "Mira met Pip.", "Mira met Tobin."]
+  with_tool(() => {
+    write_file("names", "Mira\nTobin\nPip\n")
+    write_file(
+      "story",
+      List.filled_by(90, at => "Chapter {at + 1}\n\n{turns[at % 3]}\n\n").join(""),
+    )
+    drawn = run_command("names story -o story.svg")
+    expect drawn.exit_code == 0 and drawn.stdout == "" and drawn.stderr.starts_with("180 mentions")
+  })
+}

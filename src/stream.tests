@@ -27,3 +27,25 @@ test "each character's band is thick just where they're mentioned" (rows: sample
     }
   }
 }
+
+// Three characters each sit out every third chapter. Which way they take turns decides whether the
+// calmest baseline climbs or sinks.
+fn taking_turns(chapters: Size, turns_back_at: Int) -> Survey {
+  samples.survey_of(List.filled_by(3, who => List<Size>.filled_by(chapters, at => {
+    if (at - turns_back_at).abs() % 3 == who { 0 } else { 1 }
+  })))
+}
+
+// How much of the height between its highest and lowest points the stream fills at its thickest.
+fn share_filled(flow: Stream) -> F64 {
+  (top, bottom) = flow.extent(0.0, flow.width)
+  totals = List.filled_by(
+    flow.chapters * flow.steps + 1,
+    point => flow.bands.sum(band => band.thickness(point)),
+  )
+  (totals.max() else panic("a stream has points")) / (bottom - top)
+}
+
+test "characters who take turns don't make a thin ribbon that sinks, climbs or does both" {
+  expect share_filled(lay_out(taking_turns(90, each(0, 90, 45)), 2)) >= 0.666
+}
