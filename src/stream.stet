@@ -1,4 +1,5 @@
 // Lays the bands out in pixels. The origin is the stream's top left corner, and y runs down.
+import ./leveling
 import ./ordering
 import ./scaling { height }
 import ./smoothing
@@ -43,12 +44,14 @@ pub fn lay_out(found: Survey, blend: Size) -> Stream {
   spec smoothed = result.bands.map(
     band => smoothing.thickness(found.characters[band.who].counts, result.steps, blend)
   )
-  spec scaled = scaling.to_pixels(stacking.edges(smoothed, points), points)
+  spec stacked = stacking.edges(smoothed, points)
+  spec scaled = scaling.to_pixels(stacked, points)
   claim every at, band in result.bands {
     identical(band.bottom, scaled[at]) and identical(band.top, scaled[at + 1])
   }
 
   claim is_calm(smoothed, unordered(found.characters, result.steps, blend), points)
+  claim leveling.fills_its_height(stacked[0], stacked[smoothed.size])
 
   chapters = found.labels.size
   steps = max(usual_points.ceil_div(chapters), 2)

@@ -49,3 +49,21 @@ fn share_filled(flow: Stream) -> F64 {
 test "characters who take turns don't make a thin ribbon that sinks, climbs or does both" {
   expect share_filled(lay_out(taking_turns(90, each(0, 90, 45)), 2)) >= 0.666
 }
+
+type Repeats = Int where 1 <= it <= 20
+
+// A story that repeats itself adds up whatever drift it has.
+test "any stream fills two thirds of its height" (
+  opening: samples.Rows,
+  repeats: Repeats,
+  turns_back: Bool,
+  blend: u8,
+) {
+  counts = opening.map(row => {
+    there = List.filled_by(row.size * repeats, at => row[at % row.size].count)
+    if turns_back { there + there.reversed() } else { there }
+  })
+
+  flow = lay_out(samples.survey_of(counts), blend % 4)
+  expect flow.bands.is_empty() or share_filled(flow) >= 0.666
+}
