@@ -9,9 +9,6 @@
   since a name must never be found inside another word. So a name that's broken off with a single
   hyphen isn't counted if the next line begins with a word, and nor is that word if it's a name. Two
   hyphens, a dash, a closing quote, a space after the hyphen or a blank line all end the word.
-- **May the stream climb or sink across the page?** Taken as yes, since that's the baseline that
-  wobbles least. But if three characters take turns for ninety chapters, it becomes a thin diagonal
-  ribbon with no room for names. Leveling it would give thicker bands, and a little more wobble.
 - **Must a heading have a blank line before it?** Taken as no. So prose that's wrapped just before
   "Prologue. She knew" starts a chapter, with no warning. Asking for the blank line would stop that,
   and miss the headings in a file that has none.
@@ -36,6 +33,8 @@
    number.
 10. Every .txt or .md file in a folder that isn't hidden is either counted exactly once or named in
     the report.
+11. At its thickest, the stream fills at least two thirds of the height that it spans, give or take
+    rounding. Leveling it breaks neither rule 4 nor rule 5.
 
 ## Other rules
 Names
@@ -92,6 +91,8 @@ Absences
 
 The picture
 - Bands show mentions, not mentions per word, so a long chapter swells the stream.
+- Leveling takes the same share off the stream's drift all the way across, and no more than it needs
+  to, so a leveled stream may still slope. The bands' order is chosen before that.
 - Smoothing lowers a short visit and fades a band towards an absence, so area isn't an exact count.
   The bars under the stream are unsmoothed, and each row has its own scale.
 - A band that would be thinner than a hundredth of a pixel is drawn that thick, and the bands above it

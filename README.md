@@ -4,6 +4,10 @@
 counts as a streamgraph in SVG. Each name is written in the roomiest part of its band. Under the
 stream, a row for each character spells out their long absences, in red if they haven't come back.
 
+The bands lie on the baseline that wobbles least, unless the stream would then climb or sink so far
+that at its thickest it filled less than two thirds of the height that it spans. Such a stream is
+leveled until it does, and wobbles no more than it would if it were centered.
+
 ## Running it
 
 Build it, and try it on a made-up serial of ninety chapters:
@@ -64,7 +68,8 @@ The proofs cover every input on which these steps finish. Overflow and indexes a
 | Shared nicknames | One counts for nobody, and has a line in the report, made from its owners and its number of uses. A run that succeeds prints the report, of the same counts as its picture or CSV. | The wording, joining the report's lines, and the footnote in the picture. |
 | Absences | A character's absences are all of the long ones in their counts, each once, and no others. | Their wording, and drawing their marks. |
 | Bands | Each character who's mentioned has one band, and nobody else has any. In pixels, it never has negative thickness, has none from edge to edge of a chapter with no mentions, and has some inside every other. The bands are those characters' smoothed counts, stacked with no gaps or overlaps, on one scale. Rounding moves an edge by at most 0.005 pixels, and 0.01 more for each band below it. | How close a smoothed count is to the real ones, and writing the outlines as SVG. |
-| Wobble | Before scaling, no baseline in whole units (4,096 to a mention) wobbles less for that order. The order wobbles no more than the one that the search starts from. With up to 40 bands, no two neighbors would be calmer swapped. | That the search calms a larger cast, and that in a small one no band could be moved to a calmer place. The order may not be the best of all. |
+| Leveling | Before scaling, in whole units (4,096 to a mention), the stream at its thickest fills at least two thirds of the height that it spans. It wobbles no more than if it were centered on a level line, to the nearest unit. If the calmest baseline fills that much, it's used unchanged. | That a stream is leveled no more than it needs, and the two thirds in pixels. |
+| Wobble | Unless the stream is leveled, no baseline in whole units wobbles less for that order. Orders are compared on their calmest baselines, before any leveling. The order wobbles no more than the one that the search starts from. With up to 40 bands, no two neighbors would be calmer swapped. | That the search calms a larger cast, and that in a small one no band could be moved to a calmer place. The order may not be the best of all. |
 | Names in the picture | Nothing. | That a name stays inside its own band, that those outside cover neither the stream nor each other, and that no text runs off the side of the page. |
 
 The search for an order isn't itself proved. Its answer is measured exactly on every run, and is

@@ -153,3 +153,44 @@ proof fn nearest_is_lowest(weights: Int, moment: Int, rise: Int, other: Int) {
   require weights > 0, -weights <= moment + 2 * rise * weights <= weights
   claim 0 <= (other - rise) * (moment + (other + rise) * weights)
 }
+
+// Changing a rise by any part of the way to a calmer one adds no wobble.
+pub proof fn calmer_on_the_way(
+  bands: [List<Int>],
+  points: Int,
+  point: Int,
+  from: Int,
+  rise: Int,
+  calmer: Int,
+) {
+  require are_bands(bands, points)
+  require step_wobble(bands, point, calmer) <= step_wobble(bands, point, from)
+  require min(from, calmer) <= rise <= max(from, calmer)
+  claim step_wobble(bands, point, rise) <= step_wobble(bands, point, from)
+
+  wobble_is_convex(bands, point, min(from, calmer), rise, max(from, calmer))
+}
+
+proof fn wobble_is_convex(bands: [List<Int>], point: Int, low: Int, rise: Int, high: Int) {
+  require low <= rise <= high, every band in bands { weight(band, point) >= 0 }
+  claim (high - low) * step_wobble(bands, point, rise)
+    <= (high - rise) * step_wobble(bands, point, low)
+      + (rise - low) * step_wobble(bands, point, high)
+
+  if bands.last() is some(top) {
+    spec below = bands[..bands.size - 1]
+    spec if_flat = 2 * below.sum(band => growth(band, point)) + growth(top, point)
+    wobble_is_convex(below, point, low, rise, high)
+    square_is_convex(weight(top, point), if_flat, low, rise, high)
+  }
+}
+
+// The same for one band, whose weight is `w`, and whose slope on a flat baseline is `c`.
+proof fn square_is_convex(w: Int, c: Int, low: Int, rise: Int, high: Int) {
+  require w >= 0, low <= rise <= high
+  claim (high - low) * (w * (2 * rise + c) * (2 * rise + c))
+    <= (high - rise) * (w * (2 * low + c) * (2 * low + c))
+      + (rise - low) * (w * (2 * high + c) * (2 * high + c))
+
+  prove w * (high - low) * (high - rise) * (rise - low) >= 0
+}

@@ -44,7 +44,7 @@ pub fn lay_out(found: Survey, blend: Size) -> Stream {
   spec smoothed = result.bands.map(
     band => smoothing.thickness(found.characters[band.who].counts, result.steps, blend)
   )
-  spec stacked = stacking.edges(smoothed, points)
+  spec stacked = leveling.edges(smoothed, points)
   spec scaled = scaling.to_pixels(stacked, points)
   claim every at, band in result.bands {
     identical(band.bottom, scaled[at]) and identical(band.top, scaled[at + 1])
@@ -52,6 +52,7 @@ pub fn lay_out(found: Survey, blend: Size) -> Stream {
 
   claim is_calm(smoothed, unordered(found.characters, result.steps, blend), points)
   claim leveling.fills_its_height(stacked[0], stacked[smoothed.size])
+  claim leveling.is_as_calm_as_centered(smoothed, stacked[0], stacked[smoothed.size])
 
   chapters = found.labels.size
   steps = max(usual_points.ceil_div(chapters), 2)
@@ -125,7 +126,7 @@ fn who_is_mentioned(characters: [Character]) -> List<Int> {
 
 fn bands_of(order: [Int], shapes: [List<Int>], points: Size) -> List<Band> {
   proved require points > 0 and order.size == shapes.size and stacking.are_bands(shapes, points)
-  spec scaled = scaling.to_pixels(stacking.edges(shapes, points), points)
+  spec scaled = scaling.to_pixels(leveling.edges(shapes, points), points)
   claim result.map(band => band.who) == order
   claim every at, band in result {
     identical(band.bottom, scaled[at]) and identical(band.top, scaled[at + 1])
@@ -141,7 +142,7 @@ fn bands_of(order: [Int], shapes: [List<Int>], points: Size) -> List<Band> {
     }
   }
 
-  edges = scaling.to_pixels(stacking.edges(shapes, points), points)
+  edges = scaling.to_pixels(leveling.edges(shapes, points), points)
   List.filled_by(order.size, at => Band { who: order[at], top: edges[at + 1], bottom: edges[at] })
 }
 

@@ -1,18 +1,24 @@
 #!/usr/bin/env python3
 """Checks that the built program draws well-formed SVG for huge, tiny and odd inputs."""
+import collections
 import os
 import pathlib
 import random
+import re
 import subprocess
 from xml.etree import ElementTree
 
 
-def bands(names, story, *options):
+def drawn_bands(names, story, *options):
     pathlib.Path("names").write_text(names, "utf-8")
     pathlib.Path("story").write_text(story, "utf-8")
     command = [os.environ["PROGRAM"], "names", "story", *options]
     svg = subprocess.run(command, check=True, capture_output=True).stdout
-    return len(ElementTree.fromstring(svg).findall(".//*[@class='band']"))
+    return ElementTree.fromstring(svg).findall(".//*[@class='band']")
+
+
+def bands(*arguments):
+    return len(drawn_bands(*arguments))
 
 
 assert bands("Ann", "Chapter 1") == 0
@@ -28,3 +34,13 @@ serial = "".join(
     f"Chapter {number}\n{', '.join(random.choices(cast, k=200))}\n" for number in range(1, 2001)
 )
 assert bands("\n".join(cast), serial) == len(cast)
+
+# Three characters who take turns for a very long time don't make a thin ribbon.
+turns = ["Tobin met Pip.", "Mira met Pip.", "Mira met Tobin."]
+serial = "".join(f"Chapter {at + 1}\n{turns[at % 3]}\n" for at in range(5000))
+heights = collections.defaultdict(list)
+for band in drawn_bands("Mira\nTobin\nPip", serial):
+    for x, y in re.findall(r"([\d.]+),(-?[\d.]+)", band.get("d")):
+        heights[x].append(float(y))
+span = max(map(max, heights.values())) - min(map(min, heights.values()))
+assert max(max(ys) - min(ys) for ys in heights.values()) >= span * 2 / 3 - 0.05
