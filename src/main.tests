@@ -491,3 +491,28 @@ test "it draws ninety chapters in which three characters take turns" with scenar
     expect drawn.exit_code == 0 and drawn.stdout == "" and drawn.stderr.starts_with("180 mentions")
   })
 }
+
+test "it points out a line that looks like a heading and wasn't taken as one" with scenarios {
+  with_tool(() => {
+    counted = count_story(
+      "Mira\nTobin\n",
+      "Chapter 1\n\nMira ran.\n\nChapter 2\n\nMira hid.\n\n"
+        + "Chapter 2b\n\nTobin waited.\n\nChapter 3\n\nMira left.\n",
+    )
+    expect counted.exit_code == 0 and counted.stdout == "Chapter,Mira,Tobin\n1,1,0\n2,1,1\n3,1,0\n"
+    expect counted.stderr.starts_with(
+      "Check the headings: 1 line begins like a heading but isn't taken as one: “Chapter 2b”.\n"
+    )
+  })
+}
+
+test "it points out a last heading that was missed, and quotes only its start" with scenarios {
+  (line, quoted) = each(
+    ("Chapter 3, in which Tobin leaves", "Chapter 3, in which Tobin leaves"),
+    ("Chapter 3 the end", "Chapter 3 the end"),
+    ("Chapter 3 {"o".repeat(5000)}", "Chapter 3 {"o".repeat(49)}…"),
+  )
+  with_tool(() => {
+    expect count_story("Tobin", "Chapter 1\n\nChapter 2\n\n{line}\n").stderr.contains("“{quoted}”")
+  })
+}
