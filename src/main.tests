@@ -516,3 +516,62 @@ test "it points out a last heading that was missed, and quotes only its start" w
     expect count_story("Tobin", "Chapter 1\n\nChapter 2\n\n{line}\n").stderr.contains("“{quoted}”")
   })
 }
+
+type Reading = heading | missed | prose
+
+// How a reader takes each line, if it begins a paragraph.
+table Opening | text: Str                      | reading: Reading {
+  plain       | "Chapter 2"                    | :heading
+  titled      | "CHAPTER TWO: Ann"             | :heading
+  lettered    | "Chapter 2b"                   | :missed
+  close       | "Chapter2nd"                   | :missed
+  in_parts    | "Chapter 2, Part 1"            | :missed
+  spelled     | "Chapter Three, in which"      | :missed
+  numeral     | "CHAPTER IV the end"           | :missed
+  lower_case  | "chapter 4.5 is short"         | :missed
+  huge        | "Chapter 99999999999999999999" | :missed
+  wide_digit  | "Chapter ３"                   | :missed
+  no_number   | "Chapter Notes"                | :prose
+  like_number | "Chapter Mixed"                | :prose
+  plural      | "Chapters 1 and 2"             | :prose
+  prologue    | "Prologue, she said"           | :prose
+  inside      | "See Chapter 2b"               | :prose
+}
+
+table Decoration | text: Str {
+  bare           | ""
+  markdown       | "## "
+  bold           | "**"
+  unseen         | "\u{feff}\u{a0}"
+}
+
+// Each line has a flag that says whether it begins a paragraph.
+type Openings = List<(Decoration, Opening, Bool)> where it.size <= 8
+
+test "a paragraph that begins like a chapter is one, or is counted in one warning" (lines: Openings)
+    with scenarios {
+  var text = "", missed = List<Text>()
+  for at, (decoration, line, is_apart) in lines {
+    text.add("{if is_apart { "\n" } else { "" }}{decoration.text}{line.text}\n")
+    if (is_apart or at == 0) and line.reading == :missed { missed.push(line.text) }
+  }
+
+  with_tool(() => {
+    counted = count_story("Ann", "{text}Chapter 9")
+    headings = lines.count(((_, line, _)) => line.reading == :heading) + 1
+    expect counted.exit_code == 0 and counted.stdout.lines().size == 1 + headings
+
+    warnings = counted.stderr.lines().filter(line => line.contains("like a heading"))
+    expect warnings.size == min(missed.size, 1)
+    if missed.first() is some(first) {
+      expect warnings[0].contains(" {missed.size} line") and warnings[0].contains("“{first}”")
+    }
+
+    // With a marker, or in a folder, such lines aren't headings at all.
+    write_file("serial/1.txt", text)
+    for arguments in ["story --heading 'Chapter 9'", "serial"] {
+      other = run_command("names {arguments} --counts")
+      expect other.exit_code == 0 and not other.stderr.contains("like a heading")
+    }
+  })
+}
