@@ -12,8 +12,6 @@
 - **Must a heading have a blank line before it?** Taken as no. So prose that's wrapped just before
   "Prologue. She knew" starts a chapter, with no warning. Asking for the blank line would stop that,
   and miss the headings in a file that has none.
-- **Are "Chapter 2, Part 1" and "Chapter 2b" headings?** Taken as no, so their text joins the chapter
-  before. The report only notices if a later heading skips a number. `--heading Chapter` finds them.
 - **Is Markdown read as plain text?** Taken as yes. So Ann is found in `*Ann*ual` and Don in `Don\'t`,
   and `*Mira* Vale` is two mentions if both halves are listed. The alternative is to strip the markup.
 - **Are curly and straight double quotes the same?** Taken as no. So `Tobin "Toby" Ash` isn't found in
@@ -63,6 +61,8 @@ Names
 Chapters
 - A line isn't a heading if it reads on as a sentence, as "Chapter 12 is coming soon" does. With
   `--heading` it is, unless the marker is only the start of a word, as Part is in "Party".
+- For the warning about lines that begin like a heading, a paragraph begins at the top of the file or
+  after a blank line. The warning also comes before a file is refused for having no headings.
 - After a `--heading` marker, "Chapter 7" and "Prologue" keep their meanings. If the marker doesn't end
   in a word, a number in letters has to stand apart, so "## Ten: Home" is chapter 10, but "## Ten Years
   Later" and "## Liv" are titles. In one file, a heading with no number gets its place in the story,

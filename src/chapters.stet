@@ -7,8 +7,11 @@ import ./words
 // `label` is what the authors call the chapter, such as "12" or "Prologue".
 pub data Chapter { label: Text, text: Text }
 
-// `front_matter` is whatever comes before the first heading.
-pub data Sections { front_matter: Text, chapters: List<Chapter> }
+pub data Sections {
+  front_matter: Text,  // Whatever comes before the first heading.
+  chapters: List<Chapter>,
+  near_headings: List<Text>,  // Lines that begin a paragraph like a heading, and aren't one.
+}
 
 type Heading { label: Text, title: Text }
 
@@ -18,6 +21,7 @@ const decoration = ascii_set("#*=_~- \t")
 // If there's a `marker`, the headings are the lines that begin with it.
 pub fn split(story: Str, marker: Text?) -> Sections {
   var front_matter = "", chapters = List<Chapter>(), numbered = 0, starts_paragraph = true
+  var near_headings = List<Text>()
   for line in typography.lines(story) {
     plain = typography.plain(line)
 
@@ -25,16 +29,22 @@ pub fn split(story: Str, marker: Text?) -> Sections {
     if heading(plain, marker, "{numbered + 1}", starts_paragraph) is some(found) {
       if not unnumbered.has(found.label) { numbered += 1 }
       chapters.push(Chapter { label: found.label, text: "{found.title}\n\n" })
-    } else if chapters.is_empty() {
-      front_matter.add("{plain}\n")
     } else {
-      chapters[chapters.size - 1].text.add("{line}\n")
+      if marker is none and starts_paragraph and near_heading(plain) is some(text) {
+        near_headings.push(text)
+      }
+
+      if chapters.is_empty() {
+        front_matter.add("{plain}\n")
+      } else {
+        chapters[chapters.size - 1].text.add("{line}\n")
+      }
     }
 
     starts_paragraph = plain.is_blank()
   }
 
-  Sections { front_matter, chapters }
+  Sections { front_matter, chapters, near_headings }
 }
 
 // Makes one chapter of all of `text`. It has `label`, unless it begins with a heading that has
@@ -90,6 +100,15 @@ fn usual_heading(line: Str, starts_paragraph: Bool) -> Heading? {
   }
 
   Heading { label, title }
+}
+
+// Returns the line without its decoration, if it begins with "Chapter" and a number or a digit.
+fn near_heading(line: Str) -> Str? {
+  text = line.trim_chars(decoration)
+  (word, rest) = unicode.split_prefix_where(text, unicode.is_letter)
+  if not word.equals_no_case_ascii("chapter") { return none }
+  (first, _) = try rest.trim().decode_char(0)
+  if unicode.is_digit(first) or numbers.cut_number(rest.trim()) is not none { text } else { none }
 }
 
 fn cut_label(text: Str) -> (Text, Str)? {

@@ -14,6 +14,7 @@ test "a chapter is its title and the lines below it" {
       Chapter { label: "1", text: ": Ann\n\nBo\n\nCy\n" },
       Chapter { label: "7", text: "\n\n" },
     ],
+    near_headings: [],
   }
 }
 

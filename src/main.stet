@@ -122,6 +122,10 @@ fn read_folder(folder: Path, marker: Text?, names: Path, out: Path?) -> List<Cha
 
 fn read_story_file(story: Path, marker: Text?, out: Path?) -> List<Chapter> {
   sections = chapters.split(read_input(story, out), marker)
+  if report.near_headings_warning(sections.near_headings) is some(warning) {
+    io.print_error(warning)
+  }
+
   if sections.chapters.is_empty() {
     fail Failure.bad_input("{story}: no line is a heading such as \"Chapter 1\"; see --heading")
   }

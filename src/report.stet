@@ -4,6 +4,8 @@ import unicode
 import ./chapters
 import ./survey { Survey }
 
+const longest_quote = 60  // In columns.
+
 pub fn text(found: Survey) -> Text { lines_of(found).join("\n") }
 
 fn lines_of(found: Survey) -> List<Text> {
@@ -26,6 +28,16 @@ fn lines_of(found: Survey) -> List<Text> {
   warnings = chapters.jumps(found.labels)
     .map(((before, after)) => "Check the headings: chapter {after} follows chapter {before}.")
   heading + found.shared.map(name => name.describe()) + warnings
+}
+
+pub fn near_headings_warning(lines: [Text]) -> Text? {
+  first = unicode.truncate(try lines.first(), longest_quote)
+  if lines.size == 1 {
+    return "Check the headings: 1 line begins like a heading but isn't taken as one: “{first}”."
+  }
+
+  "Check the headings: {lines.size.with_commas()} lines begin like a heading but aren't taken as one. "
+    + "The first is “{first}”."
 }
 
 // Has a row for each chapter, and a column for each character.
