@@ -575,3 +575,14 @@ test "a paragraph that begins like a chapter is one, or is counted in one warnin
     }
   })
 }
+
+test "it counts a story that was exported as Markdown, with curly quotes" with scenarios {
+  with_tool(() => {
+    counted = count_story(
+      "Tobin: Tobin \"Toby\" Ash, Toby\nT'Pol\nDon\n",
+      "Chapter 1\n\nTobin “Toby” Ash bowed. Don\\'t, said T\\'Pol.\n\n"
+        + "Chapter 2\n\nT\\'Pol\\'s ship took Tobin \"Toby\" Ash, T'Pol and Don\\'s dog.\n",
+    )
+    expect counted.stdout == "Chapter,T'Pol,Tobin,Don\n1,1,1,0\n2,2,1,1\n"
+  })
+}

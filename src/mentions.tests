@@ -219,3 +219,17 @@ test "matches a model that has apostrophes, punctuation, accents and line wraps"
   expect counts(list_of(listed), prose.typed(story, true, edit rng))
     == prose.counts(nicknames, story)
 }
+
+test "curly and straight double quotes are the same" {
+  (listed, told) = each(("\"Toby\"", "“Toby”"), ("“Toby”", "\"Toby\""))
+  expect counts("Tobin: Tobin {listed} Ash, Toby", "Tobin {told} Ash bowed.") == [1]
+}
+
+test "a backslash before an apostrophe is ignored" {
+  expect counts("Don\nT'Pol", `Don\'t, said T\'Pol\'s friend.`) == [0, 1]
+  expect counts(`T\'Pol`, "T'Pol") == [1]
+}
+
+test "any other backslash is punctuation" {
+  expect counts("Don\nAnn", `Don\Ann, Don\ 't, Don'\t`) == [3, 1]
+}
