@@ -18,7 +18,7 @@ pub table Word | text: Str {
   digit        | "2"
 }
 
-// Only the first six can be inside a listed name.
+// Only the first eight can be inside a listed name.
 pub table Gap  | text: Str {
   space        | " "
   hyphen       | "-"
@@ -26,6 +26,8 @@ pub table Gap  | text: Str {
   possessive   | "'s "
   full_stop    | ". "
   nothing      | ""
+  quote        | " \""
+  unquote      | "\" "
   comma        | ", "
   dash         | "--"
   loose_hyphen | "- "
@@ -38,7 +40,7 @@ pub table Gap  | text: Str {
   blank_line   | "|"
 }
 
-type NameGap = Int where 0 <= it <= 5
+type NameGap = Int where 0 <= it <= 7
 type FurtherWords = List<(NameGap, Word)> where it.size <= 2
 pub type Character = Int where 0 <= it <= 2
 
@@ -69,6 +71,7 @@ pub fn typed(plain: Str, may_wrap: Bool, edit rng: random.Rng) -> Text {
       'Q' => ["É", "E\u{301}"]
       'A' => ["A", "A\u{ad}"]
       '\'' => ["'", "’", "‘", "‛", "ʼ", "´", "`", "′", "＇"]
+      '"' => ["\"", "“", "”", "„", "\u{201f}"]
       '-' => ["-", "\u{2011}"]
       ' ' => [" ", "  ", "\u{a0}"]
       '|' => ["\n\n", " \r\n \r\n", "\r\r"]
@@ -78,6 +81,12 @@ pub fn typed(plain: Str, may_wrap: Bool, edit rng: random.Rng) -> Text {
     if may_wrap and byte == ' ' { ways.extend([" \n", " \r\n  "]) }
     if may_wrap and byte == ' ' and plain[at - 1] != '-' { ways.push("\n") }
     if may_wrap and shape(plain, at - 1, 3) == "w-w" { ways.extend(["-\n", "-\r\n  "]) }
+
+    // Markdown escapes an apostrophe, and a second export escapes the escape.
+    if byte == '\'' {
+      text.add(["", "", "\\", "\\\\\\", "\\\u{2060}"][rng.below(5)])
+    }
+
     text.add(ways[rng.below(ways.size)])
 
     // Any word may be wrapped at a soft hyphen.
