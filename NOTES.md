@@ -12,10 +12,8 @@
 - **Must a heading have a blank line before it?** Taken as no. So prose that's wrapped just before
   "Prologue. She knew" starts a chapter, with no warning. Asking for the blank line would stop that,
   and miss the headings in a file that has none.
-- **Is Markdown read as plain text?** Taken as yes. So Ann is found in `*Ann*ual` and Don in `Don\'t`,
-  and `*Mira* Vale` is two mentions if both halves are listed. The alternative is to strip the markup.
-- **Are curly and straight double quotes the same?** Taken as no. So `Tobin "Toby" Ash` isn't found in
-  `Tobin “Toby” Ash`, though any names inside it are. Treating them alike would find it.
+- **Is Markdown read as plain text?** Taken as yes. So Ann is found in `*Ann*ual`, and `*Mira* Vale` is
+  two mentions if both halves are listed. The alternative is to strip the markup.
 
 ## Rules that must always hold
 1. No mention is counted twice. Where names overlap, the longest one wins.
@@ -47,6 +45,10 @@ Names
   if it's listed as a nickname. Neither Cat nor Eye is found in "Cat's-Eye".
 - Curly and straight apostrophes are the same, as is a ´, ` or ′ that's typed for one. So are the two
   ways to encode an accent.
+- Curly and straight double quotes are the same, including „ and ‟. A name is shown with straight
+  quotes and apostrophes, however it was listed.
+- Any backslashes just before an apostrophe of any kind are ignored, in the list and in the story. So
+  `Chapter 4\'s end` reads on as a sentence, and isn't a heading.
 - A line may end with LF, CR LF, CR or any of Unicode's other line ends, in the list or the story. A
   paragraph separator is a blank line.
 - A name can wrap onto the next line, but not across a blank one. A compound can wrap at its hyphen,

@@ -22,7 +22,8 @@ list first names too:
     Mira Vale: Mira, Skipper, the Captain
     Pip
 
-Case matters, so Will isn't found in "will". But `The Doctor` is also found in "the Doctor".
+Case matters, so Will isn't found in "will". But `The Doctor` is also found in "the Doctor". Curly and
+straight quotes are the same, and a backslash just before an apostrophe is ignored, as in `T\'Pol`.
 
 The story is a UTF-8 text file with headings such as `Chapter 12`, `## CHAPTER XII: The Storm`,
 `Chapter Twelve` or `Prologue`. It can also be a folder with a .txt or .md file for each chapter.
@@ -68,7 +69,7 @@ The proofs cover every input on which these steps finish. Overflow and indexes a
 | A folder | Putting its chapters in order neither drops nor repeats one, and each keeps its text and its number. Prologues and epilogues keep their places at the ends. The rest go by their numbers if each has its own, and otherwise nothing moves. | Listing and reading the files, the order of their names, which are prologues and epilogues, each one's number, and taking off its heading. |
 | One file | Nothing. | Splitting it at its headings. |
 | Warnings about headings | If the check of their numbers finds nothing, no numbered chapter is out of order or there twice. | Reading the numbers, noticing one that's skipped, finding lines that begin like a heading and aren't one, not warning about a sound story, and printing the warnings. |
-| Words | The text is cut at the edges of its words, and never inside one, by the rules for hyphens and apostrophes in NOTES.md. A name only matches from one cut to another, so it's never found inside another word. | Which characters beyond ASCII are letters, and the tidying that comes first: kinds of apostrophe, accents, invisible characters, line ends and words that wrap at a hyphen. Telling a wrapped line from a blank one. |
+| Words | The text is cut at the edges of its words, and never inside one, by the rules for hyphens and apostrophes in NOTES.md. A name only matches from one cut to another, so it's never found inside another word. | Which characters beyond ASCII are letters, and the tidying that comes first: kinds of apostrophe and quote, backslashes, accents, invisible characters, line ends and words that wrap at a hyphen. Telling a wrapped line from a blank one. |
 | Counts | Every spelling is matched wherever it stands as whole words. No two matches that are kept overlap, and one is only dropped for an overlapping one that's kept and is longer, or as long and no later. A character's count for a chapter is exactly the kept matches of names that are theirs alone. Each character comes out once, with their own counts. | Putting the most mentioned first, and writing the table and the CSV. |
 | Shared nicknames | One counts for nobody, and has a line in the report, made from its owners and its number of uses. A run that succeeds prints the report, of the same counts as its picture or CSV. | The wording, joining the report's lines, and the footnote in the picture. |
 | Absences | A character's absences are all of the long ones in their counts, each once, and no others. | Their wording, and drawing their marks. |

@@ -8,13 +8,15 @@ pub const soft_hyphen: Char = '\u{ad}'
 
 pub fn lines(text: Str) -> List<Text> { with_lf(text).split('\n').map(line => "{line}") }
 
-// Returns `text` with one way to write each line end, space, apostrophe, hyphen and accent, and
-// without the characters that can't be seen. A soft hyphen is only seen at the end of a line.
+// Returns `text` with one way to write each line end, space, apostrophe, double quote, hyphen and
+// accent, and without the characters that can't be seen. A soft hyphen is only seen at the end of a
+// line.
 pub fn plain(text: Str) -> Text {
   var visible = "", previous = Char(' ')
   for c in with_lf(text).chars {
     match c {
-      '’' | '‘' | '‛' | 'ʼ' | '´' | '`' | '′' | '＇' => visible.push('\'')
+      '\'' | '’' | '‘' | '‛' | 'ʼ' | '´' | '`' | '′' | '＇' => push_apostrophe(edit visible)
+      '“' | '”' | '„' | '\u{201f}' => visible.push('"')
       ' '..='~' | '\t' => visible.push_char(c)
       '\n' => visible.add(if previous == soft_hyphen { "\u{ad}\n" } else { "\n" })
       '\u{2010}' | '\u{2011}' => visible.push('-')
@@ -27,6 +29,13 @@ pub fn plain(text: Str) -> Text {
   }
 
   unicode.nfc(visible)
+}
+
+// Markdown escapes an apostrophe with a backslash. A run of them all goes, so that tidying a name
+// or a title twice is the same as tidying it once.
+fn push_apostrophe(edit text: Text) {
+  while text.ends_with("\\") { _ = text.pop() }
+  text.push('\'')
 }
 
 fn with_lf(text: Str) -> Text {

@@ -2,7 +2,7 @@ fn cut(text: Str) -> Text { tokens(text).join("|") }
 
 test "punctuation and emphasis end a word" {
   expect cut("") == ""
-  expect cut("“Ann,” _Bo_ said—Cy--Di") == "“|Ann|,|”| |_|Bo|_| |said|—|Cy|-|-|Di"
+  expect cut("“Ann,” _Bo_ said—Cy--Di") == "\"|Ann|,|\"| |_|Bo|_| |said|—|Cy|-|-|Di"
   expect cut("'Ann' -Bo-") == "'|Ann|'| |-|Bo|-"
 }
 
