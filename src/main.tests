@@ -586,3 +586,11 @@ test "it counts a story that was exported as Markdown, with curly quotes" with s
     expect counted.stdout == "Chapter,T'Pol,Tobin,Don\n1,1,1,0\n2,2,1,1\n"
   })
 }
+
+test "a chapter in UTF-16 with no byte-order mark is refused" with scenarios {
+  with_tool(() => {
+    in_utf16 = "Tobin hid.\n".char_list().map(c => "{c}\u{0}").join("")
+    expect count_folder([("ch1.txt", "Mira ran.\n"), ("ch2.txt", in_utf16)])
+      == refusal("serial/ch2.txt: it holds a NUL character, so it may be UTF-16; save it as UTF-8")
+  })
+}
