@@ -51,6 +51,15 @@ fn main() -> u8 {
 }
 
 fn run(options: Options) {
+  // Every file's text comes through the checks in `read_input`.
+  claim never uses files except [
+    read_input,
+    io.stat,
+    io.list_names,
+    io.is_same_file,
+    io.save_or_print,
+  ]
+
   // What was read is what's counted, and all of the outputs show that one survey.
   claim before survey.of(listed, counted, long) {
     cast.parse returned listed
@@ -88,6 +97,8 @@ fn run(options: Options) {
 }
 
 fn read_input(path: Path, out: Path?) -> Text {
+  claim if succeeds { not result.has(0) }
+
   if out is some(output) and io.is_same_file(output, path) {
     fail Failure.bad_input("--out would overwrite an input")
   }

@@ -594,3 +594,28 @@ test "a chapter in UTF-16 with no byte-order mark is refused" with scenarios {
       == refusal("serial/ch2.txt: it holds a NUL character, so it may be UTF-16; save it as UTF-8")
   })
 }
+
+test "any input with a NUL anywhere in it is refused by name, and nothing is written" (place: u8)
+    with scenarios {
+  (story_path, damaged) = each(
+    ("story", "names"),
+    ("story", "story"),
+    ("serial", "names"),
+    ("serial", "serial/1.txt"),
+    ("serial", "serial/ash.md"),
+    ("serial", "serial/notes.md"),
+  )
+  with_tool(() => {
+    write_file("serial/1.txt", "Ann")
+    write_file("serial/ash.md", "Chapter 2\nBo")
+    write_file("serial/notes.md", "Cy")
+    text = read_file(damaged) else panic("it was just written")
+    at = Int(place) % (text.size + 1)
+    write_file(damaged, "{text[..at]}\u{0}{text[at..]}")
+
+    refused = run_command("names {story_path} -o out")
+    expect refused.exit_code == 2
+      and refused.stderr.starts_with("carries: {damaged}: it holds a NUL")
+    expect read_file("out") is none
+  })
+}
