@@ -1,6 +1,9 @@
 # Notes
 
 ## Open questions
+- **Should notes that can't be read stop the run?** Taken as yes. A .txt or .md file in the folder that
+  isn't UTF-8, or holds a NUL, is refused even if its name doesn't look like a chapter's, since it may
+  begin with a heading that can't be seen. The alternative is to leave it out, and name it.
 - **Does chapter 12.10 come after 12.9?** Taken as no. Numbers are decimals, so 12.25 is before 12.5,
   and 12.10 is the same number as 12.1. A folder with 12.9, 12.10 and 12.11, and no 12.1, is therefore
   read as 12.10, 12.11, 12.9, with no warning. Reading the digits as a whole number would mend that,

@@ -56,7 +56,8 @@ with the prologue first and the epilogue last. A story in one file is never reor
 
 A report goes to standard error, with each character's totals and absences, and any nickname that
 wasn't counted because it's shared. The exit code is 2 for input that can't be used, and 3 if the
-output can't be written. [NOTES.md](NOTES.md) has the finer rules of matching.
+output can't be written. A list or a story's file is refused if it isn't UTF-8, or if it holds a NUL
+character, as one that was saved as UTF-16 does. [NOTES.md](NOTES.md) has the finer rules of matching.
 
 ## What's proved, and what's only tested
 
@@ -64,6 +65,7 @@ The proofs cover every input on which these steps finish. Overflow and indexes a
 
 | Step | Proved | Only tested |
 |-|-|-|
+| Reading files | No text with a NUL character in it is used. | The exit code, and naming the file. |
 | The list | Once its lines are read, a name is shared just if two characters list it, and otherwise belongs to the one who does. | Reading the lines, which names differ only in case, and which spellings a name has, such as "the Doctor" for "The Doctor". |
 | Stray files | Each file that was read is either kept or left out, and never both. Just those that don't look like chapters are left out, and only if more than half do. | Which files look like chapters, and naming the others in the report. |
 | A folder | Putting its chapters in order neither drops nor repeats one, and each keeps its text and its number. Prologues and epilogues keep their places at the ends. The rest go by their numbers if each has its own, and otherwise nothing moves. | Listing and reading the files, the order of their names, which are prologues and epilogues, each one's number, and taking off its heading. |

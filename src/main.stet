@@ -103,7 +103,14 @@ fn read_input(path: Path, out: Path?) -> Text {
     fail Failure.bad_input("--out would overwrite an input")
   }
 
-  io.read_text(path)
+  text = io.read_text(path)
+  if text.has(0) {
+    fail Failure.bad_input(
+      "{path}: it holds a NUL character, so it may be UTF-16; save it as UTF-8"
+    )
+  }
+
+  text
 }
 
 fn read_folder(folder: Path, marker: Text?, names: Path, out: Path?) -> List<Chapter> {
