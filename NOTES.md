@@ -4,19 +4,8 @@
 - **Should notes that can't be read stop the run?** Taken as yes. A .txt or .md file in the folder that
   isn't UTF-8, or holds a NUL, is refused even if its name doesn't look like a chapter's, since it may
   begin with a heading that can't be seen. The alternative is to leave it out, and name it.
-- **Does chapter 12.10 come after 12.9?** Taken as no. Numbers are decimals, so 12.25 is before 12.5,
-  and 12.10 is the same number as 12.1. A folder with 12.9, 12.10 and 12.11, and no 12.1, is therefore
-  read as 12.10, 12.11, 12.9, with no warning. Reading the digits as a whole number would mend that,
-  and put 12.25 after 12.5.
-- **Is "Anne-" at the end of a line, with "Marie" at the start of the next, one word?** Taken as yes,
-  since a name must never be found inside another word. So a name that's broken off with a single
-  hyphen isn't counted if the next line begins with a word, and nor is that word if it's a name. Two
-  hyphens, a dash, a closing quote, a space after the hyphen or a blank line all end the word.
-- **Must a heading have a blank line before it?** Taken as no. So prose that's wrapped just before
-  "Prologue. She knew" starts a chapter, with no warning. Asking for the blank line would stop that,
-  and miss the headings in a file that has none.
-- **Is Markdown read as plain text?** Taken as yes. So Ann is found in `*Ann*ual`, and `*Mira* Vale` is
-  two mentions if both halves are listed. The alternative is to strip the markup.
+- **Should a name be shown with the curly quotes that it was listed with?** Taken as no, as was already
+  so for apostrophes. It only matters if a character's full name or a shared nickname has them.
 
 ## Rules that must always hold
 1. No mention is counted twice. Where names overlap, the longest one wins.
@@ -55,7 +44,8 @@ Names
 - A line may end with LF, CR LF, CR or any of Unicode's other line ends, in the list or the story. A
   paragraph separator is a blank line.
 - A name can wrap onto the next line, but not across a blank one. A compound can wrap at its hyphen,
-  and any word at a soft hyphen.
+  and any word at a soft hyphen. Two hyphens, a dash, a closing quote, a space after the hyphen or a
+  blank line all end the word.
 - "Longest" is in characters. Of two overlapping names that are as long, the first in the text wins.
 - Two characters share a name if both list it, in any case, even as one's full name. A shared
   nickname still wins over the shorter names inside it.

@@ -59,6 +59,19 @@ wasn't counted because it's shared. The exit code is 2 for input that can't be u
 output can't be written. A list or a story's file is refused if it isn't UTF-8, or if it holds a NUL
 character, as one that was saved as UTF-16 does. [NOTES.md](NOTES.md) has the finer rules of matching.
 
+## Limits
+
+- Chapter numbers are decimals, so 12.25 is before 12.5, and 12.10 is the same as 12.1. A folder with
+  12.9, 12.10 and 12.11 is read with 12.9 last, and no warning. Number it 12.09 instead.
+- A word that's wrapped at its hyphen is one word. So if a line ends with "Mira-" and the next begins
+  with "Tobin", neither is counted. Write a dash or two hyphens where someone is cut off.
+- A heading needs no blank line before it, so prose that's wrapped just before "Prologue. She knew"
+  starts a chapter, with no warning.
+- Apart from the marks around a heading and a backslash before an apostrophe, Markdown is plain text.
+  Ann is found in `*Ann*ual`, and `*Mira* Vale` is two mentions if both halves are listed.
+- Notes with a digit in their name, such as notes-2027.md, look like a chapter. Keep them outside the
+  folder, or begin the name with a dot.
+
 ## What's proved, and what's only tested
 
 The proofs cover every input on which these steps finish. Overflow and indexes are checked as it runs.
