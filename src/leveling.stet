@@ -70,6 +70,7 @@ fn largest_share(bottom: [Int], top: [Int], middle: [Int]) -> Share {
   proof centered_fills_its_height(moved(bottom, middle, 0), moved(top, middle, 0))
   var enough: Share = 0, too_much: Share = whole
   while too_much - enough > 1 {
+    // The search only settles on a share that's known to be enough, however the rounding falls.
     invariant fills_its_height(moved(bottom, middle, enough), moved(top, middle, enough))
 
     share = (enough + too_much) / 2

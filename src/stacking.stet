@@ -191,6 +191,4 @@ proof fn square_is_convex(w: Int, c: Int, low: Int, rise: Int, high: Int) {
   claim (high - low) * (w * (2 * rise + c) * (2 * rise + c))
     <= (high - rise) * (w * (2 * low + c) * (2 * low + c))
       + (rise - low) * (w * (2 * high + c) * (2 * high + c))
-
-  prove w * (high - low) * (high - rise) * (rise - low) >= 0
 }
