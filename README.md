@@ -62,7 +62,7 @@ character, as one that was saved as UTF-16 does. [NOTES.md](NOTES.md) has the fi
 ## Limits
 
 - Chapter numbers are decimals, so 12.25 is before 12.5, and 12.10 is the same as 12.1. A folder with
-  12.9, 12.10 and 12.11 is read with 12.9 last, and no warning. Number it 12.09 instead.
+  12.9, 12.10 and 12.11 is read with 12.9 last, and no warning. Use two digits throughout, as in 12.09.
 - A word that's wrapped at its hyphen is one word. So if a line ends with "Mira-" and the next begins
   with "Tobin", neither is counted. Write a dash or two hyphens where someone is cut off.
 - A heading needs no blank line before it, so prose that's wrapped just before "Prologue. She knew"
@@ -80,7 +80,7 @@ The proofs cover every input on which these steps finish. Overflow and indexes a
 |-|-|-|
 | Reading files | No text with a NUL character in it is used. | The exit code, and naming the file. |
 | The list | Once its lines are read, a name is shared just if two characters list it, and otherwise belongs to the one who does. | Reading the lines, which names differ only in case, and which spellings a name has, such as "the Doctor" for "The Doctor". |
-| Stray files | Each file that was read is either kept or left out, and never both. Just those that don't look like chapters are left out, and only if more than half do. | Which files look like chapters, and naming the others in the report. |
+| Stray files | Each file that was read is either kept or left out, and never both. Just those that don't look like chapters are left out, and only if more than half do. | Which files look like chapters, counting just those that are kept, and naming the others in the report. |
 | A folder | Putting its chapters in order neither drops nor repeats one, and each keeps its text and its number. Prologues and epilogues keep their places at the ends. The rest go by their numbers if each has its own, and otherwise nothing moves. | Listing and reading the files, the order of their names, which are prologues and epilogues, each one's number, and taking off its heading. |
 | One file | Nothing. | Splitting it at its headings. |
 | Warnings about headings | If the check of their numbers finds nothing, no numbered chapter is out of order or there twice. | Reading the numbers, noticing one that's skipped, finding lines that begin like a heading and aren't one, not warning about a sound story, and printing the warnings. |
