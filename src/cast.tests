@@ -50,6 +50,7 @@ test "a name may begin a sentence or be shouted" {
 
 test "mistakes in the list" {
   expect parse("# only a comment\n") fails Problem.nobody
+  expect parse("The Doctor \u{2029}doctor\nDoctor") fails Problem.listed_twice(4, "Doctor")
   expect parse("Ann\n: Bo") fails Problem.no_name(2)
   expect parse("Ann\n\nANN: Nan") fails Problem.listed_twice(3, "ANN")
 }

@@ -1,4 +1,5 @@
 import random
+import unicode
 import ./prose
 
 fn counts(list: Str, text: Str) -> List<Int> {
@@ -195,8 +196,11 @@ test "matches the model, whatever the case of each word in the list and in the s
 }
 
 test "it makes no difference whether a name is listed with \"The\" or \"the\"" (ending: Text) {
-  // A comma, a colon or a new line would end the name.
-  tail = ending.split_in(ascii_set(",:\r\n")).list()[0]
+  // A comma, a colon or a line end of any kind would end the name.
+  (tail, _) = unicode.split_prefix_where(ending, c => {
+    c is not ',' | ':' | '\n'..='\r' | '\u{85}' | '\u{2028}' | '\u{2029}'
+  })
+
   before = each("", "“")
   rest = "{each("Doctor", "doctor", "13th", "'Kid'", "小桜", "Man in The Moon")} {tail}"
   story = ["The", "the", "THE"].map(article => "{before}{article} {rest}").join(" and ")
