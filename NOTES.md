@@ -1,16 +1,16 @@
 # Notes
 
 ## Open questions
-- **Should notes that can't be read stop the run?** Taken as yes. A .txt or .md file in the folder that
-  isn't UTF-8, or holds a NUL, is refused even if its name doesn't look like a chapter's, since it may
-  begin with a heading that can't be seen. The alternative is to leave it out, and name it.
-- **Should a name be shown with the curly quotes that it was listed with?** Taken as no, as was already
-  so for apostrophes. It only matters if a character's full name or a shared nickname has them.
+- **In a `called` line's chapters, does the list's own spelling of that name still match?** Taken as
+  yes, since the ticket only takes it away elsewhere. If the list has Skipper and the timeline says
+  `called SKIPPER: 3`, then "Skipper" counts in chapter 3. The alternative is the timeline's alone.
+- **What does a comma mean in the name after `called`?** Taken as a mistake, and refused, since no
+  listed name can have one. The alternative is to read `called Cap, Skipper` as two names.
 
 ## Rules that must always hold
 1. No mention is counted twice. Where names overlap, the longest one wins.
 2. A name is never found inside another word.
-3. A nickname that two characters share is reported, and counts for nobody.
+3. A name that two characters have in the same chapter is reported, and counts for nobody there.
 4. No band ever has negative thickness.
 5. A band has no thickness anywhere in a chapter that doesn't mention its character, and has some in
    every chapter that does.
@@ -23,6 +23,9 @@
     the report.
 11. At its thickest, the stream fills at least two thirds of the height that it spans, give or take
     rounding. Leveling it breaks neither rule 4 nor rule 5.
+12. Each chapter is counted exactly as if the list held just the names that each character has in
+    that chapter.
+13. Saying that someone is away never changes a count or hides a long absence.
 
 ## Other rules
 Names
@@ -47,8 +50,8 @@ Names
   and any word at a soft hyphen. Two hyphens, a dash, a closing quote, a space after the hyphen or a
   blank line all end the word.
 - "Longest" is in characters. Of two overlapping names that are as long, the first in the text wins.
-- Two characters share a name if both list it, in any case, even as one's full name. A shared
-  nickname still wins over the shorter names inside it.
+- Two characters share a name in a chapter if both have it there, in any case, even as one's full
+  name. A shared nickname still wins over the shorter names inside it.
 - Each Chinese character and each hiragana is taken as a word, since nothing shows where words end.
 - In the list, commas and colons separate names, and a line that begins with # is a comment. Listing
   a character twice is an error.
@@ -77,12 +80,31 @@ Chapters
 - A folder's hidden files are ignored, and other skipped files are reported.
 - A digit of any script makes a file's name look like a chapter's. With `--heading`, only a heading
   of that kind makes its text look like one.
-- `-o` refuses to overwrite the list, the story, or any .txt or .md file in its folder that isn't
-  hidden, even one that's left out.
+- A .txt or .md file in the folder that isn't UTF-8, or holds a NUL, is refused even if its name doesn't
+  look like a chapter's, since it may begin with a heading that can't be seen.
+- `-o` refuses to overwrite the list, the timeline, the story, or any .txt or .md file in its folder
+  that isn't hidden, even one that's left out.
+
+The timeline
+- It's read as the list is, with the same comments, blank lines, quotes and refusals, but may be empty.
+  In the story's folder it's named in the report, and isn't a chapter.
+- A `called` line takes its name from its character in every chapter that no such line gives, however
+  the list capitalizes it, and even if it's their full name. Where nobody has a name, it's plain text.
+- A shared name's report and footnote give those who share it in some chapter, in the list's order, and
+  just its uses in those chapters. It's spelled as the first character to have it does.
+- A chapter's label may be written with or without the quotes or apostrophe that the CSV adds. One that
+  has a comma or the word "to" in it is read whole, before it's tried as a list or a range. After "to",
+  "end" is always the last chapter.
+- Labels that differ only in case are one chapter shown twice. A range may pass over such a chapter, but
+  can't begin or end with its label. A comma with no chapter beside it is refused.
+- Those who are away but mentioned are reported in the table's order. A use of a shared name isn't a
+  mention there either.
 
 Absences
 - A long absence is 10 chapters in a row, unless `--absence` says otherwise.
 - A late entrance isn't an absence. A character who's never mentioned at all is marked.
+- A long absence is planned if fewer than `--absence` of its chapters are left once those in which the
+  character is away are taken out. "Never mentioned" is never planned.
 
 The picture
 - Bands show mentions, not mentions per word, so a long chapter swells the stream.
@@ -92,6 +114,7 @@ The picture
   The bars under the stream are unsmoothed, and each row has its own scale.
 - A band that would be thinner than a hundredth of a pixel is drawn that thick, and the bands above it
   make way.
+- A planned absence is a solid gray line with a bar at each end, and a footnote then says so.
 - The page grows wider for a title or a footnote that wouldn't fit.
 - A name that would be under 9 pixels goes outside the stream, with a line to its band. If there's no
   room there either, the color of its row identifies it.
