@@ -146,7 +146,7 @@ fn tidy(name: Str) -> Text { words.tokens(name).join("").trim() }
 // Names that differ only in case have the same key. Capitals alone wouldn't do, since ß has two,
 // and nor would lower case, since ı and i share a capital. The capitals of ΐ and ŉ need tidying
 // again.
-fn key_of(name: Str) -> Text { tidy(unicode.upper(unicode.lower(name))) }
+pub fn key_of(name: Str) -> Text { tidy(unicode.upper(unicode.lower(name))) }
 
 // Case matters, or Will and Rose would be found everywhere. But a name may also begin a sentence,
 // or be shouted.
