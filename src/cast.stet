@@ -80,9 +80,9 @@ pub fn parse(list: Str) -> Cast {
 
   var characters = List<Text>(), seen = Set<Text>(), listings = List<Listing>()
   for index, line in typography.lines(list) {
-    parts = line.replace(":", ",").split(',').map(part => tidy(part))
+    if is_blank_or_comment(line) { continue }
+    parts = parts_of(line)
     character = parts[0]
-    if parts.all(part => part.is_empty()) or character.starts_with("#") { continue }
     if character.is_empty() { fail Problem.no_name(index + 1) }
     if not seen.add(key_of(character)) { fail Problem.listed_twice(index + 1, character) }
 
@@ -98,7 +98,14 @@ pub fn parse(list: Str) -> Cast {
   Cast { characters, listings, names }
 }
 
-fn listing_of(who: Size, text: Str) -> Listing {
+pub fn is_blank_or_comment(line: Str) -> Bool {
+  parts = parts_of(line)
+  parts.all(part => part.is_empty()) or parts[0].starts_with("#")
+}
+
+fn parts_of(line: Str) -> List<Text> { line.replace(":", ",").split(',').map(part => tidy(part)) }
+
+pub fn listing_of(who: Size, text: Str) -> Listing {
   claim result.who == who and result.text == text and result.key == key_of(text)
 
   Listing { who, text, key: key_of(text), spellings: spellings(text).map(it => words.tokens(it)) }
@@ -141,7 +148,7 @@ fn Name.add(edit self, listing: Listing) {
   for tokens in listing.spellings { @spellings.push_unique(tokens) }
 }
 
-fn tidy(name: Str) -> Text { words.tokens(name).join("").trim() }
+pub fn tidy(name: Str) -> Text { words.tokens(name).join("").trim() }
 
 // Names that differ only in case have the same key. Capitals alone wouldn't do, since ß has two,
 // and nor would lower case, since ı and i share a capital. The capitals of ΐ and ŉ need tidying

@@ -1,0 +1,76 @@
+// Says in which chapters a character goes by a name, and in which they're away on purpose.
+import ./cast { Cast, Listing, is_blank_or_comment, key_of, listing_of, tidy }
+import ./ranges { Contents, Range }
+import ./typography
+
+pub data Called { listing: Listing, chapters: List<Range> }
+pub data Away { who: Size, chapters: List<Range> }
+pub data Timeline { called: List<Called> = [], away: List<Away> = [] }
+
+pub data Mistake { line: Int, problem: Problem }
+
+pub type Problem =
+  | neither_form
+  | unknown_character(Text)
+  | empty_name
+  | comma_in_name
+  | chapters(ranges.Problem)
+
+Mistake is Shown {
+  fn text(self) -> LogLine {
+    match @problem {
+      :neither_form =>
+        "line {@line} isn't like \"Ann: called Doc: 1 to 3\" or \"Ann: away: 4, 6 to end\""
+      :unknown_character(name) =>
+        "line {@line} begins with {name}, which isn't a full name in the list"
+      :empty_name => "line {@line} has no name after \"called\""
+      :comma_in_name => "line {@line} has a comma in its name; give each name its own line"
+      :chapters(:unknown(item)) =>
+        "line {@line} has {item}, which isn't a chapter of the story or a range of them"
+      :chapters(:shown_twice(label)) =>
+        "line {@line} has {label}, which the story shows more than once"
+      :chapters(:backwards(item)) => "line {@line} has {item}, which runs backwards"
+    }
+  }
+}
+
+// Reads lines such as "Jack: called the Captain: 1 to 37" and "Rory: away: 49 to end". `labels` has
+// one for each chapter of the story.
+pub fn parse(text: Str, cast: Cast, labels: [Text]) -> Timeline {
+  characters = cast.characters.map(name => key_of(name))
+  contents = Contents(labels)
+  var timeline = Timeline {}
+  for index, line in typography.lines(text) {
+    if is_blank_or_comment(line) { continue }
+    timeline.add(line, characters, contents) catch e {
+      problem: Problem = match e {
+        Problem(problem) => problem
+        ranges.Problem(problem) => :chapters(problem)
+      }
+
+      fail Mistake { line: index + 1, problem }
+    }
+  }
+
+  timeline
+}
+
+// `characters` has the key of each one's full name.
+fn Timeline.add(edit self, line: Str, characters: [Text], contents: Contents) {
+  (before, some(rest)) = line.cut(':') else fail Problem.neither_form
+  (middle, some(after)) = rest.cut(':') else fail Problem.neither_form
+  (character, saying, chapters) = (tidy(before), tidy(middle), tidy(after))
+  (verb, name) = saying.cut(' ')
+  is_away = saying.equals_no_case_ascii("away")
+  if not is_away and not verb.equals_no_case_ascii("called") { fail Problem.neither_form }
+  if character.is_empty() or chapters.is_empty() { fail Problem.neither_form }
+
+  who = characters.find(key_of(character)) else fail Problem.unknown_character(character)
+  if is_away {
+    @away.push(Away { who, chapters: contents.read(chapters) })
+  } else {
+    text = name else fail Problem.empty_name
+    if text.has(',') { fail Problem.comma_in_name }
+    @called.push(Called { listing: listing_of(who, text), chapters: contents.read(chapters) })
+  }
+}
