@@ -3,10 +3,13 @@ import ./cast { Cast, Name }
 import ./overlaps { Match }
 import ./words
 
+// What's been counted in one chapter.
 pub data Tally {
-  by_character: List<List<Size>>,  // For each character, the mentions in each chapter.
-  by_name: List<Size>,             // For each name, shared or not, its uses in the whole story.
+  by_character: List<Size>,
+  shared: Map<Text, Sharing>,  // The names that count for nobody there, by their keys.
 }
+
+pub data Sharing { owners: List<Int>, uses: Int }
 
 // The spellings to try at a token, by the token that they begin with.
 type Index = Map<Text, List<Spelling>>
@@ -29,53 +32,73 @@ spec fn are_mentions(names: [Name], tokens: [Text], mentions: [Match]) -> Bool {
     }
 }
 
-pub fn tally(cast: Cast, chapters: [Text]) -> Tally {
-  spec mentions = chapters.map(text => find(cast.names, index_of(cast.names), words.tokens(text)))
-  claim every at, text in chapters { are_mentions(cast.names, words.tokens(text), mentions[at]) }
-
-  // A character gets each mention of a name that's theirs alone, in the chapter that has it.
-  claim result.by_character.size == cast.characters.size
-  claim every counts in result.by_character { counts.size == chapters.size }
-  claim every who, counts in result.by_character {
-    every at in 0..chapters.size {
-      counts[at] == mentions[at].count(mention => cast.names[mention.name].owners == [who])
-    }
+pub fn tally(cast: Cast, chapters: [Text]) -> List<Tally> {
+  claim result.size == chapters.size
+  claim every at, text in chapters {
+    identical(result[at], tally_chapter(cast, index_of(cast.names), text))
   }
-
-  claim result.by_name.size == cast.names.size
-  claim every name, total in result.by_name { total == uses(mentions, name) }
 
   index = index_of(cast.names)
-  found = chapters.map(text => find(cast.names, index, words.tokens(text)))
-  by_chapter = found.map(in_chapter => credit(in_chapter, cast.names, cast.characters.size))
+  chapters.map(text => tally_chapter(cast, index, text))
+}
+
+fn tally_chapter(cast: Cast, index: Index, text: Str) -> Tally {
+  proved require has_only_spellings(index, cast.names) and has_all_spellings(index, cast.names)
+  spec mentions = find(cast.names, index, words.tokens(text))
+  claim are_mentions(cast.names, words.tokens(text), mentions)
+
+  // A character gets each mention of a name that's theirs alone.
+  claim result.by_character.size == cast.characters.size
+  claim every who, count in result.by_character {
+    count == mentions.count(mention => cast.names[mention.name].owners == [who])
+  }
+
+  claim are_shared(cast.names, mentions, result.shared)
+
+  found = find(cast.names, index, words.tokens(text))
   Tally {
-    by_character: List.filled_by(
-      cast.characters.size,
-      who => by_chapter.map(counts => counts[who]),
-    ),
-    by_name: count_uses(found, cast.names.size),
+    by_character: credit(found, cast.names, cast.characters.size),
+    shared: shared_uses(found, cast.names),
   }
 }
 
-spec fn uses(chapters: [List<Match>], name: Int) -> Int {
-  chapters.sum(mentions => mentions.count(mention => mention.name == name))
+// `shared` has each name that's shared, with its owners and its uses, and no other.
+spec fn are_shared(names: [Name], mentions: [Match], shared: Map<Text, Sharing>) -> Bool {
+  (every key, _ in shared {
+    any name in names { name.key == key and name.is_shared() }
+  })
+    and every at, name in names {
+      if name.is_shared() {
+        shared.get(name.key) is some(sharing)
+          and sharing.owners == name.owners
+          and sharing.uses == mentions.count(mention => mention.name == at)
+      }
+    }
 }
 
-fn count_uses(chapters: [List<Match>], names: Size) -> List<Size> {
-  claim result.size == names
-  claim every name in 0..names { result[name] == uses(chapters, name) }
+fn shared_uses(mentions: [Match], names: [Name]) -> Map<Text, Sharing> {
+  proved require names.all_distinct(name => name.key)
+  claim are_shared(names, mentions, result)
 
-  var totals = List<Size>.filled(names, 0)
-  for done, mentions in chapters {
-    for at, mention in mentions {
-      invariant every name in 0..names {
-        totals[name] == uses(chapters[..done], name) + mentions[..at].count(it => it.name == name)
-      }
-
-      totals[mention.name] += 1
+  uses = count_uses(mentions, names.size)
+  var shared = Map<Text, Sharing>()
+  for at, name in names {
+    if name.is_shared() {
+      shared[name.key] = Sharing { owners: name.owners, uses: uses[at] }
     }
   }
 
+  shared
+}
+
+fn count_uses(mentions: [Match], names: Size) -> List<Size> {
+  claim result.size == names
+  claim every name in 0..names {
+    result[name] == mentions.count(mention => mention.name == name)
+  }
+
+  var totals = List<Size>.filled(names, 0)
+  for mention in mentions { totals[mention.name] += 1 }
   totals
 }
 

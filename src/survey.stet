@@ -3,7 +3,7 @@
 import ./absences { Absence }
 import ./cast { Cast, Name }
 import ./chapters { Chapter }
-import ./mentions
+import ./mentions { Tally }
 
 pub data Survey {
   labels: List<Text>,           // One for each chapter.
@@ -22,28 +22,19 @@ pub fn of(cast: Cast, chapters: [Chapter], long_absence: Int) -> Survey {
   claim is_permutation(
     result.characters.map(character => (character.name, character.counts)),
     range_list(0, cast.characters.size)
-      .map(who => (cast.characters[who], counted.by_character[who])),
+      .map(who => (cast.characters[who], counted.map(tally => tally.by_character[who]))),
   )
   claim every character in result.characters {
     character.counts.size == result.labels.size
       and absences.are_long_absences(character.counts, long_absence, character.absences)
   }
 
-  // A nickname is noted, with its owners and its uses, just if it's shared.
-  claim every at, name in cast.names {
-    if name.is_shared() {
-      any note in result.shared {
-        is_note_on(cast, name, note) and note.uses == counted.by_name[at]
-      }
-    }
-  }
-
-  claim result.shared.size == cast.names.count(name => name.is_shared())
+  claim are_notes(cast, counted, result.shared)
 
   // If two characters list one nickname, a note names them both.
   claim every a in cast.listings {
     every b in cast.listings {
-      if a.key == b.key and a.who != b.who {
+      if a.key == b.key and a.who != b.who and chapters.size > 0 {
         any note in result.shared {
           note.owners.has(cast.characters[a.who])
             and note.owners.has(cast.characters[b.who])
@@ -53,11 +44,13 @@ pub fn of(cast: Cast, chapters: [Chapter], long_absence: Int) -> Survey {
     }
   }
 
-  tally = mentions.tally(cast, chapters.map(chapter => chapter.text))
+  tallies = mentions.tally(cast, chapters.map(chapter => chapter.text))
+  counts =
+    List.filled_by(cast.characters.size, who => tallies.map(tally => tally.by_character[who]))
   Survey {
     labels: chapters.map(chapter => chapter.label),
-    characters: ranked(cast.characters, tally.by_character, long_absence),
-    shared: shared_names(cast, tally.by_name),
+    characters: ranked(cast.characters, counts, long_absence),
+    shared: shared_names(cast, tallies),
   }
 }
 
@@ -84,29 +77,57 @@ fn ranked(names: [Text], counts: [List<Size>], long_absence: Int) -> List<Charac
   characters
 }
 
-spec fn is_note_on(cast: Cast, name: Name, note: SharedName) -> Bool {
-  note.text == name.text
-    and note.owners.size == name.owners.size
-    and every at, who in name.owners { cast.characters.get(who) == note.owners[at] }
+// A name is noted just if it's shared in some chapter.
+spec fn are_notes(cast: Cast, tallies: [Tally], notes: [SharedName]) -> Bool {
+  notes.size == cast.names.count(name => is_ever_shared(name, tallies))
+    and every name in cast.names {
+      if is_ever_shared(name, tallies) {
+        any note in notes { is_note_on(cast, name, tallies, note) }
+      }
+    }
 }
 
-fn shared_names(cast: Cast, uses: [Size]) -> List<SharedName> {
-  require uses.size == cast.names.size
-  claim result.size == cast.names.count(name => name.is_shared())
-  claim every at, name in cast.names {
-    if name.is_shared() {
-      any note in result { is_note_on(cast, name, note) and note.uses == uses[at] }
+spec fn is_ever_shared(name: Name, tallies: [Tally]) -> Bool {
+  name.is_shared() and any tally in tallies { tally.shared.has(name.key) }
+}
+
+// The note has those who share the name in some chapter, and its uses where it's shared.
+spec fn is_note_on(cast: Cast, name: Name, tallies: [Tally], note: SharedName) -> Bool {
+  sharers = name.owners.filter(who => any tally in tallies {
+    tally.shared.get(name.key) is some(sharing) and sharing.owners.has(who)
+  })
+
+  note.text == name.text
+    and note.owners.size == sharers.size
+    and (every at, who in sharers { cast.characters.get(who) == note.owners[at] })
+    and note.uses == tallies.sum(tally => tally.shared.get(name.key)?.uses else 0)
+}
+
+fn shared_names(cast: Cast, tallies: [Tally]) -> List<SharedName> {
+  claim are_notes(cast, tallies, result)
+
+  var shared = List<SharedName>()
+  for name in cast.names {
+    if name.is_shared() and tallies.any(tally => tally.shared.has(name.key)) {
+      shared.push(note_on(cast, name, tallies))
     }
   }
 
-  var shared = List<SharedName>()
-  for at, name in cast.names {
-    if not name.is_shared() { continue }
-    owners = name.owners.map(who => cast.characters[who])
-    shared.push(SharedName { text: name.text, owners, uses: uses[at] })
-  }
-
   shared
+}
+
+fn note_on(cast: Cast, name: Name, tallies: [Tally]) -> SharedName {
+  claim is_note_on(cast, name, tallies, result)
+
+  sharers = name.owners.filter(who => tallies.any(tally => {
+    tally.shared.get(name.key) is some(sharing) and sharing.owners.has(who)
+  }))
+
+  SharedName {
+    text: name.text,
+    owners: sharers.map(who => cast.characters[who]),
+    uses: tallies.sum(tally => tally.shared.get(name.key)?.uses else 0),
+  }
 }
 
 pub fn Character.total(self) -> Int {
