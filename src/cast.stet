@@ -98,6 +98,16 @@ pub fn parse(list: Str) -> Cast {
   Cast { characters, listings, names }
 }
 
+// The same characters, as if the list had just these names on their lines.
+pub fn Cast.with_listings(self, listings: [Listing]) -> Cast {
+  require every listing in listings { listing.who < @characters.size }
+  claim result.characters == @characters and is_permutation(result.listings, listings)
+
+  in_order = listings.sorted_by(listing => listing.who)
+  names = names_of(in_order)
+  Cast { characters: @characters, listings: in_order, names }
+}
+
 pub fn is_blank_or_comment(line: Str) -> Bool {
   parts = parts_of(line)
   parts.all(part => part.is_empty()) or parts[0].starts_with("#")

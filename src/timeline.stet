@@ -1,6 +1,6 @@
 // Says in which chapters a character goes by a name, and in which they're away on purpose.
 import ./cast { Cast, Listing, is_blank_or_comment, key_of, listing_of, tidy }
-import ./ranges { Contents, Range }
+import ./ranges { Contents, Range, covers }
 import ./typography
 
 pub data Called { listing: Listing, chapters: List<Range> }
@@ -73,4 +73,54 @@ fn Timeline.add(edit self, line: Str, characters: [Text], contents: Contents) {
     if text.has(',') { fail Problem.comma_in_name }
     @called.push(Called { listing: listing_of(who, text), chapters: contents.read(chapters) })
   }
+}
+
+// The cast with every name that the list or the timeline gives, in any chapter.
+pub fn whole_cast(cast: Cast, called: [Called]) -> Cast {
+  claim result.characters == cast.characters
+  claim is_permutation(result.listings, cast.listings + called.map(line => line.listing))
+
+  cast.with_listings(cast.listings + called.map(line => line.listing))
+}
+
+// Whether the character has this name in the chapter, spelled as `listing` has it.
+pub spec fn has_name(cast: Cast, called: [Called], chapter: Int, listing: Listing) -> Bool {
+  is_given = any line in called { line.listing == listing and covers(line.chapters, chapter) }
+  is_timed = any line in called { is_about(line, listing) }
+  is_in_time = any line in called { is_about(line, listing) and covers(line.chapters, chapter) }
+  is_given or (cast.listings.has(listing) and (is_in_time or not is_timed))
+}
+
+spec fn is_about(line: Called, listing: Listing) -> Bool {
+  line.listing.who == listing.who and line.listing.key == listing.key
+}
+
+// The cast with just the names that each character has in one chapter.
+pub fn cast_in(cast: Cast, called: [Called], chapter: Int) -> Cast {
+  claim result.characters == cast.characters
+  claim every listing: Listing {
+    result.listings.has(listing) == has_name(cast, called, chapter, listing)
+  }
+
+  cast_with(cast, called, in_force(called, chapter))
+}
+
+// Says of each line whether it covers the chapter. Two chapters that agree on that have one cast.
+pub fn in_force(called: [Called], chapter: Int) -> List<Bool> {
+  called.map(line => covers(line.chapters, chapter))
+}
+
+fn cast_with(cast: Cast, called: [Called], applies: [Bool]) -> Cast {
+  var given = List<Listing>(), timed = Set<(Size, Text)>(), in_time = Set<(Size, Text)>()
+  for at, line in called {
+    timed.add((line.listing.who, line.listing.key))
+    if applies[at] {
+      in_time.add((line.listing.who, line.listing.key))
+      given.push(line.listing)
+    }
+  }
+
+  kept =
+    cast.listings.filter(it => in_time.has((it.who, it.key)) or not timed.has((it.who, it.key)))
+  cast.with_listings(kept + given)
 }

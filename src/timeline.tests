@@ -62,3 +62,27 @@ test "any name is refused, or is the one that the list would have" (name: Text) 
 
   expect found.called.map(line => line.listing) == listed[1..]
 }
+
+// Each name that anyone has in each of three chapters, followed by its owners' positions.
+fn names_by_chapter(list: Str, text: Str) -> List<Text> {
+  listed = cast.parse(list)
+  called = parse(text, listed, ["1", "2", "3"]).called
+  List.filled_by(
+    3,
+    at => cast_in(listed, called, at).names.map(name => "{name.text} {name.owners}").join(", "),
+  )
+}
+
+test "a character has a name in just its lines' chapters, whether or not the list gives it" {
+  expect names_by_chapter(each("A", "A: Cap"), "A: called Cap: 1 to 2\nA: called Cap: 2")
+    == ["A [0], Cap [0]", "A [0], Cap [0]", "A [0]"]
+}
+
+test "elsewhere they lose it however the list capitalizes it, and others keep it" {
+  expect names_by_chapter("A: cap, CAP\nB: Cap", "A: called Cap: 2")
+    == ["A [0], B [1], Cap [1]", "A [0], cap [0, 1], B [1]", "A [0], B [1], Cap [1]"]
+}
+
+test "a full name can be lost too, which may leave nobody with any name" {
+  expect names_by_chapter("Ann", "ann: called Ann: 3") == ["", "", "Ann [0]"]
+}
