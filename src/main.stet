@@ -1,12 +1,13 @@
 import cli
 import io
 import system
-import ./cast
+import ./cast { Cast }
 import ./chapter_files
 import ./chapters { Chapter }
 import ./picture
 import ./report
 import ./survey
+import ./timeline { Timeline }
 import ./typography
 
 type ChapterCount = Int where it >= 1, "must be at least 1"
@@ -23,6 +24,8 @@ data Options {
   title: Text = "Who Carries the Story",  // the picture's title
   counts: Bool,                           // write the counts as CSV instead of the picture
   heading: Marker?,                       // headings are the lines that begin with this text
+  // lines such as "Jack: called the Captain: 1 to 37" and "Rory: away: 49 to end"
+  timeline: cli.File?,
 }
 
 Options is cli.Cli {
@@ -31,7 +34,8 @@ Options is cli.Cli {
   out as "-o --out FILE",
   absence as "--absence N",
   smooth as "--smooth N",
-  heading as "--heading TEXT"
+  heading as "--heading TEXT",
+  timeline as "--timeline FILE"
 }
 
 // The ways that a run can fail. Each one holds the message for the user.
@@ -61,8 +65,9 @@ fn run(options: Options) {
   ]
 
   // What was read is what's counted, and all of the outputs show that one survey.
-  claim before survey.of(listed, counted, long) {
+  claim before survey.of(listed, timed, counted, long) {
     cast.parse returned listed
+      and read_timeline returned timed
       and (read_folder returned counted or read_story_file returned counted)
       and long == options.absence
   }
@@ -76,16 +81,18 @@ fn run(options: Options) {
 
   names = options.names.path()
   story = options.story.path()
+  timeline_file = options.timeline?.path()
   out = options.out?.path()
   list = read_input(names, out)
   characters = cast.parse(list) catch e { fail Failure.bad_input("{names}: {e}") }
   serial = if io.stat(story)?.kind == :folder {
-    read_folder(story, options.heading, names, out)
+    read_folder(story, options.heading, names, timeline_file, out)
   } else {
     read_story_file(story, options.heading, out)
   }
 
-  found = survey.of(characters, serial, options.absence)
+  timing = read_timeline(timeline_file, characters, serial, out)
+  found = survey.of(characters, timing, serial, options.absence)
   output = if options.counts {
     report.counts_csv(found)
   } else {
@@ -113,11 +120,19 @@ fn read_input(path: Path, out: Path?) -> Text {
   text
 }
 
-fn read_folder(folder: Path, marker: Text?, names: Path, out: Path?) -> List<Chapter> {
+fn read_folder(
+  folder: Path,
+  marker: Text?,
+  names: Path,
+  timeline_file: Path?,
+  out: Path?,
+) -> List<Chapter> {
   var files = List<(Text, Text)>()
   for name in chapter_files.in_order(io.list_names(folder)) {
     path: Path = "{folder}/{name}"
-    if chapter_files.is_chapter(name) and not io.is_same_file(path, names) {
+    if chapter_files.is_chapter(name)
+        and not io.is_same_file(path, names)
+        and not (timeline_file is some(file) and io.is_same_file(path, file)) {
       files.push((name, read_input(path, out)))
     } else if not name.starts_with(".") {
       io.print_error("{name} isn't read as a chapter.")
@@ -153,6 +168,14 @@ fn read_story_file(story: Path, marker: Text?, out: Path?) -> List<Chapter> {
   }
 
   sections.chapters
+}
+
+fn read_timeline(file: Path?, characters: Cast, serial: [Chapter], out: Path?) -> Timeline {
+  path = file else return Timeline {}
+  text = read_input(path, out)
+  timeline.parse(text, characters, serial.map(chapter => chapter.label)) catch e {
+    fail Failure.bad_input("{path}: {e}")
+  }
 }
 
 fn report_error(exit_code: u8, message: Str) -> u8 {

@@ -619,3 +619,133 @@ test "any input with a NUL anywhere in it is refused by name, and nothing is wri
     expect read_file("out") is none
   })
 }
+
+// Counts a story whose chapters are numbered from 1, with a timeline.
+fn count_timed(list: Str, lines: Str, texts: [Text], options: Str = "") -> CommandResult {
+  write_file("names", list)
+  write_file("timeline", lines)
+  write_file(
+    "story",
+    List.filled_by(texts.size, at => "Chapter {at + 1}\n\n{texts[at]}\n\n").join(""),
+  )
+  run_command("names story --timeline timeline --counts {options}")
+}
+
+test "a title changes hands, and is shared only while both have it" with scenarios {
+  with_tool(() => {
+    counted = count_timed(
+      "Jack: the Captain\nAda: the Captain\n",
+      "# The command changes hands in chapter 3.\nJack: called the Captain: 1 to 3\n\n"
+        + "Ada: called The Captain: 3 to end\n",
+      [
+        "Jack woke. The Captain was late.",
+        "They cheered the Captain, and the Captain bowed.",
+        "Ada met the Captain. Jack saluted the Captain.",
+        "The Captain sailed.",
+      ],
+    )
+    note = "“the Captain” is shared by Jack and Ada, so it isn't counted (2 uses)."
+    expect counted.stdout == "Chapter,Jack,Ada\n1,2,0\n2,2,0\n3,1,1\n4,0,1\n"
+    expect counted.stderr.ends_with("\n{note}\n")
+    expect run_command("names story --timeline timeline").stdout
+      .replace("&#39;", "'")
+      .contains(note)
+  })
+}
+
+test "narrators take turns at \"I\", and nothing is reported as shared" with scenarios {
+  with_tool(() => {
+    counted = count_timed(
+      "Mira Vale: Mira\nTobin\n",
+      "Mira Vale: called I: 2\nTobin: called I: 1\nmira vale: Called I: 3, 5\n",
+      [
+        "I saw Mira, and I ran.",
+        "I hid. I'd lost Tobin.",
+        "I waited.",
+        "“I know,” said the cook.",
+        "I left, and I sang.",
+      ],
+    )
+    expect counted.stdout == "Chapter,Mira Vale,Tobin\n1,1,2\n2,2,1\n3,1,0\n4,0,0\n5,2,0\n"
+    expect not counted.stderr.contains("shared")
+  })
+}
+
+test "where nobody has a name, the shorter names inside it count" with scenarios {
+  with_tool(() => {
+    counted = count_timed(
+      "Mira: Mira Ash\nTobin: Ash\nThe Master\n",
+      "Mira: called Mira Ash: 2 to end\nThe Master: called The Master: 1\nTobin: called the Master: 3\n",
+      [
+        "Mira Ash? The Master laughed.",
+        "Mira Ash wept for the Master.",
+        "Mira Ash and Ash, who was the Master now. The Master!",
+      ],
+    )
+    expect counted.stdout == "Chapter,Tobin,Mira,The Master\n1,1,1,1\n2,0,1,0\n3,3,1,0\n"
+  })
+}
+
+test "a name matches as the list spells it and as that chapter's lines do" with scenarios {
+  with_tool(() => {
+    counted = count_timed(
+      "A: Skipper\nB",
+      "A: called SKIPPER: 1\nB: called hope: 1\nB: called Hope: 2",
+      ["Skipper, hope, Hope", "Skipper, hope, Hope"],
+    )
+    expect counted.stdout == "Chapter,B,A\n1,2,1\n2,1,0\n"
+  })
+}
+
+test "a timeline in the story's folder isn't a chapter" with scenarios {
+  with_tool(() => {
+    write_file("names", "Mira\nPip\n")
+    lines = "Mira: called Skipper: prologue to 2\nPip: called Skipper: 2.5 to end\n"
+    write_file("serial/timeline2.txt", lines)
+    write_file("serial/prologue.txt", "Prologue\n\nSkipper.\n")
+    write_file("serial/d.txt", "Chapter 1\n\nSkipper, Skipper.\n")
+    write_file("serial/c.txt", "Chapter 2\n\nSkipper and Pip.\n")
+    write_file("serial/b.txt", "Chapter 2.5\n\nSkipper and Mira.\n")
+    write_file("serial/a.txt", "Chapter 10\n\nSkipper.\n")
+    write_file("serial/epilogue.txt", "Epilogue\n\nSkipper and Mira.\n")
+    counted = run_command("names serial --timeline ./serial/timeline2.txt --counts")
+    expect counted.stdout
+      == "Chapter,Mira,Pip\nPrologue,1,0\n1,2,0\n2,1,1\n2.5,1,1\n10,0,1\nEpilogue,1,1\n"
+    expect counted.stderr.starts_with("timeline2.txt isn't read as a chapter.\n")
+  })
+}
+
+test "a wrong timeline is refused by its name and line, and nothing is written" with scenarios {
+  with_tool(() => {
+    lines = "# Who is where\nMira: away: 2\nTobin: away: 2 to 7\n"
+    expect count_timed(
+      "Mira\nTobin\n",
+      lines,
+      ["Mira met Tobin.", "Rain.", "Mira."],
+      each("", "-o out"),
+    )
+      == refusal(
+        "timeline: line 3 has \"2 to 7\", which isn't a chapter of the story or a range of them"
+      )
+    expect read_file("out") is none
+  })
+}
+
+test "a timeline is refused as the list is, and is never overwritten" with scenarios {
+  with_tool(() => {
+    expect run_command("names story --timeline x") == refusal("\"x\": no such file or folder")
+    expect count_timed("Ann", "#\u{0}", ["Ann"])
+      == refusal("timeline: it holds a NUL character, so it may be UTF-16; save it as UTF-8")
+    expect count_timed("Ann", "# Soon", ["Ann"], "-o ./timeline")
+      == refusal("--out would overwrite an input")
+    expect read_file("timeline") == "# Soon"
+  })
+}
+
+test "an empty timeline changes nothing" with scenarios {
+  with_tool(() => {
+    write_file("timeline", "")
+    command = "names story --absence 2 {each("", "--counts")}"
+    expect run_command("{command} --timeline timeline") == run_command(command)
+  })
+}

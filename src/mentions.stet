@@ -1,6 +1,7 @@
 // Finds the cast's names in each chapter, and counts them.
 import ./cast { Cast, Name }
 import ./overlaps { Match }
+import ./timeline { Called, cast_in, in_force }
 import ./words
 
 // What's been counted in one chapter.
@@ -32,28 +33,39 @@ spec fn are_mentions(names: [Name], tokens: [Text], mentions: [Match]) -> Bool {
     }
 }
 
-pub fn tally(cast: Cast, chapters: [Text]) -> List<Tally> {
+pub fn tally(cast: Cast, called: [Called], chapters: [Text]) -> List<Tally> {
+  // Each chapter is counted as if the list held just the names that each character has in it.
   claim result.size == chapters.size
-  claim every at, text in chapters {
-    identical(result[at], tally_chapter(cast, index_of(cast.names), text))
+  claim every at, text in chapters { is_tally_of(cast_in(cast, called, at), text, result[at]) }
+
+  var tallies = List<Tally>(), current = cast_in(cast, called, 0)
+  var index = index_of(current.names)
+  for at, text in chapters {
+    if at > 0 and in_force(called, at) != in_force(called, at - 1) {
+      current = cast_in(cast, called, at)
+      index = index_of(current.names)
+    }
+
+    tallies.push(tally_chapter(current, index, text))
   }
 
-  index = index_of(cast.names)
-  chapters.map(text => tally_chapter(cast, index, text))
+  tallies
+}
+
+// A character gets each mention of a name that's theirs alone, and a shared one is set aside.
+pub spec fn is_tally_of(cast: Cast, text: Str, tally: Tally) -> Bool {
+  mentions = find(cast.names, index_of(cast.names), words.tokens(text))
+  are_mentions(cast.names, words.tokens(text), mentions)
+    and tally.by_character.size == cast.characters.size
+    and (every who, count in tally.by_character {
+      count == mentions.count(mention => cast.names[mention.name].owners == [who])
+    })
+    and are_shared(cast.names, mentions, tally.shared)
 }
 
 fn tally_chapter(cast: Cast, index: Index, text: Str) -> Tally {
-  proved require has_only_spellings(index, cast.names) and has_all_spellings(index, cast.names)
-  spec mentions = find(cast.names, index, words.tokens(text))
-  claim are_mentions(cast.names, words.tokens(text), mentions)
-
-  // A character gets each mention of a name that's theirs alone.
-  claim result.by_character.size == cast.characters.size
-  claim every who, count in result.by_character {
-    count == mentions.count(mention => cast.names[mention.name].owners == [who])
-  }
-
-  claim are_shared(cast.names, mentions, result.shared)
+  proved require identical(index, index_of(cast.names))
+  claim is_tally_of(cast, text, result)
 
   found = find(cast.names, index, words.tokens(text))
   Tally {

@@ -3,11 +3,12 @@ import unicode
 import ./prose
 
 fn counts(list: Str, text: Str) -> List<Int> {
-  tally(cast.parse(list), [text])[0].by_character.map(count => Int(count))
+  tally(cast.parse(list), [], [text])[0].by_character.map(count => Int(count))
 }
 
 test "nicknames count for their character, chapter by chapter" {
-  found = tally(cast.parse("Mira Vale: Mira, Cap\nTobin"), ["Mira, Cap!", "", "Tobin's Mira Vale"])
+  found =
+    tally(cast.parse("Mira Vale: Mira, Cap\nTobin"), [], ["Mira, Cap!", "", "Tobin's Mira Vale"])
   expect found.map(chapter => chapter.by_character) == [[2, 0], [0, 0], [1, 1]]
   expect found.all(chapter => chapter.shared.is_empty())
 }
@@ -106,7 +107,7 @@ test "an accent that's typed for an apostrophe is one" {
 }
 
 test "a shared nickname counts for nobody, and hides the names inside it" {
-  found = tally(cast.parse("A: Old Tom\nB: Old Tom\nTom"), ["Old Tom, OLD TOM and Tom"])
+  found = tally(cast.parse("A: Old Tom\nB: Old Tom\nTom"), [], ["Old Tom, OLD TOM and Tom"])
   expect found[0].by_character == [0, 0, 1]
   expect found[0].shared.values() == [Sharing { owners: [0, 1], uses: 2 }]
 }

@@ -1,9 +1,10 @@
 // All that's known about a story once it has been counted. The report and the picture both show
 // this.
 import ./absences { Absence }
-import ./cast { Cast, Name }
+import ./cast { Cast, Listing, Name }
 import ./chapters { Chapter }
 import ./mentions { Tally }
+import ./timeline { Timeline, has_name, whole_cast }
 
 pub data Survey {
   labels: List<Text>,           // One for each chapter.
@@ -14,8 +15,8 @@ pub data Survey {
 pub data Character { name: Text, counts: List<Size>, absences: List<Absence> }
 pub data SharedName { text: Text, owners: List<Text>, uses: Int }
 
-pub fn of(cast: Cast, chapters: [Chapter], long_absence: Int) -> Survey {
-  spec counted = mentions.tally(cast, chapters.map(chapter => chapter.text))
+pub fn of(cast: Cast, timeline: Timeline, chapters: [Chapter], long_absence: Int) -> Survey {
+  spec counted = mentions.tally(cast, timeline.called, chapters.map(chapter => chapter.text))
   claim result.labels == chapters.map(chapter => chapter.label)
 
   // Each character is there once, with their own count for each chapter, and their own absences.
@@ -29,28 +30,36 @@ pub fn of(cast: Cast, chapters: [Chapter], long_absence: Int) -> Survey {
       and absences.are_long_absences(character.counts, long_absence, character.absences)
   }
 
-  claim are_notes(cast, counted, result.shared)
+  spec whole = whole_cast(cast, timeline.called)
+  claim are_notes(whole, counted, result.shared)
 
-  // If two characters list one nickname, a note names them both.
-  claim every a in cast.listings {
-    every b in cast.listings {
-      if a.key == b.key and a.who != b.who and chapters.size > 0 {
-        any note in result.shared {
-          note.owners.has(cast.characters[a.who])
-            and note.owners.has(cast.characters[b.who])
-            and any listing in cast.listings { listing.key == a.key and listing.text == note.text }
+  // If two characters have one name in the same chapter, a note names them both.
+  claim every at in 0..chapters.size {
+    every a: Listing {
+      every b: Listing {
+        if a.key == b.key
+            and a.who != b.who
+            and has_name(cast, timeline.called, at, a)
+            and has_name(cast, timeline.called, at, b) {
+          any note in result.shared {
+            note.owners.has(cast.characters[a.who])
+              and note.owners.has(cast.characters[b.who])
+              and any listing in whole.listings {
+                listing.key == a.key and listing.text == note.text
+              }
+          }
         }
       }
     }
   }
 
-  tallies = mentions.tally(cast, chapters.map(chapter => chapter.text))
+  tallies = mentions.tally(cast, timeline.called, chapters.map(chapter => chapter.text))
   counts =
     List.filled_by(cast.characters.size, who => tallies.map(tally => tally.by_character[who]))
   Survey {
     labels: chapters.map(chapter => chapter.label),
     characters: ranked(cast.characters, counts, long_absence),
-    shared: shared_names(cast, tallies),
+    shared: shared_names(whole_cast(cast, timeline.called), tallies),
   }
 }
 
