@@ -1,7 +1,8 @@
 // Finds the long stretches in which a character isn't mentioned.
+import ./ranges { Range, covers }
 
 // The chapters at the positions `start..end`.
-pub data Absence { start: Size, end: Size } where start < end
+pub data Absence { start: Size, end: Size, is_planned: Bool = false } where start < end
 
 pub fn Absence.length(self) -> Int { @end - @start }
 
@@ -26,9 +27,24 @@ pub spec fn are_long_absences(counts: [Size], long: Int, found: [Absence]) -> Bo
     }
 }
 
+// An absence is planned if it wouldn't be long without the chapters in which the character is away.
+// Never being mentioned is never planned.
+pub spec fn is_as_planned(absence: Absence, away: [Range], long: Int) -> Bool {
+  left = range_list(absence.start, absence.end).count(chapter => not covers(away, chapter))
+  absence.is_planned == (absence.start > 0 and left < long)
+}
+
 // `counts` has a character's mentions in each chapter, and an absence of `long` chapters is long.
-pub fn find(counts: [Size], long: Int) -> List<Absence> {
+pub fn find(counts: [Size], away: [Range], long: Int) -> List<Absence> {
   claim are_long_absences(counts, long, result)
+  claim every absence in result { is_as_planned(absence, away, long) }
+
+  // Nobody's absence is excused unless they're away in some part of it.
+  claim every absence in result {
+    if absence.is_planned {
+      any chapter in absence.start..absence.end { covers(away, chapter) }
+    }
+  }
 
   var found = List<Absence>(), since = 0
   for chapter, count in counts {
@@ -37,26 +53,49 @@ pub fn find(counts: [Size], long: Int) -> List<Absence> {
 
     if count == 0 { continue }
     if 0 < since < chapter and chapter - since >= long {
-      found.push(Absence { start: since, end: chapter })
+      found.push(absence_over(since, chapter, away, long))
     }
 
     since = chapter + 1
   }
 
   if since < counts.size and (since == 0 or counts.size - since >= long) {
-    found.push(Absence { start: since, end: counts.size })
+    found.push(absence_over(since, counts.size, away, long))
   }
 
   found
 }
 
+fn absence_over(start: Size, end: Size, away: [Range], long: Int) -> Absence {
+  require start < end
+  claim result.start == start and result.end == end and is_as_planned(result, away, long)
+
+  var left = 0
+  for chapter in start..end {
+    if not covers(away, chapter) { left += 1 }
+  }
+
+  Absence { start, end, is_planned: start > 0 and left < long }
+}
+
 test "an absence is long from the given length, in the middle or at the end" {
-  expect find([1, 0, 1, 0, 0, 1, 0, 0], 2)
+  expect find([1, 0, 1, 0, 0, 1, 0, 0], [], 2)
     == [Absence { start: 3, end: 5 }, Absence { start: 6, end: 8 }]
-  expect find([1, 0, 0, 1, 0, 0], 3).is_empty()
+  expect find([1, 0, 0, 1, 0, 0], [], 3).is_empty()
 }
 
 test "a late entrance isn't an absence, but never coming is" {
-  expect find([0, 0, 0, 1], 2).is_empty()
-  expect find([0, 0], 10) == [Absence { start: 0, end: 2 }]
+  expect find([0, 0, 0, 1], [], 2).is_empty()
+  expect find([0, 0], [], 10) == [Absence { start: 0, end: 2 }]
+}
+
+test "an absence is planned if too few of its chapters are left, even if those aren't in a row" {
+  counts: List<Size> = [1, 0, 0, 0, 0, 0, 1]
+  (second, fourth) = (Range { first: 2, last: 2 }, Range { first: 4, last: 4 })
+  expect find(counts, [second, fourth, fourth], 3) == [Absence { start: 1, end: 6 }]
+  expect find(counts, [second, fourth], 4) == [Absence { start: 1, end: 6, is_planned: true }]
+}
+
+test "never being mentioned is never planned" {
+  expect find([0, 0], [Range { first: 0, last: 1 }], each(1, 10)) == [Absence { start: 0, end: 2 }]
 }

@@ -749,3 +749,19 @@ test "an empty timeline changes nothing" with scenarios {
     expect run_command("{command} --timeline timeline") == run_command(command)
   })
 }
+
+test "an absence is planned if its character is away for enough of it" with scenarios {
+  (lines, last, told) = each(
+    ("Tobin: away: 4 to end", "Mira.", "not seen since 1 (5 chapters, planned)"),
+    ("Tobin: away: 3, 5", "Mira.", "not seen since 1 (5 chapters)"),
+    ("Mira: away: 2 to end", "Mira.", "not seen since 1 (5 chapters)"),
+    ("Tobin: away: 3\nTobin: away: 5", "Tobin.", "absent 2–5 (4 chapters, planned)"),
+  )
+  with_tool(() => {
+    texts: List<Text> = ["Mira met Tobin.", "Mira.", "Mira.", "Mira.", "Mira.", last]
+    counted = count_timed("Mira\nTobin\n", lines, texts, "--absence 3")
+    expect counted.stdout == run_command("names story --counts").stdout
+    expect counted.stdout.starts_with("Chapter,Mira,Tobin\n1,1,1\n2,1,0\n3,1,0\n4,1,0\n5,1,0\n")
+    expect counted.stderr.contains(" {told}\n")
+  })
+}

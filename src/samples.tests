@@ -7,7 +7,11 @@ pub fn survey_of(counts: [List<Size>]) -> Survey {
   Survey {
     labels: List.filled_by(counts[0].size, at => "{at + 1}"),
     characters: List.filled_by(counts.size, who => {
-      Character { name: "Name {who}", counts: counts[who], absences: absences.find(counts[who], 2) }
+      Character {
+        name: "Name {who}",
+        counts: counts[who],
+        absences: absences.find(counts[who], [], 2),
+      }
     }),
     shared: [],
   }

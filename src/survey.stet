@@ -58,12 +58,17 @@ pub fn of(cast: Cast, timeline: Timeline, chapters: [Chapter], long_absence: Int
     List.filled_by(cast.characters.size, who => tallies.map(tally => tally.by_character[who]))
   Survey {
     labels: chapters.map(chapter => chapter.label),
-    characters: ranked(cast.characters, counts, long_absence),
+    characters: ranked(cast.characters, counts, timeline, long_absence),
     shared: shared_names(whole_cast(cast, timeline.called), tallies),
   }
 }
 
-fn ranked(names: [Text], counts: [List<Size>], long_absence: Int) -> List<Character> {
+fn ranked(
+  names: [Text],
+  counts: [List<Size>],
+  timeline: Timeline,
+  long_absence: Int,
+) -> List<Character> {
   require names.size == counts.size
   claim is_permutation(
     result.map(character => (character.name, character.counts)),
@@ -77,7 +82,7 @@ fn ranked(names: [Text], counts: [List<Size>], long_absence: Int) -> List<Charac
   var characters = List.filled_by(names.size, who => Character {
     name: names[who],
     counts: counts[who],
-    absences: absences.find(counts[who], long_absence),
+    absences: absences.find(counts[who], timeline.away_in(who), long_absence),
   })
 
   prove characters.map(character => (character.name, character.counts))
@@ -153,7 +158,8 @@ pub fn Survey.summary(self) -> Text {
 
 pub fn Survey.describe(self, absence: Absence) -> Text {
   if absence.start == 0 { return "never mentioned" }
-  length = absence.length().with_noun("chapter", "chapters")
+  var length = absence.length().with_noun("chapter", "chapters")
+  if absence.is_planned { length.add(", planned") }
   if absence.end == @labels.size {
     return "not seen since {@labels[absence.start - 1]} ({length})"
   }

@@ -124,3 +124,17 @@ fn cast_with(cast: Cast, called: [Called], applies: [Bool]) -> Cast {
     cast.listings.filter(it => in_time.has((it.who, it.key)) or not timed.has((it.who, it.key)))
   cast.with_listings(kept + given)
 }
+
+// The chapters in which a character is away, from all of their lines.
+pub fn Timeline.away_in(self, who: Int) -> List<Range> {
+  claim every range: Range {
+    result.has(range) == any line in @away { line.who == who and line.chapters.has(range) }
+  }
+
+  var found = List<Range>()
+  for line in @away {
+    if line.who == who { found.extend(line.chapters) }
+  }
+
+  found
+}
