@@ -765,3 +765,16 @@ test "an absence is planned if its character is away for enough of it" with scen
     expect counted.stderr.contains(" {told}\n")
   })
 }
+
+test "a mention of someone who's away counts, and is pointed out" with scenarios {
+  with_tool(() => {
+    counted = count_timed(
+      "Mira\nTobin: Toby\n",
+      each("Tobin: away: 2 to end\n", "Tobin: away: 5, 3 to 5\nTobin: away: 3"),
+      ["Mira met Tobin.", "Mira.", "Mira mourned Toby.", "Mira.", "Mira dreamed of Tobin."],
+    )
+    expect counted.stdout == "Chapter,Mira,Tobin\n1,1,1\n2,1,0\n3,1,1\n4,1,0\n5,1,1\n"
+    expect counted.stderr.ends_with("\nTobin is away but mentioned in 3, 5.\n")
+    expect counted.stderr.count("is away") == 1
+  })
+}

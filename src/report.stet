@@ -2,7 +2,7 @@
 import csv
 import unicode
 import ./chapters
-import ./survey { Survey }
+import ./survey { Character, Survey }
 
 const longest_quote = 60  // In columns.
 
@@ -27,7 +27,13 @@ fn lines_of(found: Survey) -> List<Text> {
   heading: List<Text> = [found.summary(), table.trim_end()]
   warnings = chapters.jumps(found.labels)
     .map(((before, after)) => "Check the headings: chapter {after} follows chapter {before}.")
-  heading + found.shared.map(name => name.describe()) + warnings
+  slips = found.characters.filter_map(character => slips_line(character, found.labels))
+  heading + found.shared.map(name => name.describe()) + slips + warnings
+}
+
+fn slips_line(character: Character, labels: [Text]) -> Text? {
+  if character.slips.is_empty() { return none }
+  "{character.name} is away but mentioned in {character.slips.map(at => labels[at]).join(", ")}."
 }
 
 pub fn near_headings_warning(lines: [Text]) -> Text? {

@@ -4,6 +4,7 @@ import ./absences { Absence }
 import ./cast { Cast, Listing, Name }
 import ./chapters { Chapter }
 import ./mentions { Tally }
+import ./ranges { Range, covers }
 import ./timeline { Timeline, has_name, whole_cast }
 
 pub data Survey {
@@ -12,7 +13,13 @@ pub data Survey {
   shared: List<SharedName>,
 }
 
-pub data Character { name: Text, counts: List<Size>, absences: List<Absence> }
+pub data Character {
+  name: Text,
+  counts: List<Size>,
+  absences: List<Absence>,
+  slips: List<Int> = [],  // The chapters that mention them while they're away, in order.
+}
+
 pub data SharedName { text: Text, owners: List<Text>, uses: Int }
 
 pub fn of(cast: Cast, timeline: Timeline, chapters: [Chapter], long_absence: Int) -> Survey {
@@ -83,12 +90,25 @@ fn ranked(
     name: names[who],
     counts: counts[who],
     absences: absences.find(counts[who], timeline.away_in(who), long_absence),
+    slips: slips(counts[who], timeline.away_in(who)),
   })
 
   prove characters.map(character => (character.name, character.counts))
     == range_list(0, names.size).map(who => (names[who], counts[who]))
   characters.sort_by(character => -character.total())
   characters
+}
+
+fn slips(counts: [Size], away: [Range]) -> List<Int> {
+  claim result
+    == range_list(0, counts.size).filter(chapter => counts[chapter] > 0 and covers(away, chapter))
+
+  var found = List<Int>()
+  for chapter, count in counts {
+    if count > 0 and covers(away, chapter) { found.push(chapter) }
+  }
+
+  found
 }
 
 // A name is noted just if it's shared in some chapter.
