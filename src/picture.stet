@@ -21,6 +21,7 @@ const footnote_height = 22.0
 const least_tick_gap = 55.0
 const longest_tick = 10  // In characters.
 const ascent = 0.93      // From the top of a line to its baseline, in font sizes.
+const planned_key = "A solid line with a bar at each end is a planned absence: the timeline says that the character is away."
 
 pub fn svg(found: Survey, title: Str, blend: Size) -> Text {
   flow = stream.lay_out(found, blend)
@@ -49,9 +50,7 @@ pub fn svg(found: Survey, title: Str, blend: Size) -> Text {
 // The title or a footnote may be wider than the stream.
 fn widest_line(found: Survey, title: Str) -> F64 {
   var widest = lettering.width(title, title_size) * serif_allowance
-  for name in found.shared {
-    widest = max(widest, lettering.width(name.describe(), text_size))
-  }
+  for note in footnote_texts(found) { widest = max(widest, lettering.width(note, text_size)) }
 
   widest
 }
@@ -118,9 +117,19 @@ fn outline(flow: Stream, band: Band) -> Text {
   path
 }
 
+fn footnote_texts(found: Survey) -> List<Text> {
+  var texts = found.shared.map(name => name.describe())
+  if found.characters.any(character => character.absences.any(absence => absence.is_planned)) {
+    texts.insert(0, planned_key)
+  }
+
+  texts
+}
+
 fn footnotes(found: Survey, top: F64) -> List<Html> {
-  List<Html>.filled_by(found.shared.size, at => """
-    <text x="{px(margin)}" y="{px(top + F64(at + 1) * footnote_height)}" fill="{faint_ink}">{found.shared[at].describe()}</text>
+  texts = footnote_texts(found)
+  List<Html>.filled_by(texts.size, at => """
+    <text x="{px(margin)}" y="{px(top + F64(at + 1) * footnote_height)}" fill="{faint_ink}">{texts[at]}</text>
 
     """)
 }

@@ -149,3 +149,10 @@ test "markup in a title is only text" {
 test "a band that's too thin for its name still has it" {
   expect svg(samples.survey_of([[900, 900], [1, 1]]), "Title", 1).contains(">Name 1</text>")
 }
+
+test "the picture explains a planned absence's mark, just if it has one" {
+  var found = samples.survey_of([[1, 1, 1], [1, 0, 0]])
+  expect not svg(found, "Title", 1).contains("planned")
+  found.characters[1].absences[0].is_planned = true
+  expect svg(found, "Title", 1).count(">{planned_key}</text>") == 1
+}

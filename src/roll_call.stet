@@ -57,20 +57,30 @@ fn presence(flow: Stream, character: Character, color: Color) -> Html {
   "<path d='{bars}' stroke='{color}' stroke-width='{px(flow.chapter_x(1) * 0.88)}'/>\n"
 }
 
-// An absence that lasts to the end may be a forgotten character, so it stands out.
+// An absence that lasts to the end may be a forgotten character, so it stands out, unless it's
+// planned. A planned one has its own shape, which shows with no color and no room for words.
 fn absence_mark(found: Survey, flow: Stream, absence: Absence) -> Html {
   left = flow.chapter_x(absence.start)
   right = flow.chapter_x(absence.end)
-  color = if absence.end == flow.chapters { alarm } else { faint_ink }
+  color = if absence.end == flow.chapters and not absence.is_planned { alarm } else { faint_ink }
   note = found.describe(absence)
   wordings: List<Text> = [note, note.cut_text(" (").0, "{absence.length()}"]
   shown =
     wordings.first_where(text => lettering.width(text, note_size) + 16.0 <= right - left) else ""
   half_gap = if shown.is_empty() { 0.0 } else { lettering.width(shown, note_size) / 2.0 + 5.0 }
   middle = (left + right) / 2.0
+  line = "M{px(left)},0H{px(middle - half_gap)}M{px(right)},0H{px(middle + half_gap)}"
+
+  // The bars at the ends are taller than any chapter's, so that they aren't lost among those.
+  mark: Html = if absence.is_planned {
+    "<path d=\"{line}M{px(left)},-10v20M{px(right)},-10v20\" stroke=\"{color}\"/>"
+  } else {
+    "<path d=\"{line}\" stroke=\"{color}\" stroke-dasharray=\"3 3\"/>"
+  }
+
   """
     <g class="absence"><title>{note}</title>
-    <path d="M{px(left)},0H{px(middle - half_gap)}M{px(right)},0H{px(middle + half_gap)}" stroke="{color}" stroke-dasharray="3 3"/>
+    {mark}
     <text x="{px(middle)}" y="4" text-anchor="middle" font-size="{px(note_size)}" fill="{color}">{shown}</text></g>
 
     """

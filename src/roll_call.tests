@@ -31,3 +31,23 @@ test "every character has a row, and every long absence a mark over its chapters
     }
   }
 }
+
+test "a planned absence is never red, and has its own shape even with no room for words" {
+  (chapters, is_last) = (each(5, 5000), each(false, true))
+  var counts = List<Size>.filled(chapters, 1)
+  start = if is_last { chapters - 2 } else { 1 }
+  for chapter in start..start + 2 { counts[chapter] = 0 }
+  var found = samples.survey_of([counts])
+  usual = drawn(found)
+  expect usual.contains("{alarm}") == is_last
+  expect usual.contains("stroke-dasharray") and not usual.contains(",-10v20")
+
+  found.characters[0].absences[0].is_planned = true
+  planned = drawn(found)
+  expect not planned.contains("{alarm}") and not planned.contains("stroke-dasharray")
+  expect planned.contains("(2 chapters, planned)</title>")
+  flow = stream.lay_out(found, 1)
+  for edge in [start, start + 2] {
+    expect planned.contains("M{px(flow.chapter_x(edge))},-10v20")
+  }
+}
