@@ -1,7 +1,7 @@
 // Finds the cast's names in each chapter, and counts them.
-import ./cast { Cast, Name }
+import ./cast { Cast, Listing, Name }
 import ./overlaps { Match }
-import ./timeline { Called, cast_in, in_force }
+import ./timeline { Called, are_in_force, both_have, cast_with, in_force, is_cast_with }
 import ./words
 
 // What's been counted in one chapter.
@@ -36,20 +36,53 @@ spec fn are_mentions(names: [Name], tokens: [Text], mentions: [Match]) -> Bool {
 pub fn tally(cast: Cast, called: [Called], chapters: [Text]) -> List<Tally> {
   // Each chapter is counted as if the list held just the names that each character has in it.
   claim result.size == chapters.size
-  claim every at, text in chapters { is_tally_of(cast_in(cast, called, at), text, result[at]) }
+  claim every at, text in chapters {
+    is_tally_of(cast_with(cast, called, in_force(called, at)), text, result[at])
+  }
 
-  var tallies = List<Tally>(), current = cast_in(cast, called, 0)
+  claim every at, counted in result { has_all_sharing(cast, called, at, counted) }
+
+  // Indexing a cast is slow, so that's only done when other lines come into force.
+  var tallies = List<Tally>(), applies = in_force(called, 0)
+  var current = cast_with(cast, called, applies)
   var index = index_of(current.names)
   for at, text in chapters {
-    if at > 0 and in_force(called, at) != in_force(called, at - 1) {
-      current = cast_in(cast, called, at)
+    invariant identical(current, cast_with(cast, called, applies))
+    invariant is_cast_with(cast, called, applies, current)
+    invariant tallies.size == at
+    invariant every done in 0..at {
+      is_tally_of(cast_with(cast, called, in_force(called, done)), chapters[done], tallies[done])
+    }
+
+    invariant every done in 0..at { has_all_sharing(cast, called, done, tallies[done]) }
+
+    now = in_force(called, at)
+    if now != applies {
+      applies = now
+      current = cast_with(cast, called, applies)
       index = index_of(current.names)
     }
 
-    tallies.push(tally_chapter(current, index, text))
+    prove are_in_force(called, at, applies) and is_cast_with(cast, called, applies, current)
+    counted = tally_chapter(current, index, text)
+    prove has_all_sharing(cast, called, at, counted)
+    tallies.push(counted)
   }
 
   tallies
+}
+
+// If two characters have one name in a chapter, it's shared there.
+pub spec fn has_all_sharing(cast: Cast, called: [Called], chapter: Int, tally: Tally) -> Bool {
+  every a: Listing {
+    every b: Listing {
+      if both_have(cast, called, chapter, a, b) { tally.is_shared_by(a, b) }
+    }
+  }
+}
+
+pub spec fn Tally.is_shared_by(self, a: Listing, b: Listing) -> Bool {
+  @shared.get(a.key) is some(sharing) and sharing.owners.has(a.who) and sharing.owners.has(b.who)
 }
 
 // A character gets each mention of a name that's theirs alone, and a shared one is set aside.
@@ -65,7 +98,13 @@ pub spec fn is_tally_of(cast: Cast, text: Str, tally: Tally) -> Bool {
 
 fn tally_chapter(cast: Cast, index: Index, text: Str) -> Tally {
   proved require identical(index, index_of(cast.names))
+  proved require has_only_spellings(index, cast.names) and has_all_spellings(index, cast.names)
   claim is_tally_of(cast, text, result)
+  claim every a in cast.listings {
+    every b in cast.listings {
+      if a.key == b.key and a.who != b.who { result.is_shared_by(a, b) }
+    }
+  }
 
   found = find(cast.names, index, words.tokens(text))
   Tally {

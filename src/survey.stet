@@ -5,7 +5,7 @@ import ./cast { Cast, Listing, Name }
 import ./chapters { Chapter }
 import ./mentions { Tally }
 import ./ranges { Range, covers }
-import ./timeline { Timeline, has_name, whole_cast }
+import ./timeline { Timeline, both_have, whole_cast }
 
 pub data Survey {
   labels: List<Text>,           // One for each chapter.
@@ -37,6 +37,12 @@ pub fn of(cast: Cast, timeline: Timeline, chapters: [Chapter], long_absence: Int
       and absences.are_long_absences(character.counts, long_absence, character.absences)
   }
 
+  claim every character in result.characters {
+    any who, name in cast.characters {
+      character.name == name and reflects_away(character, timeline.away_in(who), long_absence)
+    }
+  }
+
   spec whole = whole_cast(cast, timeline.called)
   claim are_notes(whole, counted, result.shared)
 
@@ -44,18 +50,7 @@ pub fn of(cast: Cast, timeline: Timeline, chapters: [Chapter], long_absence: Int
   claim every at in 0..chapters.size {
     every a: Listing {
       every b: Listing {
-        if a.key == b.key
-            and a.who != b.who
-            and has_name(cast, timeline.called, at, a)
-            and has_name(cast, timeline.called, at, b) {
-          any note in result.shared {
-            note.owners.has(cast.characters[a.who])
-              and note.owners.has(cast.characters[b.who])
-              and any listing in whole.listings {
-                listing.key == a.key and listing.text == note.text
-              }
-          }
-        }
+        if both_have(cast, timeline.called, at, a, b) { names_both(whole, result.shared, a, b) }
       }
     }
   }
@@ -63,11 +58,63 @@ pub fn of(cast: Cast, timeline: Timeline, chapters: [Chapter], long_absence: Int
   tallies = mentions.tally(cast, timeline.called, chapters.map(chapter => chapter.text))
   counts =
     List.filled_by(cast.characters.size, who => tallies.map(tally => tally.by_character[who]))
+  prove range_list(0, cast.characters.size).map(who => (cast.characters[who], counts[who]))
+    == range_list(0, cast.characters.size)
+      .map(who => (cast.characters[who], counted.map(tally => tally.by_character[who])))
+  everyone = whole_cast(cast, timeline.called)
+  shared = shared_names(everyone, tallies)
+  prove every at in 0..chapters.size {
+    every a: Listing {
+      every b: Listing {
+        if both_have(cast, timeline.called, at, a, b) { names_both(everyone, shared, a, b) }
+      }
+    }
+  } by {
+    sharers_are_noted(everyone, tallies, at, shared, a, b)
+  }
+
   Survey {
     labels: chapters.map(chapter => chapter.label),
     characters: ranked(cast.characters, counts, timeline, long_absence),
-    shared: shared_names(whole_cast(cast, timeline.called), tallies),
+    shared,
   }
+}
+
+spec fn names_both(cast: Cast, notes: [SharedName], a: Listing, b: Listing) -> Bool {
+  any note in notes {
+    note.owners.any(owner => cast.characters.get(a.who) == owner)
+      and note.owners.any(owner => cast.characters.get(b.who) == owner)
+      and any listing in cast.listings { listing.key == a.key and listing.text == note.text }
+  }
+}
+
+proof fn sharers_are_noted(
+  whole: Cast,
+  tallies: [Tally],
+  at: Int,
+  notes: [SharedName],
+  a: Listing,
+  b: Listing,
+) {
+  require 0 <= at < tallies.size and are_notes(whole, tallies, notes)
+  claim if a.key == b.key
+      and a.who != b.who
+      and whole.listings.has(a)
+      and whole.listings.has(b)
+      and tallies[at].is_shared_by(a, b) {
+    names_both(whole, notes, a, b)
+  }
+}
+
+// Being away makes some absences planned, and some mentions slips.
+spec fn reflects_away(character: Character, away: [Range], long: Int) -> Bool {
+  are_slips(character.counts, away, character.slips)
+    and every absence in character.absences { absences.is_as_planned(absence, away, long) }
+}
+
+spec fn are_slips(counts: [Size], away: [Range], found: [Int]) -> Bool {
+  found
+    == range_list(0, counts.size).filter(chapter => counts[chapter] > 0 and covers(away, chapter))
 }
 
 fn ranked(
@@ -86,6 +133,12 @@ fn ranked(
       and absences.are_long_absences(character.counts, long_absence, character.absences)
   }
 
+  claim every character in result {
+    any who, name in names {
+      character.name == name and reflects_away(character, timeline.away_in(who), long_absence)
+    }
+  }
+
   var characters = List.filled_by(names.size, who => Character {
     name: names[who],
     counts: counts[who],
@@ -100,8 +153,7 @@ fn ranked(
 }
 
 fn slips(counts: [Size], away: [Range]) -> List<Int> {
-  claim result
-    == range_list(0, counts.size).filter(chapter => counts[chapter] > 0 and covers(away, chapter))
+  claim are_slips(counts, away, result)
 
   var found = List<Int>()
   for chapter, count in counts {

@@ -91,38 +91,92 @@ pub spec fn has_name(cast: Cast, called: [Called], chapter: Int, listing: Listin
   is_given or (cast.listings.has(listing) and (is_in_time or not is_timed))
 }
 
+// Whether two characters have one name in the same chapter.
+pub spec fn both_have(cast: Cast, called: [Called], chapter: Int, a: Listing, b: Listing) -> Bool {
+  a.key == b.key
+    and a.who != b.who
+    and has_name(cast, called, chapter, a)
+    and has_name(cast, called, chapter, b)
+}
+
 spec fn is_about(line: Called, listing: Listing) -> Bool {
   line.listing.who == listing.who and line.listing.key == listing.key
 }
 
-// The cast with just the names that each character has in one chapter.
-pub fn cast_in(cast: Cast, called: [Called], chapter: Int) -> Cast {
-  claim result.characters == cast.characters
-  claim every listing: Listing {
-    result.listings.has(listing) == has_name(cast, called, chapter, listing)
-  }
-
-  cast_with(cast, called, in_force(called, chapter))
-}
-
 // Says of each line whether it covers the chapter. Two chapters that agree on that have one cast.
 pub fn in_force(called: [Called], chapter: Int) -> List<Bool> {
+  claim are_in_force(called, chapter, result)
+
   called.map(line => covers(line.chapters, chapter))
 }
 
-fn cast_with(cast: Cast, called: [Called], applies: [Bool]) -> Cast {
-  var given = List<Listing>(), timed = Set<(Size, Text)>(), in_time = Set<(Size, Text)>()
-  for at, line in called {
-    timed.add((line.listing.who, line.listing.key))
-    if applies[at] {
-      in_time.add((line.listing.who, line.listing.key))
-      given.push(line.listing)
-    }
+// The cast of a chapter, where `applies` says which lines are in force.
+pub fn cast_with(cast: Cast, called: [Called], applies: [Bool]) -> Cast {
+  require applies.size == called.size
+  claim result.characters == cast.characters
+  claim every listing: Listing {
+    result.listings.has(listing)
+      == ((any at, line in called { applies[at] and line.listing == listing })
+        or (cast.listings.has(listing) and is_kept(called, applies, listing)))
   }
 
-  kept =
-    cast.listings.filter(it => in_time.has((it.who, it.key)) or not timed.has((it.who, it.key)))
-  cast.with_listings(kept + given)
+  claim is_cast_with(cast, called, applies, result)
+
+  var given = List<Listing>()
+  for at, line in called {
+    if applies[at] { given.push(line.listing) }
+  }
+
+  cast.with_listings(still_listed(cast.listings, called, applies) + given)
+}
+
+// In any chapter where those lines are in force, `current` has just the names that each character
+// has.
+pub spec fn is_cast_with(cast: Cast, called: [Called], applies: [Bool], current: Cast) -> Bool {
+  every chapter: Int {
+    if are_in_force(called, chapter, applies) {
+      every listing: Listing {
+        current.listings.has(listing) == has_name(cast, called, chapter, listing)
+      }
+    }
+  }
+}
+
+pub spec fn are_in_force(called: [Called], chapter: Int, applies: [Bool]) -> Bool {
+  applies.size == called.size
+    and every at, line in called { applies[at] == covers(line.chapters, chapter) }
+}
+
+spec fn is_kept(called: [Called], applies: [Bool], listing: Listing) -> Bool {
+  (any at, line in called { is_about(line, listing) and applies.get(at) == true })
+    or not any line in called { is_about(line, listing) }
+}
+
+// Leaves out the names that the timeline only gives their characters in other chapters.
+fn still_listed(listings: [Listing], called: [Called], applies: [Bool]) -> List<Listing> {
+  require applies.size == called.size
+  claim every listing: Listing {
+    result.has(listing) == (listings.has(listing) and is_kept(called, applies, listing))
+  }
+
+  var timed = Set<(Size, Text)>(), in_time = Set<(Size, Text)>()
+  for at, line in called {
+    invariant every name: (Size, Text) {
+      timed.has(name)
+        == any earlier in called[..at] { (earlier.listing.who, earlier.listing.key) == name }
+    }
+
+    invariant every name: (Size, Text) {
+      in_time.has(name) == any i in 0..at {
+        applies[i] and (called[i].listing.who, called[i].listing.key) == name
+      }
+    }
+
+    timed.add((line.listing.who, line.listing.key))
+    if applies[at] { in_time.add((line.listing.who, line.listing.key)) }
+  }
+
+  listings.filter(it => in_time.has((it.who, it.key)) or not timed.has((it.who, it.key)))
 }
 
 // The chapters in which a character is away, from all of their lines.

@@ -69,7 +69,9 @@ fn names_by_chapter(list: Str, text: Str) -> List<Text> {
   called = parse(text, listed, ["1", "2", "3"]).called
   List.filled_by(
     3,
-    at => cast_in(listed, called, at).names.map(name => "{name.text} {name.owners}").join(", "),
+    at => cast_with(listed, called, in_force(called, at)).names
+      .map(name => "{name.text} {name.owners}")
+      .join(", "),
   )
 }
 
