@@ -124,6 +124,10 @@ pub fn cast_with(cast: Cast, called: [Called], applies: [Bool]) -> Cast {
 
   var given = List<Listing>()
   for at, line in called {
+    invariant every listing: Listing {
+      given.has(listing) == any i in 0..at { applies[i] and called[i].listing == listing }
+    }
+
     if applies[at] { given.push(line.listing) }
   }
 
