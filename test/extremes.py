@@ -35,6 +35,14 @@ serial = "".join(
 )
 assert bands("\n".join(cast), serial) == len(cast)
 
+# The narrator changes in every chapter, and nobody is mentioned in any other way.
+pathlib.Path("timeline").write_text(
+    "".join(f"{cast[at % 300]}: called I: {at + 1}\n" for at in range(2000))
+    + "".join(f"{name}: away: 1000 to end\n" for name in cast)
+)
+serial = "".join(f"Chapter {number}\nI ran.\n" for number in range(1, 2001))
+assert bands("\n".join(cast), serial, "--timeline", "timeline") == len(cast)
+
 # Three characters who take turns for a very long time don't make a thin ribbon.
 turns = ["Tobin met Pip.", "Mira met Pip.", "Mira met Tobin."]
 serial = "".join(f"Chapter {at + 1}\n{turns[at % 3]}\n" for at in range(5000))

@@ -70,3 +70,20 @@ for name in ["Mira Vale", "Old Will", "Pip"]:
     x, y, size, length = (float(names[name].get(key)) for key in ["x", "y", "font-size", "textLength"])
     under = [point for piece in bands[name] for point in piece if abs(point[0] - x) <= length / 2]
     assert under and all(top <= y - 0.9 * size and y + 0.2 * size <= bottom for _, top, bottom in under)
+
+# The example's timeline gives the Captain to one of two characters, except in chapter 40.
+timed = run("--timeline", EXAMPLE / "timeline.txt", "--counts")
+texts = re.split(r"(?m)^Chapter \d+$", pathlib.Path("story.txt").read_text("utf-8"))[1:]
+uses = [len(re.findall(r"the\s+Captain", text)) for text in texts]
+for number, chapter in enumerate(true_counts, 1):
+    if number != 40:
+        holder = "Mira Vale" if number < 40 else "Corvin Drake"
+        chapter[holder] = str(int(chapter[holder]) + uses[number - 1])
+assert list(csv.DictReader(timed.stdout.splitlines())) == true_counts
+assert f"so it isn't counted ({uses[39]} uses)" in timed.stderr
+
+svg = ElementTree.fromstring(run("--timeline", EXAMPLE / "timeline.txt").stdout)
+solid = [
+    mark[0].text for mark in with_class(svg, "absence") if mark[1].get("stroke-dasharray") is None
+]
+assert solid == ["absent 34–60 (27 chapters, planned)", "not seen since 37 (53 chapters, planned)"]
