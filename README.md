@@ -2,7 +2,8 @@
 
 `carries` counts how often each character is mentioned in each chapter of a serial, and draws the
 counts as a streamgraph in SVG. Each name is written in the roomiest part of its band. Under the
-stream, a row for each character spells out their long absences, in red if they haven't come back.
+stream, a row for each character spells out their long absences, in red if they haven't come back
+and that wasn't planned.
 
 The bands lie on the baseline that wobbles least, unless the stream would then climb or sink so far
 that at its thickest it filled less than two thirds of the height that it spans. Such a stream is
@@ -53,11 +54,40 @@ with the prologue first and the epilogue last. A story in one file is never reor
 | `--title TEXT` | Sets the picture's title. |
 | `--heading TEXT` | Takes the lines that begin with TEXT as the headings, as in `--heading Episode` or `--heading "## "`. |
 | `--counts` | Writes the counts as CSV instead of the picture. |
+| `--timeline FILE` | Says who goes by a name in which chapters, and who is away on purpose. See below. |
 
 A report goes to standard error, with each character's totals and absences, and any nickname that
 wasn't counted because it's shared. The exit code is 2 for input that can't be used, and 3 if the
-output can't be written. A list or a story's file is refused if it isn't UTF-8, or if it holds a NUL
-character, as one that was saved as UTF-16 does. [NOTES.md](NOTES.md) has the finer rules of matching.
+output can't be written. A list, a timeline or a story's file is refused if it isn't UTF-8, or if it
+holds a NUL character, as one that was saved as UTF-16 does.
+[NOTES.md](NOTES.md) has the finer rules of matching.
+
+## A timeline
+
+Titles change hands, narrators say "I", and some characters are gone on purpose. A timeline says so, in
+two kinds of line. [example/timeline.txt](example/timeline.txt) has one for the made-up serial.
+
+    # Comments and blank lines are as in the list.
+    Jack Harkness: called the Captain: 1 to 37
+    Mira Vale: called I: Prologue, 7, 12 to 14
+    Rory Williams: away: 49 to end
+
+A line begins with a full name from the list, and ends with chapters, written as the CSV shows them. A
+range takes in both ends and all that's between them in the story's order. Lines add up, in any order,
+and may overlap. Case only matters in the name after `called`, which matches as a listed name does.
+
+**Called.** The character has that name in those chapters, and in no others, even if the list gives it
+or it's their full name. Where nobody has a name, it's plain text. Where two or more have it, it counts
+for nobody, and the report gives those who share it and the uses that weren't counted.
+
+**Away.** This changes no count, and every long absence is still marked. One is planned if fewer than
+`--absence` of its chapters are left once those in which the character is away are taken out. The report
+then says so, as in `not seen since 48 (42 chapters, planned)`, and the picture has a solid gray line
+with a bar at each end, in place of dashes. "Never mentioned" is never planned. A mention of someone
+who's away still counts, and is pointed out: `Rory Williams is away but mentioned in 52, 60.`
+
+A line of neither form, an unknown character, an empty name, a range that runs backwards and a chapter
+that the story lacks or shows twice are all refused, with the line's number.
 
 ## Limits
 
@@ -71,6 +101,12 @@ character, as one that was saved as UTF-16 does. [NOTES.md](NOTES.md) has the fi
   Ann is found in `*Ann*ual`, and `*Mira* Vale` is two mentions if both halves are listed.
 - Notes with a digit in their name, such as notes-2027.md, look like a chapter. Keep them outside the
   folder, or begin the name with a dot.
+- `called I` counts every "I" in those chapters, whoever says it, and the one in "Henry I" too. It finds
+  "I'd", "I'll" and "I've", but "I'm" is a word of its own, and needs its own line, as "me" does.
+- A `called` line gives one name, which can't have a comma or a colon, just as in the list. A name can't
+  change hands partway through a chapter.
+- A timeline has to write a chapter as the CSV does, so 7 and not 07 or VII. If the story has two
+  chapters called Interlude, neither can be named, but a range may pass over them.
 
 ## What's proved, and what's only tested
 
@@ -80,14 +116,16 @@ The proofs cover every input on which these steps finish. Overflow and indexes a
 |-|-|-|
 | Reading files | No text with a NUL character in it is used. | The exit code, and naming the file. |
 | The list | Once its lines are read, a name is shared just if two characters list it, and otherwise belongs to the one who does. | Reading the lines, which names differ only in case, and which spellings a name has, such as "the Doctor" for "The Doctor". |
+| The timeline | Once its lines are read, a character has a name in a chapter just if a `called` line gives it to them there, or the list gives it and none of their lines takes it away. Each chapter is counted as below, with just those names. | Reading the lines, which chapters a range takes in, the refusals, and leaving the file out of a folder's chapters. |
 | Stray files | Each file that was read is either kept or left out, and never both. Just those that don't look like chapters are left out, and only if more than half do. | Which files look like chapters, counting just those that are kept, and naming the others in the report. |
 | A folder | Putting its chapters in order neither drops nor repeats one, and each keeps its text and its number. Prologues and epilogues keep their places at the ends. The rest go by their numbers if each has its own, and otherwise nothing moves. | Listing and reading the files, the order of their names, which are prologues and epilogues, each one's number, and taking off its heading. |
 | One file | Nothing. | Splitting it at its headings. |
 | Warnings about headings | If the check of their numbers finds nothing, no numbered chapter is out of order or there twice. | Reading the numbers, noticing one that's skipped, finding lines that begin like a heading and aren't one, not warning about a sound story, and printing the warnings. |
 | Words | The text is cut at the edges of its words, and never inside one, by the rules for hyphens and apostrophes in NOTES.md. A name only matches from one cut to another, so it's never found inside another word. | Which characters beyond ASCII are letters, and the tidying that comes first: kinds of apostrophe and quote, backslashes, accents, invisible characters, line ends and words that wrap at a hyphen. Telling a wrapped line from a blank one. |
 | Counts | Every spelling is matched wherever it stands as whole words. No two matches that are kept overlap, and one is only dropped for an overlapping one that's kept and is longer, or as long and no later. A character's count for a chapter is exactly the kept matches of names that are theirs alone. Each character comes out once, with their own counts. | Putting the most mentioned first, and writing the table and the CSV. |
-| Shared nicknames | One counts for nobody, and has a line in the report, made from its owners and its number of uses. A run that succeeds prints the report, of the same counts as its picture or CSV. | The wording, joining the report's lines, and the footnote in the picture. |
+| Shared nicknames | One counts for nobody in a chapter where it's shared. It has a line in the report just if there's such a chapter, made from those who share it and its uses in those chapters. A run that succeeds prints the report, of the same counts as its picture or CSV. | The wording, joining the report's lines, and the footnote in the picture. |
 | Absences | A character's absences are all of the long ones in their counts, each once, and no others. | Their wording, and drawing their marks. |
+| Being away | Counts are worked out from the `called` lines alone, and long absences from the counts, so being away changes neither. An absence is planned just by the rule above, from that character's own lines, and only if they're away in some of it. The chapters to point out are just those that mention them while they're away, in order. | Reading the lines, the wording, printing those chapters, and drawing and explaining the mark. |
 | Bands | Each character who's mentioned has one band, and nobody else has any. In pixels, it never has negative thickness, has none from edge to edge of a chapter with no mentions, and has some inside every other. The bands are those characters' smoothed counts, stacked with no gaps or overlaps, on one scale. Rounding moves an edge by at most 0.005 pixels, and 0.01 more for each band below it. | How close a smoothed count is to the real ones, and writing the outlines as SVG. |
 | Leveling | Before scaling, in whole units (4,096 to a mention), the stream at its thickest fills at least two thirds of the height that it spans. It wobbles no more than if it were centered on a level line, to the nearest unit. If the calmest baseline fills that much, it's used unchanged. | That a stream is leveled no more than it needs, and the two thirds in pixels. |
 | Wobble | Unless the stream is leveled, no baseline in whole units wobbles less for that order. Orders are compared on their calmest baselines, before any leveling. The order wobbles no more than the one that the search starts from. With up to 40 bands, no two neighbors would be calmer swapped. | That the search calms a larger cast, and that in a small one no band could be moved to a calmer place. The order may not be the best of all. |
@@ -97,4 +135,5 @@ The search for an order isn't itself proved. Its answer is measured exactly on e
 replaced or improved if it falls short of the two promises above.
 
 The tests also compare the counts with plain models, on drawn lists and stories that have mixed case,
-apostrophes, punctuation, accents and line wraps. That `-o` never overwrites an input is only tested.
+apostrophes, punctuation, accents and line wraps. Drawn timelines are compared with a list for each
+chapter. That `-o` never overwrites an input is only tested.
