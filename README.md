@@ -123,7 +123,7 @@ The proofs cover every input on which these steps finish. Overflow and indexes a
 | Warnings about headings | If the check of their numbers finds nothing, no numbered chapter is out of order or there twice. | Reading the numbers, noticing one that's skipped, finding lines that begin like a heading and aren't one, not warning about a sound story, and printing the warnings. |
 | Words | The text is cut at the edges of its words, and never inside one, by the rules for hyphens and apostrophes in NOTES.md. A name only matches from one cut to another, so it's never found inside another word. | Which characters beyond ASCII are letters, and the tidying that comes first: kinds of apostrophe and quote, backslashes, accents, invisible characters, line ends and words that wrap at a hyphen. Telling a wrapped line from a blank one. |
 | Counts | Every spelling is matched wherever it stands as whole words. No two matches that are kept overlap, and one is only dropped for an overlapping one that's kept and is longer, or as long and no later. A character's count for a chapter is exactly the kept matches of names that are theirs alone. Each character comes out once, with their own counts. | Putting the most mentioned first, and writing the table and the CSV. |
-| Shared nicknames | One counts for nobody in a chapter where it's shared. It has a line in the report just if there's such a chapter, made from those who share it and its uses in those chapters. A run that succeeds prints the report, of the same counts as its picture or CSV. | The wording, joining the report's lines, and the footnote in the picture. |
+| Shared nicknames | One counts for nobody in a chapter where it's shared. It's noted just if there's such a chapter, with those who share it and its uses in those chapters, and each note has a line in the report. A run that succeeds prints the report, of the same counts as its picture or CSV. | The wording, joining the report's lines, and the footnote in the picture. |
 | Absences | A character's absences are all of the long ones in their counts, each once, and no others. | Their wording, and drawing their marks. |
 | Being away | Counts are worked out from the `called` lines alone, and long absences from the counts, so being away changes neither. An absence is planned just by the rule above, from that character's own lines, and only if they're away in some of it. The chapters to point out are just those that mention them while they're away, in order. | Reading the lines, the wording, printing those chapters, and drawing and explaining the mark. |
 | Bands | Each character who's mentioned has one band, and nobody else has any. In pixels, it never has negative thickness, has none from edge to edge of a chapter with no mentions, and has some inside every other. The bands are those characters' smoothed counts, stacked with no gaps or overlaps, on one scale. Rounding moves an edge by at most 0.005 pixels, and 0.01 more for each band below it. | How close a smoothed count is to the real ones, and writing the outlines as SVG. |
