@@ -1,21 +1,25 @@
 # Notes
 
 ## Open questions
-- **In a `called` line's chapters, does the list's own spelling of that name still match?** Taken as
-  yes, since the ticket only takes it away elsewhere. If the list has Skipper and the timeline says
-  `called SKIPPER: 3`, then "Skipper" counts in chapter 3. The alternative is the timeline's alone.
-- **What does a comma mean in the name after `called`?** Taken as a mistake, and refused, since no
-  listed name can have one. The alternative is to read `called Cap, Skipper` as two names.
+- **With `--chapters`, are absences judged by the whole story?** The ticket doesn't say. Taken as yes,
+  because of rule 6. Someone last seen in 48 is still `not seen since 48 (42 chapters)` in `71 to end`.
+  The alternative is to go by the range alone, which would call them "never mentioned", and would hide
+  a long absence that only has a few chapters in the range.
+- **Should the report give a long absence that's wholly outside the range?** Taken as no, since the
+  outputs show just those chapters, and the picture has nowhere to mark it.
 
 ## Rules that must always hold
 1. No mention is counted twice. Where names overlap, the longest one wins.
 2. A name is never found inside another word.
-3. A name that two characters have in the same chapter is reported, and counts for nobody there.
+3. A name that two characters have in the same chapter counts for nobody there, and is reported if
+   that chapter is shown.
 4. No band ever has negative thickness.
 5. A band has no thickness anywhere in a chapter that doesn't mention its character, and has some in
    every chapter that does.
-6. Every long absence is marked, and nobody is marked absent from a chapter that mentions them.
-7. Every character who's mentioned has one band, and a name that's written in a band stays inside it.
+6. Every long absence is marked in all of its chapters that are shown, and nobody is marked absent
+   from a chapter that mentions them.
+7. Every character who's mentioned in the chapters shown has one band, and a name that's written in a
+   band stays inside it.
 8. "The Doctor" and "the Doctor" in the list give the same counts, and so does any other such name.
 9. However a folder is ordered, each chapter is counted exactly once, and its counts stay with its
    number.
@@ -26,6 +30,8 @@
 12. Each chapter is counted exactly as if the list held just the names that each character has in
     that chapter.
 13. Saying that someone is away never changes a count or hides a long absence.
+14. A chapter's counts are the same in every range that shows it.
+15. A range that takes in the whole story gives the same outputs as no `--chapters` at all.
 
 ## Other rules
 Names
@@ -90,6 +96,9 @@ The timeline
   In the story's folder it's named in the report, and isn't a chapter.
 - A `called` line takes its name from its character in every chapter that no such line gives, however
   the list capitalizes it, and even if it's their full name. Where nobody has a name, it's plain text.
+- In a `called` line's chapters, the list's own spelling of that name still matches. If the list has
+  Skipper and the timeline says `called SKIPPER: 3`, then "Skipper" counts in chapter 3.
+- A comma in the name after `called` is refused, and isn't read as two names.
 - A shared name's report and footnote give those who share it in some chapter, in the list's order, and
   just its uses in those chapters. It's spelled as the first character to have it does.
 - A chapter's label may be written with or without the quotes or apostrophe that the CSV adds. One that
@@ -99,6 +108,14 @@ The timeline
   can't begin or end with its label. A comma with no chapter beside it is refused.
 - Those who are away but mentioned are reported in the table's order. A use of a shared name isn't a
   mention there either.
+
+One stretch of chapters
+- `--chapters` takes one chapter or one range, by the timeline's rules for labels. The bands, the CSV,
+  the totals, the table's order, shared names and "away but mentioned" go by those chapters alone.
+- The timeline, the warnings about headings and those about a folder's files go by the whole story.
+- So does whether an absence is long, planned or red, and its wording. Its mark stops at the edge of the
+  range, where a planned one still has its bar.
+- Someone whose first mention comes after the range has an empty row, with no mark.
 
 Absences
 - A long absence is 10 chapters in a row, unless `--absence` says otherwise.
