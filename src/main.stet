@@ -5,6 +5,7 @@ import ./cast { Cast }
 import ./chapter_files
 import ./chapters { Chapter }
 import ./picture
+import ./ranges
 import ./report
 import ./survey
 import ./timeline { Timeline }
@@ -65,7 +66,7 @@ fn run(options: Options) {
   ]
 
   // What was read is what's counted, and all of the outputs show that one survey.
-  claim before survey.of(listed, timed, counted, long) {
+  claim before survey.of(listed, timed, counted, long, _) {
     cast.parse returned listed
       and read_timeline returned timed
       and (read_folder returned counted or read_story_file returned counted)
@@ -92,7 +93,7 @@ fn run(options: Options) {
   }
 
   timing = read_timeline(timeline_file, characters, serial, out)
-  found = survey.of(characters, timing, serial, options.absence)
+  found = survey.of(characters, timing, serial, options.absence, ranges.all(serial.size))
   output = if options.counts {
     report.counts_csv(found)
   } else {

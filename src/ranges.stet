@@ -5,6 +5,11 @@ import ./cast { key_of }
 // The chapters at the positions `first..=last`.
 pub data Range { first: Int, last: Int } where first <= last
 
+pub fn all(chapters: Size) -> Range { Range { first: 0, last: chapters - 1 } }
+
+// Whether it has any of the chapters at the positions `start..end`.
+pub fn Range.meets(self, start: Int, end: Int) -> Bool { start <= @last and @first < end }
+
 pub fn covers(ranges: [Range], chapter: Int) -> Bool {
   ranges.any(range => range.first <= chapter <= range.last)
 }

@@ -25,9 +25,9 @@ fn lines_of(found: Survey) -> List<Text> {
 
   table = unicode.format_table(rows, [:left, :right, :right, :left])
   heading: List<Text> = [found.summary(), table.trim_end()]
-  warnings = chapters.jumps(found.labels)
+  warnings = chapters.jumps(found.story_labels)
     .map(((before, after)) => "Check the headings: chapter {after} follows chapter {before}.")
-  slips = found.characters.filter_map(character => slips_line(character, found.labels))
+  slips = found.characters.filter_map(character => slips_line(character, found.story_labels))
   heading + found.shared.map(name => name.describe()) + slips + warnings
 }
 

@@ -1,16 +1,21 @@
 // Surveys for the tests of the picture's parts.
 import ./absences
+import ./ranges
 import ./survey { Character, Survey }
 
 // Has the characters "Name 0", "Name 1" and so on, for whom two chapters are a long absence.
 pub fn survey_of(counts: [List<Size>]) -> Survey {
+  labels = List.filled_by(counts[0].size, at => "{at + 1}")
+  shown = ranges.all(labels.size)
   Survey {
-    labels: List.filled_by(counts[0].size, at => "{at + 1}"),
+    story_labels: labels,
+    shown,
+    labels,
     characters: List.filled_by(counts.size, who => {
       Character {
         name: "Name {who}",
         counts: counts[who],
-        absences: absences.find(counts[who], [], 2),
+        absences: absences.find(counts[who], [], 2, shown),
       }
     }),
     shared: [],

@@ -8,46 +8,67 @@ import ./ranges { Range, covers }
 import ./timeline { Timeline, both_have, whole_cast }
 
 pub data Survey {
-  labels: List<Text>,           // One for each chapter.
-  characters: List<Character>,  // The most mentioned comes first.
+  story_labels: List<Text>,  // One for each chapter of the story.
+  shown: Range,
+  labels: List<Text>,           // One for each chapter that's shown.
+  characters: List<Character>,  // The most mentioned in those chapters comes first.
   shared: List<SharedName>,
 }
 
+// Absences and slips have positions in the whole story, and an absence may run past what's shown.
 pub data Character {
   name: Text,
-  counts: List<Size>,
+  counts: List<Size>,  // One for each chapter that's shown.
   absences: List<Absence>,
   slips: List<Int> = [],  // The chapters that mention them while they're away, in order.
 }
 
 pub data SharedName { text: Text, owners: List<Text>, uses: Int }
 
-pub fn of(cast: Cast, timeline: Timeline, chapters: [Chapter], long_absence: Int) -> Survey {
+// All of the story is counted, since an absence may begin or end outside the chapters in `shown`.
+pub fn of(
+  cast: Cast,
+  timeline: Timeline,
+  chapters: [Chapter],
+  long_absence: Int,
+  shown: Range,
+) -> Survey {
+  require 0 <= shown.first and shown.last < chapters.size
   spec counted = mentions.tally(cast, timeline.called, chapters.map(chapter => chapter.text))
-  claim result.labels == chapters.map(chapter => chapter.label)
+  claim result.story_labels == chapters.map(chapter => chapter.label) and result.shown == shown
+  claim result.labels == result.story_labels[shown.first..=shown.last]
 
-  // Each character is there once, with their own count for each chapter, and their own absences.
+  // Each character is there once, with their own count for each chapter, whatever else is shown.
   claim is_permutation(
     result.characters.map(character => (character.name, character.counts)),
-    range_list(0, cast.characters.size)
-      .map(who => (cast.characters[who], counted.map(tally => tally.by_character[who]))),
+    range_list(0, cast.characters.size).map(
+      who => (
+        cast.characters[who],
+        counted.map(tally => tally.by_character[who])[shown.first..=shown.last],
+      )
+    ),
   )
-  claim every character in result.characters {
-    character.counts.size == result.labels.size
-      and absences.are_long_absences(character.counts, long_absence, character.absences)
-  }
+  claim every character in result.characters { character.counts.size == result.labels.size }
 
+  // Their absences follow from their own counts in the whole story.
   claim every character in result.characters {
     any who, name in cast.characters {
-      character.name == name and reflects_away(character, timeline.away_in(who), long_absence)
+      character.name == name
+        and is_part_of(
+          character,
+          counted.map(tally => tally.by_character[who]),
+          timeline.away_in(who),
+          long_absence,
+          shown,
+        )
     }
   }
 
   spec whole = whole_cast(cast, timeline.called)
-  claim are_notes(whole, counted, result.shared)
+  claim are_notes(whole, counted[shown.first..=shown.last], result.shared)
 
-  // If two characters have one name in the same chapter, a note names them both.
-  claim every at in 0..chapters.size {
+  // If two characters have one name in a chapter that's shown, a note names them both.
+  claim every at in shown.first..=shown.last {
     every a: Listing {
       every b: Listing {
         if both_have(cast, timeline.called, at, a, b) { names_both(whole, result.shared, a, b) }
@@ -58,24 +79,33 @@ pub fn of(cast: Cast, timeline: Timeline, chapters: [Chapter], long_absence: Int
   tallies = mentions.tally(cast, timeline.called, chapters.map(chapter => chapter.text))
   counts =
     List.filled_by(cast.characters.size, who => tallies.map(tally => tally.by_character[who]))
-  prove range_list(0, cast.characters.size).map(who => (cast.characters[who], counts[who]))
-    == range_list(0, cast.characters.size)
-      .map(who => (cast.characters[who], counted.map(tally => tally.by_character[who])))
+  prove range_list(0, cast.characters.size)
+      .map(who => (cast.characters[who], counts[who][shown.first..=shown.last]))
+    == range_list(0, cast.characters.size).map(
+      who => (
+        cast.characters[who],
+        counted.map(tally => tally.by_character[who])[shown.first..=shown.last],
+      )
+    )
   everyone = whole_cast(cast, timeline.called)
-  shared = shared_names(everyone, tallies)
-  prove every at in 0..chapters.size {
+  shown_tallies = tallies[shown.first..=shown.last]
+  shared = shared_names(everyone, shown_tallies)
+  prove every at in shown.first..=shown.last {
     every a: Listing {
       every b: Listing {
         if both_have(cast, timeline.called, at, a, b) { names_both(everyone, shared, a, b) }
       }
     }
   } by {
-    sharers_are_noted(everyone, tallies, at, shared, a, b)
+    sharers_are_noted(everyone, shown_tallies, at - shown.first, shared, a, b)
   }
 
+  story_labels = chapters.map(chapter => chapter.label)
   Survey {
-    labels: chapters.map(chapter => chapter.label),
-    characters: ranked(cast.characters, counts, timeline, long_absence),
+    story_labels,
+    shown,
+    labels: story_labels[shown.first..=shown.last],
+    characters: ranked(cast.characters, counts, timeline, long_absence, shown),
     shared,
   }
 }
@@ -106,15 +136,26 @@ proof fn sharers_are_noted(
   }
 }
 
-// Being away makes some absences planned, and some mentions slips.
-spec fn reflects_away(character: Character, away: [Range], long: Int) -> Bool {
-  are_slips(character.counts, away, character.slips)
+// The character has what `shown` takes in, of someone with these counts in the whole story. Being
+// away makes some absences planned, and some mentions slips.
+spec fn is_part_of(
+  character: Character,
+  counts: [Size],
+  away: [Range],
+  long: Int,
+  shown: Range,
+) -> Bool {
+  are_slips(counts, away, shown, character.slips)
+    and character.counts == counts[shown.first..=shown.last]
+    and absences.are_long_absences(counts, long, shown, character.absences)
     and every absence in character.absences { absences.is_as_planned(absence, away, long) }
 }
 
-spec fn are_slips(counts: [Size], away: [Range], found: [Int]) -> Bool {
-  found
-    == range_list(0, counts.size).filter(chapter => counts[chapter] > 0 and covers(away, chapter))
+spec fn are_slips(counts: [Size], away: [Range], shown: Range, found: [Int]) -> Bool {
+  0 <= shown.first
+    and shown.last < counts.size
+    and found == range_list(shown.first, shown.last + 1)
+      .filter(chapter => counts[chapter] > 0 and covers(away, chapter))
 }
 
 fn ranked(
@@ -122,42 +163,42 @@ fn ranked(
   counts: [List<Size>],
   timeline: Timeline,
   long_absence: Int,
+  shown: Range,
 ) -> List<Character> {
   require names.size == counts.size
+  require 0 <= shown.first and every own in counts { shown.last < own.size }
   claim is_permutation(
     result.map(character => (character.name, character.counts)),
-    range_list(0, names.size).map(who => (names[who], counts[who])),
+    range_list(0, names.size).map(who => (names[who], counts[who][shown.first..=shown.last])),
   )
-  claim every character in result {
-    counts.has(character.counts)
-      and absences.are_long_absences(character.counts, long_absence, character.absences)
-  }
 
   claim every character in result {
     any who, name in names {
-      character.name == name and reflects_away(character, timeline.away_in(who), long_absence)
+      character.name == name
+        and is_part_of(character, counts[who], timeline.away_in(who), long_absence, shown)
     }
   }
 
   var characters = List.filled_by(names.size, who => Character {
     name: names[who],
-    counts: counts[who],
-    absences: absences.find(counts[who], timeline.away_in(who), long_absence),
-    slips: slips(counts[who], timeline.away_in(who)),
+    counts: counts[who][shown.first..=shown.last],
+    absences: absences.find(counts[who], timeline.away_in(who), long_absence, shown),
+    slips: slips(counts[who], timeline.away_in(who), shown),
   })
 
   prove characters.map(character => (character.name, character.counts))
-    == range_list(0, names.size).map(who => (names[who], counts[who]))
+    == range_list(0, names.size).map(who => (names[who], counts[who][shown.first..=shown.last]))
   characters.sort_by(character => -character.total())
   characters
 }
 
-fn slips(counts: [Size], away: [Range]) -> List<Int> {
-  claim are_slips(counts, away, result)
+fn slips(counts: [Size], away: [Range], shown: Range) -> List<Int> {
+  require 0 <= shown.first and shown.last < counts.size
+  claim are_slips(counts, away, shown, result)
 
   var found = List<Int>()
-  for chapter, count in counts {
-    if count > 0 and covers(away, chapter) { found.push(chapter) }
+  for chapter in shown.first..shown.last + 1 {
+    if counts[chapter] > 0 and covers(away, chapter) { found.push(chapter) }
   }
 
   found
@@ -225,19 +266,21 @@ pub fn Character.total(self) -> Int {
 pub fn Survey.total(self) -> Int { @characters.sum(character => character.total()) }
 
 pub fn Survey.summary(self) -> Text {
-  "{@total().with_noun("mention", "mentions")} in {@labels.size.with_noun("chapter", "chapters")}"
+  var chapters = @story_labels.size.with_noun("chapter", "chapters")
+  if @labels.size < @story_labels.size { chapters = "{@labels.size.with_commas()} of {chapters}" }
+  "{@total().with_noun("mention", "mentions")} in {chapters}"
 }
 
 pub fn Survey.describe(self, absence: Absence) -> Text {
   if absence.start == 0 { return "never mentioned" }
   var length = absence.length().with_noun("chapter", "chapters")
   if absence.is_planned { length.add(", planned") }
-  if absence.end == @labels.size {
-    return "not seen since {@labels[absence.start - 1]} ({length})"
+  if absence.end == @story_labels.size {
+    return "not seen since {@story_labels[absence.start - 1]} ({length})"
   }
 
-  if absence.length() == 1 { return "absent {@labels[absence.start]} ({length})" }
-  "absent {@labels[absence.start]}–{@labels[absence.end - 1]} ({length})"
+  if absence.length() == 1 { return "absent {@story_labels[absence.start]} ({length})" }
+  "absent {@story_labels[absence.start]}–{@story_labels[absence.end - 1]} ({length})"
 }
 
 pub fn SharedName.describe(self) -> Text {

@@ -34,11 +34,17 @@ fn listed_for(who: Int, nicknames: [(Who, Alias)]) -> List<Text> {
   [full_names[who]] + nicknames.filter(it => it.0 == who).map(it => "{it.1.text}")
 }
 
-fn surveyed(nicknames: [(Who, Alias)], lines: [Line], texts: [Text], long: Int) -> Survey {
+fn surveyed(
+  nicknames: [(Who, Alias)],
+  lines: [Line],
+  texts: [Text],
+  long: Int,
+  shown: Range = ranges.all(5),
+) -> Survey {
   listed = cast.parse(List.filled_by(3, who => listed_for(who, nicknames).join(", ")).join("\n"))
   story = List.filled_by(texts.size, at => Chapter { label: "{at + 1}", text: texts[at] })
   text = lines.map(line => line.written()).join("\n")
-  of(listed, timeline.parse(text, listed, story.map(chapter => chapter.label)), story, long)
+  of(listed, timeline.parse(text, listed, story.map(chapter => chapter.label)), story, long, shown)
 }
 
 // A full name can be lost too, so this list calls the characters 0, 1 and 2.
@@ -67,17 +73,26 @@ test "each chapter is counted, and shares names, as if it had a list of its own"
   nicknames: Nicknames,
   lines: Lines,
   openings: [Words; 5],
+  from: Place,
+  to: Place,
 ) {
+  shown = each(ranges.all(5), Range { first: min(from, to), last: max(from, to) })
   every_name = Alias.all.map(it => it.text).join(". ")
   texts = openings.map(words => "{words.map(it => it.text).join(" ")} {every_name}")
-  found = surveyed(nicknames, lines, texts, 2)
+  found = surveyed(nicknames, lines, texts, 2, shown)
 
   var sharers = Set<(Text, Text)>(), uses = Map<Text, Int>()
-  for at, text in texts {
-    alone =
-      of(cast.parse(list_in(at, nicknames, lines)), Timeline {}, [Chapter { label: "1", text }], 2)
+  for at in shown.first..=shown.last {
+    text = texts[at]
+    alone = of(
+      cast.parse(list_in(at, nicknames, lines)),
+      Timeline {},
+      [Chapter { label: "1", text }],
+      2,
+      ranges.all(1),
+    )
     for who, name in full_names {
-      expect found.named(name).counts[at] == alone.named("{who}").counts[0]
+      expect found.named(name).counts[at - shown.first] == alone.named("{who}").counts[0]
       for note in alone.shared {
         if note.owners.has("{who}") { sharers.add((note.text.lower_ascii(), name)) }
       }
@@ -119,4 +134,31 @@ test "being away only makes absences planned, and mentions slips" (
   }
 
   expect found == expected
+}
+
+test "a range has its part of the whole story's counts, absences and slips" (
+  nicknames: Nicknames,
+  lines: Lines,
+  story: [Words; 5],
+  from: Place,
+  to: Place,
+) {
+  (long, first, last) = (each(1, 2, 3), min(from, to), max(from, to))
+  texts = story.map(words => words.map(it => it.text).join(" "))
+  whole = surveyed(nicknames, lines, texts, long)
+  found = surveyed(nicknames, lines, texts, long, Range { first, last })
+  expect found.labels == whole.labels[first..=last]
+
+  places = List.filled_by(5, at => at)[first..=last]
+  var expected = full_names.map(name => whole.named(name))
+  for edit character in expected {
+    character.counts = places.map(at => character.counts[at])
+    character.absences.retain(absence => places.any(at => absence.start <= at < absence.end))
+    character.slips.retain(at => places.has(at))
+  }
+
+  expect found.characters == expected.sorted_by(character => -character.total())
+  for character in found.characters {
+    for absence in character.absences { expect found.describe(absence) == whole.describe(absence) }
+  }
 }
