@@ -1,3 +1,4 @@
+import ./ranges { Range }
 import ./samples
 import ./survey
 
@@ -155,4 +156,16 @@ test "the picture explains a planned absence's mark, just if it has one" {
   expect not svg(found, "Title", 1).contains("planned")
   found.characters[1].absences[0].is_planned = true
   expect svg(found, "Title", 1).count(">{planned_key}</text>") == 1
+}
+
+test "the last twenty of ninety chapters each have their own number on the axis" {
+  found = samples.part_of([List<Size>.filled(90, 150)], Range { first: 70, last: 89 })
+  drawn = svg(found, "Title", 1)
+  expect drawn.contains(">3,000 mentions in 20 of 90 chapters. ")
+  numbers = drawn.lines()
+    .filter(line => line.contains("y=\"{px(stream.lay_out(found, 1).height + 44.0)}\""))
+  expect numbers.size == 20
+  for at, line in numbers {
+    expect line.ends_with(">{71 + at}</text>") and attribute(line, "x") == F64(30 + 60 * at)
+  }
 }

@@ -60,9 +60,11 @@ fn presence(flow: Stream, character: Character, color: Color) -> Html {
 // An absence that lasts to the end may be a forgotten character, so it stands out, unless it's
 // planned. A planned one has its own shape, which shows with no color and no room for words.
 fn absence_mark(found: Survey, flow: Stream, absence: Absence) -> Html {
-  left = flow.chapter_x(absence.start)
-  right = flow.chapter_x(absence.end)
-  color = if absence.end == flow.chapters and not absence.is_planned { alarm } else { faint_ink }
+  // The line stops at the edges of what's shown, but the words are about all of the absence.
+  left = flow.chapter_x(max(absence.start - found.shown.first, 0))
+  right = flow.chapter_x(min(absence.end - found.shown.first, flow.chapters))
+  is_to_the_end = absence.end == found.story_labels.size
+  color = if is_to_the_end and not absence.is_planned { alarm } else { faint_ink }
   note = found.describe(absence)
   wordings: List<Text> = [note, note.cut_text(" (").0, "{absence.length()}"]
   shown =

@@ -1,3 +1,4 @@
+import ./ranges { Range }
 import ./samples
 import ./stream
 
@@ -49,5 +50,43 @@ test "a planned absence is never red, and has its own shape even with no room fo
   flow = stream.lay_out(found, 1)
   for edge in [start, start + 2] {
     expect planned.contains("M{px(flow.chapter_x(edge))},-10v20")
+  }
+}
+
+test "a mark stops at the edges of what's shown, and its words and its color go by the story" {
+  counts: List<List<Size>> = [[1, 0, 0, 0, 0, 1], [1, 1, 1, 0, 0, 0]]
+  rows =
+    drawn(samples.part_of(counts, Range { first: 2, last: 3 })).split_text("class=\"row\"").list()
+  expect rows[1].contains(">absent 2–5 (4 chapters)</text>") and not rows[1].contains("{alarm}")
+  expect rows[1].contains("M0,0H") and rows[1].contains("M1200,0H")
+  expect rows[2].contains(">not seen since 3 (3 chapters)</text>") and rows[2].contains("{alarm}")
+  expect rows[2].contains("M600,0H") and rows[2].contains("M1200,0H")
+}
+
+type Place = Int where 0 <= it <= 5
+
+test "in any range, marks cover just the chapters that they cover in the whole story" (
+  rows: samples.Rows,
+  from: Place,
+  to: Place,
+) {
+  whole = samples.generated(rows)
+  shown = Range { first: min(from, to), last: max(from, to) }
+  found = samples.part_of(whole.characters.map(character => character.counts), shown)
+  width = 1200 / found.labels.size
+  parts = drawn(found).split_text("class=\"row\"").list()
+  for who, character in whole.characters {
+    var expected = List<Text>()
+    for absence in character.absences {
+      marked = List
+        .filled_by(found.labels.size, at => at)
+        .filter(at => absence.start <= shown.first + at < absence.end)
+      if marked.is_empty() { continue }
+      expected.extend(["{marked[0] * width}", "{(marked[marked.size - 1] + 1) * width}"])
+    }
+
+    // Each half of a mark's line begins at one of its ends.
+    halves = parts[who + 1].split('M').filter(part => part.contains(",0H"))
+    expect halves.map(half => "{half.cut(',').0}") == expected
   }
 }

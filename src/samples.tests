@@ -1,20 +1,21 @@
 // Surveys for the tests of the picture's parts.
 import ./absences
-import ./ranges
+import ./ranges { Range }
 import ./survey { Character, Survey }
 
 // Has the characters "Name 0", "Name 1" and so on, for whom two chapters are a long absence.
-pub fn survey_of(counts: [List<Size>]) -> Survey {
+pub fn survey_of(counts: [List<Size>]) -> Survey { part_of(counts, ranges.all(counts[0].size)) }
+
+pub fn part_of(counts: [List<Size>], shown: Range) -> Survey {
   labels = List.filled_by(counts[0].size, at => "{at + 1}")
-  shown = ranges.all(labels.size)
   Survey {
     story_labels: labels,
     shown,
-    labels,
+    labels: labels[shown.first..=shown.last],
     characters: List.filled_by(counts.size, who => {
       Character {
         name: "Name {who}",
-        counts: counts[who],
+        counts: counts[who][shown.first..=shown.last],
         absences: absences.find(counts[who], [], 2, shown),
       }
     }),
