@@ -5,7 +5,7 @@ import ./cast { Cast }
 import ./chapter_files
 import ./chapters { Chapter }
 import ./picture
-import ./ranges
+import ./ranges { Contents, Range }
 import ./report
 import ./survey
 import ./timeline { Timeline }
@@ -27,6 +27,7 @@ data Options {
   heading: Marker?,                       // headings are the lines that begin with this text
   // lines such as "Jack: called the Captain: 1 to 37" and "Rory: away: 49 to end"
   timeline: cli.File?,
+  chapters: Text?,  // show just one chapter or one range, such as "71 to end"
 }
 
 Options is cli.Cli {
@@ -36,7 +37,8 @@ Options is cli.Cli {
   absence as "--absence N",
   smooth as "--smooth N",
   heading as "--heading TEXT",
-  timeline as "--timeline FILE"
+  timeline as "--timeline FILE",
+  chapters as "--chapters RANGE"
 }
 
 // The ways that a run can fail. Each one holds the message for the user.
@@ -66,11 +68,12 @@ fn run(options: Options) {
   ]
 
   // What was read is what's counted, and all of the outputs show that one survey.
-  claim before survey.of(listed, timed, counted, long, _) {
+  claim before survey.of(listed, timed, counted, long, range) {
     cast.parse returned listed
       and read_timeline returned timed
       and (read_folder returned counted or read_story_file returned counted)
       and long == options.absence
+      and read_range returned range
   }
 
   claim before report.counts_csv(shown) { survey.of returned shown }
@@ -93,7 +96,8 @@ fn run(options: Options) {
   }
 
   timing = read_timeline(timeline_file, characters, serial, out)
-  found = survey.of(characters, timing, serial, options.absence, ranges.all(serial.size))
+  found =
+    survey.of(characters, timing, serial, options.absence, read_range(options.chapters, serial))
   output = if options.counts {
     report.counts_csv(found)
   } else {
@@ -177,6 +181,25 @@ fn read_timeline(file: Path?, characters: Cast, serial: [Chapter], out: Path?) -
   timeline.parse(text, characters, serial.map(chapter => chapter.label)) catch e {
     fail Failure.bad_input("{path}: {e}")
   }
+}
+
+fn read_range(option: Text?, serial: [Chapter]) -> Range {
+  text = cast.tidy(option else return ranges.all(serial.size))
+  if text.is_empty() { fail Failure.bad_input("--chapters can't be blank") }
+  given = Contents(serial.map(chapter => chapter.label)).read(text) catch e {
+    fail Failure.bad_input(match e {
+      :unknown(item) =>
+        "--chapters has “{item}”, which isn't a chapter of the story or a range of them"
+      :shown_twice(label) => "--chapters has “{label}”, which the story shows more than once"
+      :backwards(item) => "--chapters has “{item}”, which runs backwards"
+    })
+  }
+
+  [range] = given else fail Failure.bad_input(
+    "--chapters takes just one chapter or one range, such as \"3 to 7\""
+  )
+
+  range
 }
 
 fn report_error(exit_code: u8, message: Str) -> u8 {
