@@ -22,6 +22,7 @@ def bands(*arguments):
 
 
 assert bands("Ann", "Chapter 1") == 0
+assert bands("Ann", "Chapter 1\nAnn\nChapter 2", "--chapters", "2") == 0
 assert bands("Ann", "Chapter 1\nAnn", "--smooth", str(2**56)) == 1
 assert bands("Ann\nBo", "Chapter 1\n" + "Ann " * 1_000_000 + "\nChapter 2\nBo") == 2
 
@@ -42,6 +43,7 @@ pathlib.Path("timeline").write_text(
 )
 serial = "".join(f"Chapter {number}\nI ran.\n" for number in range(1, 2001))
 assert bands("\n".join(cast), serial, "--timeline", "timeline") == len(cast)
+assert bands("\n".join(cast), serial, "--timeline", "timeline", "--chapters", "1981 to end") == 20
 
 # Three characters who take turns for a very long time don't make a thin ribbon.
 turns = ["Tobin met Pip.", "Mira met Pip.", "Mira met Tobin."]

@@ -87,3 +87,27 @@ solid = [
     mark[0].text for mark in with_class(svg, "absence") if mark[1].get("stroke-dasharray") is None
 ]
 assert solid == ["absent 34–60 (27 chapters, planned)", "not seen since 37 (53 chapters, planned)"]
+
+# A close look has the same counts, and marks the same chapters, as the whole story does.
+for first, last, written in [(71, 90, "71 to end"), (30, 49, "30 to 49"), (1, 12, "1 to 12"), (7, 7, "7")]:
+    options = ["--timeline", EXAMPLE / "timeline.txt", "--chapters", written]
+    shown = true_counts[first - 1 : last]
+    assert list(csv.DictReader(run(*options, "--counts").stdout.splitlines())) == shown
+
+    svg = ElementTree.fromstring(run(*options).stdout)
+    bands = {band[0].text: list(pieces(band)) for band in with_class(svg, "band")}
+    rows = {row[0].text: row for row in with_class(svg, "row")}
+    chapter_width = STREAM_WIDTH / len(shown)
+    for name in list(true_counts[0])[1:]:
+        presence = "".join("-" if chapter[name] == "0" else "x" for chapter in true_counts)
+        covered = [
+            (piece[0][0] / chapter_width, piece[-1][0] / chapter_width) for piece in bands.get(name, [])
+        ]
+        assert covered == [found.span() for found in re.finditer("x+", presence[first - 1 : last])], name
+
+        absent = re.sub("(?<=x)-{10,}|^-+$", lambda found: "A" * len(found[0]), presence)
+        marked = [
+            tuple(float(x) / chapter_width for x in re.findall(r"M([\d.]+),0H", mark[1].get("d")))
+            for mark in with_class(rows[name], "absence")
+        ]
+        assert marked == [found.span() for found in re.finditer("A+", absent[first - 1 : last])], name
