@@ -184,6 +184,11 @@ fn read_timeline(file: Path?, characters: Cast, serial: [Chapter], out: Path?) -
 }
 
 fn read_range(option: Text?, serial: [Chapter]) -> Range {
+  // Without the option, all of the story is shown.
+  claim if option is none {
+    succeeds and result.first == 0 and result.last == serial.size - 1
+  }
+
   text = cast.tidy(option else return ranges.all(serial.size))
   if text.is_empty() { fail Failure.bad_input("--chapters can't be blank") }
   given = Contents(serial.map(chapter => chapter.label)).read(text) catch e {
