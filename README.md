@@ -55,6 +55,7 @@ with the prologue first and the epilogue last. A story in one file is never reor
 | `--heading TEXT` | Takes the lines that begin with TEXT as the headings, as in `--heading Episode` or `--heading "## "`. |
 | `--counts` | Writes the counts as CSV instead of the picture. |
 | `--timeline FILE` | Says who goes by a name in which chapters, and who is away on purpose. See below. |
+| `--chapters RANGE` | Shows just one chapter or one range, such as `"71 to end"`. See below. |
 
 A report goes to standard error, with each character's totals and absences, and any nickname that
 wasn't counted because it's shared. The exit code is 2 for input that can't be used, and 3 if the
@@ -89,6 +90,26 @@ who's away still counts, and is pointed out: `Rory Williams is away but mentione
 A line of neither form, an unknown character, an empty name, a range that runs backwards and a chapter
 that the story lacks or shows twice are all refused, with the line's number.
 
+## One stretch of chapters
+
+For a close look, give one chapter or one range, written as in a timeline, such as `7` or
+`"Prologue to 12"`:
+
+    tmp/carries example/names.txt tmp/story.txt --chapters "71 to end" -o tmp/last.svg
+
+The picture spreads those chapters over its full width, and its bands are smoothed, ordered and scaled
+from them alone. The CSV has a row for each. Everyone in the list keeps their column, their row and their
+line in the report, with the most mentioned in those chapters first. Totals, shared names and "away but
+mentioned" go by those chapters too, and the summary says so, as in `2,031 mentions in 20 of 90 chapters`.
+
+Long absences still go by the whole story. Each one that reaches into the range is marked up to the
+range's edge, and is described in full. So someone who was last in chapter 48 is `not seen since 48
+(42 chapters)`, and "never mentioned" means never in the story. A timeline may name any chapter, and the
+warnings about headings and a folder's files are the same as without the option.
+
+An empty value, several chapters or ranges such as `3, 7`, a range that runs backwards and a chapter that
+the story lacks or shows twice are all refused.
+
 ## Limits
 
 - Chapter numbers are decimals, so 12.25 is before 12.5, and 12.10 is the same as 12.1. A folder with
@@ -105,8 +126,12 @@ that the story lacks or shows twice are all refused, with the line's number.
   "I'd", "I'll" and "I've", but "I'm" is a word of its own, and needs its own line, as "me" does.
 - A `called` line gives one name, which can't have a comma or a colon, just as in the list. A name can't
   change hands partway through a chapter.
-- A timeline has to write a chapter as the CSV does, so 7 and not 07 or VII. If the story has two
-  chapters called Interlude, neither can be named, but a range may pass over them.
+- A timeline and `--chapters` have to write a chapter as the CSV does, so 7 and not 07 or VII. If the
+  story has two chapters called Interlude, neither can be named, but a range may pass over them.
+- With `--chapters`, all of the story is still read and counted. A long absence that's wholly outside the
+  range isn't reported, and someone who first comes after the range just has an empty row.
+- Each range has its own scale, order and colors, so two pictures can't be compared by those.
+- If `--chapters` is given twice, the last one is used, as with the other options.
 
 ## What's proved, and what's only tested
 
@@ -123,10 +148,11 @@ The proofs cover every input on which these steps finish. Overflow and indexes a
 | Warnings about headings | If the check of their numbers finds nothing, no numbered chapter is out of order or there twice. | Reading the numbers, noticing one that's skipped, finding lines that begin like a heading and aren't one, not warning about a sound story, and printing the warnings. |
 | Words | The text is cut at the edges of its words, and never inside one, by the rules for hyphens and apostrophes in NOTES.md. A name only matches from one cut to another, so it's never found inside another word. | Which characters beyond ASCII are letters, and the tidying that comes first: kinds of apostrophe and quote, backslashes, accents, invisible characters, line ends and words that wrap at a hyphen. Telling a wrapped line from a blank one. |
 | Counts | Every spelling is matched wherever it stands as whole words. No two matches that are kept overlap, and one is only dropped for an overlapping one that's kept and is longer, or as long and no later. A character's count for a chapter is exactly the kept matches of names that are theirs alone. Each character comes out once, with their own counts. | Putting the most mentioned first, and writing the table and the CSV. |
-| Shared nicknames | One counts for nobody in a chapter where it's shared. It's noted just if there's such a chapter, with those who share it and its uses in those chapters, and each note has a line in the report. A run that succeeds prints the report, of the same counts as its picture or CSV. | The wording, joining the report's lines, and the footnote in the picture. |
-| Absences | A character's absences are all of the long ones in their counts, each once, and no others. | Their wording, and drawing their marks. |
-| Being away | Counts are worked out from the `called` lines alone, and long absences from the counts, so being away changes neither. An absence is planned just by the rule above, from that character's own lines, and only if they're away in some of it. The chapters to point out are just those that mention them while they're away, in order. | Reading the lines, the wording, printing those chapters, and drawing and explaining the mark. |
-| Bands | Each character who's mentioned has one band, and nobody else has any. In pixels, it never has negative thickness, has none from edge to edge of a chapter with no mentions, and has some inside every other. The bands are those characters' smoothed counts, stacked with no gaps or overlaps, on one scale. Rounding moves an edge by at most 0.005 pixels, and 0.01 more for each band below it. | How close a smoothed count is to the real ones, and writing the outlines as SVG. |
+| One stretch | Whichever range is shown, each character's count for a chapter is the one that it has in the whole story, and the chapters keep their labels. Without `--chapters`, the range is the whole story. | Reading the range, the refusals, the summary, the axis, and keeping the warnings. That a range of the whole story changes no output. |
+| Shared nicknames | One counts for nobody in a chapter where it's shared. It's noted just if such a chapter is shown, with those who share it and its uses in those chapters, and each note has a line in the report. A run that succeeds prints the report, of the same counts as its picture or CSV. | The wording, joining the report's lines, and the footnote in the picture. |
+| Absences | A character's absences are all of the long ones in their counts for the whole story that have a chapter in the range, each once and whole, and no others. | Their wording, drawing their marks, and stopping those at the range's edges. |
+| Being away | Counts are worked out from the `called` lines alone, and long absences from the counts, so being away changes neither. An absence is planned just by the rule above, from that character's own lines, and only if they're away in some of it. The chapters to point out are just those in the range that mention them while they're away, in order. | Reading the lines, the wording, printing those chapters, and drawing and explaining the mark. |
+| Bands | Each character who's mentioned in the range has one band, and nobody else has any. In pixels, it never has negative thickness, has none from edge to edge of a chapter with no mentions, and has some inside every other. The bands are those characters' smoothed counts, stacked with no gaps or overlaps, on one scale. Rounding moves an edge by at most 0.005 pixels, and 0.01 more for each band below it. | How close a smoothed count is to the real ones, and writing the outlines as SVG. |
 | Leveling | Before scaling, in whole units (4,096 to a mention), the stream at its thickest fills at least two thirds of the height that it spans. It wobbles no more than if it were centered on a level line, to the nearest unit. If the calmest baseline fills that much, it's used unchanged. | That a stream is leveled no more than it needs, and the two thirds in pixels. |
 | Wobble | Unless the stream is leveled, no baseline in whole units wobbles less for that order. Orders are compared on their calmest baselines, before any leveling. The order wobbles no more than the one that the search starts from. With up to 40 bands, no two neighbors would be calmer swapped. | That the search calms a larger cast, and that in a small one no band could be moved to a calmer place. The order may not be the best of all. |
 | Names in the picture | Nothing. | That a name stays inside its own band, that those outside cover neither the stream nor each other, and that no text runs off the side of the page. |
