@@ -31,6 +31,8 @@ fn cuts(chars: [Char]) -> List<Int> {
 
     // Each token begins where the last one ended, which is outside any word.
     invariant 0 <= start <= chars.size and not is_inside_word(chars, start)
+
+    // So there's one token between each cut and the next.
     invariant every i in 1..found.size { is_token(chars, found[i - 1], found[i]) }
 
     start = token_end(chars, start)
