@@ -135,7 +135,9 @@ the story lacks or shows twice are all refused.
 
 ## What's proved, and what's only tested
 
-The proofs cover every input on which these steps finish. Overflow and indexes are checked as it runs.
+The proofs hold for any input on which a step gives an answer. That good input is accepted, and that the
+program doesn't crash, are only tested. So is writing the answers out as the report, the CSV and the SVG,
+except where the table says otherwise.
 
 | Step | Proved | Only tested |
 |-|-|-|
@@ -143,22 +145,25 @@ The proofs cover every input on which these steps finish. Overflow and indexes a
 | The list | Once its lines are read, a name is shared just if two characters list it, and otherwise belongs to the one who does. | Reading the lines, which names differ only in case, and which spellings a name has, such as "the Doctor" for "The Doctor". |
 | The timeline | Once its lines are read, a character has a name in a chapter just if a `called` line gives it to them there, or the list gives it and none of their lines takes it away. Each chapter is counted as below, with just those names. | Reading the lines, which chapters a range takes in, the refusals, and leaving the file out of a folder's chapters. |
 | Stray files | Each file that was read is either kept or left out, and never both. Just those that don't look like chapters are left out, and only if more than half do. | Which files look like chapters, counting just those that are kept, and naming the others in the report. |
-| A folder | Putting its chapters in order neither drops nor repeats one, and each keeps its text and its number. Prologues and epilogues keep their places at the ends. The rest go by their numbers if each has its own, and otherwise nothing moves. | Listing and reading the files, the order of their names, which are prologues and epilogues, each one's number, and taking off its heading. |
+| A folder | Putting its chapters in order neither drops nor repeats one, and each keeps its text and its number. Prologues and epilogues keep their places at the ends. The rest go by their numbers if each has its own, and otherwise stay in the order of their file names. | Listing and reading the files, sorting their names, which are prologues and epilogues, each one's number, and taking off its heading. |
 | One file | Nothing. | Splitting it at its headings. |
-| Warnings about headings | If the check of their numbers finds nothing, no numbered chapter is out of order or there twice. | Reading the numbers, noticing one that's skipped, finding lines that begin like a heading and aren't one, not warning about a sound story, and printing the warnings. |
+| Warnings about headings | If the check of their numbers finds nothing, no numbered chapter is out of order or there twice. Chapters with no number, such as an interlude or one that's shown as ch12.5, aren't checked. | Reading the numbers, noticing one that's skipped, finding lines that begin like a heading and aren't one, not warning about a sound story, and printing the warnings. |
 | Words | The text is cut at the edges of its words, and never inside one, by the rules for hyphens and apostrophes in NOTES.md. A name only matches from one cut to another, so it's never found inside another word. | Which characters beyond ASCII are letters, and the tidying that comes first: kinds of apostrophe and quote, backslashes, accents, invisible characters, line ends and words that wrap at a hyphen. Telling a wrapped line from a blank one. |
-| Counts | Every spelling is matched wherever it stands as whole words. No two matches that are kept overlap, and one is only dropped for an overlapping one that's kept and is longer, or as long and no later. A character's count for a chapter is exactly the kept matches of names that are theirs alone. Each character comes out once, with their own counts. | Putting the most mentioned first, and writing the table and the CSV. |
+| Counts | Every spelling is found wherever it stands as whole words. No word is part of two mentions: where names overlap, the longer wins, or the first if they're as long. A name only loses to one that's itself a mention. A character's count for a chapter is exactly the mentions of names that are theirs alone. Each character comes out once, with their own counts. | Putting the most mentioned first, and the totals. |
 | One stretch | Whichever range is shown, each character's count for a chapter is the one that it has in the whole story, and the chapters keep their labels. Without `--chapters`, the range is the whole story. | Reading the range, the refusals, the summary, the axis, and keeping the warnings. That a range of the whole story changes no output. |
-| Shared nicknames | One counts for nobody in a chapter where it's shared. It's noted just if such a chapter is shown, with those who share it and its uses in those chapters, and each note has a line in the report. A run that succeeds prints the report, of the same counts as its picture or CSV. | The wording, joining the report's lines, and the footnote in the picture. |
-| Absences | A character's absences are all of the long ones in their counts for the whole story that have a chapter in the range, each once and whole, and no others. | Their wording, drawing their marks, and stopping those at the range's edges. |
-| Being away | Counts are worked out from the `called` lines alone, and long absences from the counts, so being away changes neither. An absence is planned just by the rule above, from that character's own lines, and only if they're away in some of it. The chapters to point out are just those in the range that mention them while they're away, in order. | Reading the lines, the wording, printing those chapters, and drawing and explaining the mark. |
-| Bands | Each character who's mentioned in the range has one band, and nobody else has any. In pixels, it never has negative thickness, has none from edge to edge of a chapter with no mentions, and has some inside every other. The bands are those characters' smoothed counts, stacked with no gaps or overlaps, on one scale. Rounding moves an edge by at most 0.005 pixels, and 0.01 more for each band below it. | How close a smoothed count is to the real ones, and writing the outlines as SVG. |
-| Leveling | Before scaling, in whole units (4,096 to a mention), the stream at its thickest fills at least two thirds of the height that it spans. It wobbles no more than if it were centered on a level line, to the nearest unit. If the calmest baseline fills that much, it's used unchanged. | That a stream is leveled no more than it needs, and the two thirds in pixels. |
-| Wobble | Unless the stream is leveled, no baseline in whole units wobbles less for that order. Orders are compared on their calmest baselines, before any leveling. The order wobbles no more than the one that the search starts from. With up to 40 bands, no two neighbors would be calmer swapped. | That the search calms a larger cast, and that in a small one no band could be moved to a calmer place. The order may not be the best of all. |
+| Shared nicknames | One counts for nobody in a chapter where it's shared. It's noted just if such a chapter is shown, with those who share it and its uses in those chapters, and each note has a line in the report. A run that succeeds prints the report, which is made from the same counts as its picture or CSV. | The wording, joining the report's lines, and the footnote in the picture. |
+| Absences | Every long absence that reaches into the range is found, once and whole, and no other is. That goes by the counts for the whole story. The wait for a character's first mention isn't an absence, however long, unless they never come. | Their wording, drawing their marks, and stopping those at the range's edges. |
+| Being away | Being away changes no count, and hides no long absence. An absence is planned just by the rule above, from that character's own lines, and only if they're away in some of it. The chapters to point out are just those in the range that mention them while they're away, in order. | Reading the lines, the wording, printing those chapters, and drawing and explaining the mark. |
+| Bands | Each character who's mentioned in the range has one band, and nobody else has any. In pixels, it never has negative thickness, has none from edge to edge of a chapter with no mentions, and has some inside every other. The bands are those characters' smoothed counts, stacked with no gaps or overlaps, on one scale. Rounding moves an edge by at most 0.005 pixels, and 0.01 more for each band below it. | How close a smoothed count is to the real ones. |
+| Leveling | Before it's scaled to pixels, the stream at its thickest fills at least two thirds of the height that it spans. It wobbles no more than if it were centered on a level line. If the calmest baseline fills that much, it's used unchanged. | That a stream is leveled no more than it needs, and the two thirds in pixels. |
+| Wobble | Unless the stream is leveled, no other baseline wobbles less for that order of the bands. The order wobbles no more than the one that the search starts from. With up to 40 bands, no two neighbors would be calmer swapped. | That the search calms a larger cast, and that in a small one no band could be moved to a calmer place. |
 | Names in the picture | Nothing. | That a name stays inside its own band, that those outside cover neither the stream nor each other, and that no text runs off the side of the page. |
 
-The search for an order isn't itself proved. Its answer is measured exactly on every run, and is
-replaced or improved if it falls short of the two promises above.
+Wobble is how steeply the bands climb and fall, with thick ones counting for more. Baselines move in
+steps of 1/4,096 of a mention, and orders are compared on their calmest baselines, before any leveling.
+
+The search for an order isn't itself proved, and may miss the best one. Its answer is measured exactly
+on every run, and is replaced or improved if it falls short of the two promises about the order.
 
 The tests also compare the counts with plain models, on drawn lists and stories that have mixed case,
 apostrophes, punctuation, accents and line wraps. Drawn timelines are compared with a list for each
