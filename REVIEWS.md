@@ -80,3 +80,87 @@ is about package.stet, which won't help a writer.
   table of contents, and the program's own output as input. `-o` refused a hard link to the story.
 - Size: a 46 MB story was counted in 1.5 s, and 40 characters in 5,000 chapters were drawn in 1 s. A cast
   of 1,000 in 90 chapters took 6 s, and one of 3,000 took 21 s.
+
+## 2027-01-07, of 977d767
+
+A second review of the same code, so the three bugs above still stand. It looked at `--heading`, the
+timeline, smoothing and other scripts, and found four more. The list is again `Ann` and `Bo` unless it's
+given, `/` stands for a line end, and each run has `--counts`.
+
+### Bugs, worst first
+
+**1. A heading in lower case is missed unless a blank line comes before it, with no warning.**
+- Input: `## chapter 1 / Ann Bo / ## chapter 2 / Ann / ## chapter 3 / Ann`, with `--absence 2`.
+- Right answer: three chapters, and Bo `not seen since 1 (2 chapters)`. README.md says "A heading needs no
+  blank line before it", as the owner settled, and neither it nor NOTES.md makes an exception. The program
+  gets this right with capitals, or with blank lines. A line that begins with `##` isn't wrapped prose.
+- What it did: `4 mentions in 1 chapter`, and no long absence.
+- Likewise, `## epilogue` just under a line of `---` joins the chapter before.
+
+**2. With `--heading`, a number in bold or italics is lost, with no warning.**
+- Input: a folder where zoe.md is `## **1. Storm** / Ann Bo`, max.md is `## **2. Calm** / Ann`, and amy.md
+  is `## **3. Home** / Ann`. Run with `--heading "## " --absence 2`.
+- Right answer: the rows 1, 2, 3, and Bo `not seen since 1 (2 chapters)`. A file "takes its number from its
+  heading", and README.md's limit on Markdown excepts the marks around a heading. `## 1. Storm` and
+  `## **Chapter 41**` both keep their numbers.
+- What it did: the rows are amy, max, zoe, so the story is read backwards, and Bo has no long absence.
+- In one file, `## **41. Storm**` and `## **42. Calm**` are shown as 1 and 2, and `--chapters 42` is
+  refused. NOTES.md says that chapters keep their own numbers.
+- With `--heading Episode`, the numbers in `Episode **42**`, `Episode #41` and `Episode: 41` are lost too.
+  Episodes #41, #42 and #44 become 1, 2, 3, so the missing one gets no warning.
+
+**3. A Chinese name that wraps onto the next line is missed, or counted for someone else.**
+- Input: the list `张三丰 / 张三`, and the story `Chapter 1 / 张三 / 丰来了。`
+- Right answer: 1 for 张三丰, and 0 for 张三. NOTES.md says that a name can wrap onto the next line, and that
+  each Chinese character is a word. SPEC.md says that the longest name wins.
+- What it did: 1 for 张三, and 张三丰 is `never mentioned`. A text with 1,000 uses of 张三丰 is counted
+  rightly on one line. Wrapped at 35 characters, it gave him 945, and gave 张三 23.
+
+**4. A folder that's numbered in other digits has 10 before 2, with no warning.**
+- Input: 第１話.txt and 第２話.txt hold `Ann Bo`, and 第１０話.txt holds `Ann`. Run with `--absence 1`.
+- Right answer: the order 1, 2, 10, with Bo not seen since the second. NOTES.md takes "a digit of any
+  script" as a chapter's, and README.md says that even by names, ch2 is before ch10.
+- What it did: the order is 1, 10, 2, and Bo is `absent 第１０話`, as if he had come back. ch١.txt, ch٢.txt
+  and ch١٠.txt go in the same order.
+
+### For the owner to decide
+
+Each of these was seen, and follows from a rule or a limit in README.md or NOTES.md. None gets a warning,
+except where it says so.
+
+- **Smoothing can show the wrong person carrying the story.** In ninety chapters, give Ann 25 mentions in
+  every other one, as when narrators take turns, and Bo 10 in each. Ann leads by 1,125 to 900, but her band
+  has 21% of the area of his. Except in the last chapter, it's thinner than his even where she has 25 to
+  his 10. With `--smooth 0` her peaks are right, and her area is 58% of his. The picture says "The thicker
+  a band, the more its character is mentioned", and only NOTES.md says that a short visit is lowered.
+- **A prologue can come last.** story-ch1.txt, story-ch2.txt, story-epilogue.txt and story-prologue.txt,
+  each with its heading, are shown as 1, 2, Epilogue, Prologue. Only the start of a file's name moves it
+  to an end, so someone who's just in the prologue seems to be in the latest chapter.
+- **Numbers in letters in files' names aren't read.** With no headings, `Chapter One.txt` to
+  `Chapter Five.txt` go Five, Four, One, Three, Two. `Chapter IX.txt` comes before `Chapter VIII.txt`.
+- **Empty chapters count towards absences.** Empty files ch3.txt and ch4.txt, made ahead of time, leave
+  someone who's in the latest chapter `not seen since 2`. And `Chapter 3` with its title `Epilogue` on the
+  next line is two chapters, of which the first is empty.
+- **README.md's advice to use `--heading Chapter` for `Chapter 2b` gives it another chapter's number.**
+  1, 2a, 2b are shown as 1, 2, 3. With 1, 2, 2b, 3 there's a warning, but the story then has two 3s, and
+  `--chapters 3` is refused.
+- **`--heading` must match exactly.** With `--heading Episode`, `EPISODE 4` and an indented `Episode 3` join
+  the chapter before. At the end of a story, nothing says so.
+- A last `Chapter 3 the end` just under `* * *` doesn't begin a paragraph, so it isn't warned about.
+- With `--heading "# "`, a title can be taken for a number. If ch1.md is headed `# 4 A.M.`, it goes after
+  ch2.md and ch3.md.
+- In the list, `Tom Ash, Jr.` makes "Jr." a nickname, so Tom is counted in "Bob Lee, Jr.".
+- A Thai name isn't found in running text, which has no spaces, as สมชาย in สมชายไปตลาด.
+
+### What was tried
+
+- 2,500 random lists, wrapped stories, timelines and ranges, with overlapping and shared names, against a
+  model written from the tickets. The CSV, the totals, the absences, "planned", the shared names and "away
+  but mentioned" all agreed.
+- About 25 ways to write headings, with and without `--heading`, and 20 ways to name a folder's files.
+- Pictures, in a browser: 45 characters with right-to-left and Cyrillic names, narrators who take turns,
+  and `--smooth 0` with a timeline. No name left its band or covered another. `--smooth` ran up to a million.
+- Output: a write that's cut short exits with 3 and keeps the old file. A folder or a missing folder as
+  `-o`, and a full standard output, also give 3. `-o` won't overwrite a story that's read as /dev/stdin.
+- Size: 300 characters in 2,000 chapters, with a timeline of 4,000 lines, were counted in 3 s and drawn in
+  9 s, or in 23 s with `--smooth 2000`.
