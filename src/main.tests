@@ -492,6 +492,17 @@ test "it draws ninety chapters in which three characters take turns" with scenar
   })
 }
 
+test "it draws a story whose lead is in every other chapter" with scenarios {
+  with_tool(() => {
+    write_file("names", "Ann\nBo\n")
+    texts = List.filled_by(5, at => "Ann ran. ".repeat(at % 2 * 25) + "Bo sat. ".repeat(10))
+    write_file("story", List.filled_by(5, at => "Chapter {at + 1}\n\n{texts[at]}\n\n").join(""))
+    drawn = run_command("names story -o story.svg")
+    expect drawn.exit_code == 0 and drawn.stdout == ""
+    expect drawn.stderr.starts_with("100 mentions in 5 chapters")
+  })
+}
+
 test "it points out a line that looks like a heading and wasn't taken as one" with scenarios {
   with_tool(() => {
     counted = count_story(

@@ -70,6 +70,17 @@ test "the outlines show just the chapters with mentions" (rows: samples.Rows, bl
   expect shows_just_the_mentions(samples.generated(rows), blend)
 }
 
+test "someone who's in every other chapter is drawn as thick as their count there" {
+  found = samples.survey_of([[0, 25, 0, 25, 0], [10, 10, 10, 10, 10]])
+  blend = each(2, 0, 1, 1_000_000)
+  flow = stream.lay_out(found, blend)
+  middle = each(1, 3) * flow.steps + flow.steps / 2
+  drawn = svg(found, "Title", blend)
+  ann = drawn_thickness(drawn, "Name 0", flow)[middle] else panic("she's in this chapter")
+  bo = drawn_thickness(drawn, "Name 1", flow)[middle] else panic("he's in every chapter")
+  expect (ann / bo - 2.5).abs() < 0.001
+}
+
 fn attribute(line: Str, name: Str) -> F64 {
   (line.cut_text(" {name}=\"").1 else "").cut('"').0.to_float() else panic("{name} is a number")
 }
