@@ -81,6 +81,36 @@ test "someone who's in every other chapter is drawn as thick as their count ther
   expect (ann / bo - 2.5).abs() < 0.001
 }
 
+test "each visit is drawn between its lowest and highest counts, on one scale" (
+  rows: samples.Rows,
+  blend: u8,
+) {
+  found = samples.generated(rows)
+  flow = stream.lay_out(found, blend)
+  drawn = svg(found, "Title", blend)
+  var visits = List<(F64, F64, F64)>()  // Each one's lowest count, its peak and its highest count.
+  for character in found.characters {
+    thickness = drawn_thickness(drawn, character.name, flow).map(it => it else 0.0)
+    var start = 0
+    for run in character.counts.chunks_by(count => count > 0) {
+      along = thickness[start * flow.steps..=(start + run.size) * flow.steps]
+      if run[0] > 0 and run.min() is some(lowest) and run.max() is some(highest) {
+        visits.push((F64(lowest), along.max() else panic("a visit has points"), F64(highest)))
+      }
+
+      start += run.size
+    }
+  }
+
+  // Some number of pixels for each mention suits every visit.
+  rounding = 0.01 * F64(flow.bands.size)
+  for (lowest, peak, _) in visits {
+    for (_, other_peak, highest) in visits {
+      expect (peak + rounding) / lowest >= (other_peak - rounding) / highest
+    }
+  }
+}
+
 fn attribute(line: Str, name: Str) -> F64 {
   (line.cut_text(" {name}=\"").1 else "").cut('"').0.to_float() else panic("{name} is a number")
 }

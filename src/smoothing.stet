@@ -23,6 +23,15 @@ pub fn thickness(counts: [Size], steps: Steps, blend: Size) -> List<Int> {
     if counts[chapter] > 0 { is_filled(result, chapter * steps, (chapter + 1) * steps) }
   }
 
+  // At its thickest, a visit is between its own lowest and highest counts.
+  claim every start in 0..counts.size {
+    every end in start + 1..=counts.size {
+      if is_visit(counts, start, end) {
+        peaks_within(result, start * steps, end * steps, counts[start..end])
+      }
+    }
+  }
+
   var band = List.filled(counts.size * steps + 1, 0), start = 0
   while start < counts.size {
     // Each stretch of mentions is smoothed whole, so its ends only ever meet an absence or the
@@ -59,6 +68,22 @@ pub spec fn is_filled(band: [Int], first: Int, last: Int) -> Bool {
   every point in 0..band.size {
     if first < point < last { band[point] > 0 }
   }
+}
+
+// Whether the chapters `start..end` are a whole unbroken run of those with mentions.
+spec fn is_visit(counts: [Size], start: Int, end: Int) -> Bool {
+  0 <= start < end <= counts.size
+    and (every chapter in start..end { counts[chapter] > 0 })
+    and (start == 0 or counts[start - 1] == 0)
+    and (end == counts.size or counts[end] == 0)
+}
+
+spec fn peaks_within(band: [Int], first: Int, last: Int, counts: [Size]) -> Bool {
+  0 <= first <= last < band.size
+    and counts.min() is some(lowest)
+    and counts.max() is some(highest)
+    and (any point in first..=last { band[point] >= lowest * unit })
+    and every point in first..=last { band[point] <= highest * unit }
 }
 
 fn overwrite(edit band: List<Int>, from: Int, values: [Int]) {
