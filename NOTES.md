@@ -1,12 +1,7 @@
 # Notes
 
 ## Open questions
-- **With `--chapters`, are absences judged by the whole story?** The ticket doesn't say. Taken as yes,
-  because of rule 6. Someone last seen in 48 is still `not seen since 48 (42 chapters)` in `71 to end`.
-  The alternative is to go by the range alone, which would call them "never mentioned", and would hide
-  a long absence that only has a few chapters in the range.
-- **Should the report give a long absence that's wholly outside the range?** Taken as no, since the
-  outputs show just those chapters, and the picture has nowhere to mark it.
+None.
 
 ## Rules that must always hold
 1. No mention is counted twice. Where names overlap, the longest one wins.
@@ -32,6 +27,8 @@
 13. Saying that someone is away never changes a count or hides a long absence.
 14. A chapter's counts are the same in every range that shows it.
 15. A range that takes in the whole story gives the same outputs as no `--chapters` at all.
+16. Smoothing never makes a whole visit thinner than its lowest count, or any of it thicker than its
+    highest. A visit is a whole unbroken run of shown chapters that mention a character.
 
 ## Other rules
 Names
@@ -114,7 +111,7 @@ One stretch of chapters
   the totals, the table's order, shared names and "away but mentioned" go by those chapters alone.
 - The timeline, the warnings about headings and those about a folder's files go by the whole story.
 - So does whether an absence is long, planned or red, and its wording. Its mark stops at the edge of the
-  range, where a planned one still has its bar.
+  range, where a planned one still has its bar. One that's wholly outside the range isn't reported.
 - Someone whose first mention comes after the range has an empty row, with no mark.
 
 Absences
@@ -127,8 +124,9 @@ The picture
 - Bands show mentions, not mentions per word, so a long chapter swells the stream.
 - Leveling takes the same share off the stream's drift all the way across, and no more than it needs
   to, so a leveled stream may still slope. The bands' order is chosen before that.
-- Smoothing lowers a short visit and fades a band towards an absence, so area isn't an exact count.
-  The bars under the stream are unsmoothed, and each row has its own scale.
+- A chapter is only blended with others of the same visit. A band fades towards an absence over at
+  most half of its visit, and doesn't fade at the picture's edge.
+- The bars under the stream are unsmoothed, and each row has its own scale.
 - A band that would be thinner than a hundredth of a pixel is drawn that thick, and the bands above it
   make way.
 - A planned absence is a solid gray line with a bar at each end, and a footnote then says so.

@@ -9,6 +9,10 @@ The bands lie on the baseline that wobbles least, unless the stream would then c
 that at its thickest it filled less than two thirds of the height that it spans. Such a stream is
 leveled until it does, and wobbles no more than it would if it were centered.
 
+A visit is a whole unbroken run of shown chapters that mention a character. At its thickest, their band
+there is between the visit's lowest and highest counts, on the scale that all bands share, whatever
+`--smooth` is. Bands fade towards an absence, so area undercounts short visits: compare their thickness.
+
 ## Running it
 
 Build it, and try it on a made-up serial of ninety chapters:
@@ -50,7 +54,7 @@ with the prologue first and the epilogue last. A story in one file is never reor
 |-|-|
 | `-o FILE` | Saves the output instead of printing it. |
 | `--absence N` | Marks absences of N chapters or more. The default is 10. |
-| `--smooth N` | Blends each chapter with N on each side. The default is 2. |
+| `--smooth N` | Blends each chapter with N on each side, within a visit. The default is 2. |
 | `--title TEXT` | Sets the picture's title. |
 | `--heading TEXT` | Takes the lines that begin with TEXT as the headings, as in `--heading Episode` or `--heading "## "`. |
 | `--counts` | Writes the counts as CSV instead of the picture. |
@@ -154,7 +158,7 @@ except where the table says otherwise.
 | Shared nicknames | One counts for nobody in a chapter where it's shared. It's noted just if such a chapter is shown, with those who share it and its uses in those chapters, and each note has a line in the report. A run that succeeds prints the report, which is made from the same counts as its picture or CSV. | The wording, joining the report's lines, and the footnote in the picture. |
 | Absences | Every long absence that reaches into the range is found, once and whole, and no other is. That goes by the counts for the whole story. The wait for a character's first mention isn't an absence, however long, unless they never come. | Their wording, drawing their marks, and stopping those at the range's edges. |
 | Being away | Being away changes no count, and hides no long absence. An absence is planned just by the rule above, from that character's own lines, and only if they're away in some of it. The chapters to point out are just those in the range that mention them while they're away, in order. | Reading the lines, the wording, printing those chapters, and drawing and explaining the mark. |
-| Bands | Each character who's mentioned in the range has one band, and nobody else has any. In pixels, it never has negative thickness, has none from edge to edge of a chapter with no mentions, and has some inside every other. The bands are those characters' smoothed counts, stacked with no gaps or overlaps, on one scale. Rounding moves an edge by at most 0.005 pixels, and 0.01 more for each band below it. | How close a smoothed count is to the real ones. |
+| Bands | Each character who's mentioned in the range has one band, and nobody else has any. In pixels, it never has negative thickness, has none from edge to edge of a chapter with no mentions, and has some inside every other. The bands are those characters' smoothed counts, stacked with no gaps or overlaps, on one scale. At its thickest, each visit's smoothed count is between its lowest and highest real ones. Rounding moves an edge by at most 0.005 pixels, and 0.01 more for each band below it. | How close a smoothed count is to the real ones elsewhere in a visit. |
 | Leveling | Before it's scaled to pixels, the stream at its thickest fills at least two thirds of the height that it spans. It wobbles no more than if it were centered on a level line. If the calmest baseline fills that much, it's used unchanged. | That a stream is leveled no more than it needs, and the two thirds in pixels. |
 | Wobble | Unless the stream is leveled, no other baseline wobbles less for that order of the bands. The order wobbles no more than the one that the search starts from. With up to 40 bands, no two neighbors would be calmer swapped. | That the search calms a larger cast, and that in a small one no band could be moved to a calmer place. |
 | Names in the picture | Nothing. | That a name stays inside its own band, that those outside cover neither the stream nor each other, and that no text runs off the side of the page. |

@@ -100,8 +100,8 @@ fn overwrite(edit band: List<Int>, from: Int, values: [Int]) {
 // Which ends of a stretch meet an absence, and not the edge of the picture.
 type Fades { start: Bool, end: Bool }
 
-// Smooths chapters that all mention the character. What fading takes from the ends isn't given back
-// to the middle, since that would turn each cameo into a spike.
+// Smooths a visit. What fading takes from the ends isn't given back to the middle, since that would
+// turn each cameo into a spike.
 fn stretch(counts: [Size], steps: Steps, blend: Size, fades: Fades) -> List<Int> {
   proved require counts.size > 0 and every count in counts { count > 0 }
   claim result.size == counts.size * steps + 1
@@ -109,34 +109,41 @@ fn stretch(counts: [Size], steps: Steps, blend: Size, fades: Fades) -> List<Int>
   claim is_filled(result, 0, result.size - 1)
   claim if fades.start { result[0] == 0 }
   claim if fades.end { result[result.size - 1] == 0 }
+  claim peaks_within(result, 0, result.size - 1, counts)
 
   last = counts.size * steps
   radius = (blend + 1) * steps
   fade = min((radius + 1) / 2, last / 2)
-  List.filled_by(last + 1, point => {
+  band = List.filled_by(last + 1, point => {
     from_start = if fades.start { point } else { fade }
     from_end = if fades.end { last - point } else { fade }
-    scaled(average(counts, steps, radius, point, fades), ease(min(from_start, from_end), fade))
+    scaled(average(counts, steps, radius, point), ease(min(from_start, from_end), fade))
   })
+
+  // Neither fade takes anything from the middle.
+  prove band[last / 2] >= (counts.min() else 0) * unit
+  band
 }
 
-// Averages the counts within `radius` steps of `point`, giving more weight to the nearer ones. Past
-// an end that fades they're zero, and past the edge of the story there are none.
-fn average(counts: [Size], steps: Steps, radius: Int, point: Int, fades: Fades) -> Int {
+// Averages a visit's counts within `radius` steps of `point`, giving more weight to the nearer
+// ones.
+fn average(counts: [Size], steps: Steps, radius: Int, point: Int) -> Int {
   proved require counts.size > 0 and every count in counts { count > 0 }
   proved require radius >= steps and 0 <= point <= counts.size * steps
-  claim result > 0
+  spec lowest = counts.min() else 0
+  spec highest = counts.max() else 0
+  claim lowest * unit <= result <= highest * unit
 
   nearest = min(point / steps, counts.size - 1)
   reach = radius / steps
   var sum = 0, weights = 0
-  for chapter in nearest - reach..nearest + reach + 1 {
-    invariant weights >= 0 and sum >= 0 and (chapter <= nearest or sum > 0)
+  for chapter in max(nearest - reach, 0)..min(nearest + reach + 1, counts.size) {
+    invariant weights >= 0 and (chapter <= nearest or weights > 0)
+    invariant lowest * weights <= sum <= highest * weights
 
-    if (chapter < 0 and not fades.start) or (chapter >= counts.size and not fades.end) { continue }
     half_steps_away = ((2 * chapter + 1) * steps - 2 * point).abs()
     weight = ease(2 * radius - half_steps_away, 2 * radius)
-    if 0 <= chapter < counts.size { sum += weight * counts[chapter] }
+    sum += weight * counts[chapter]
     weights += weight
   }
 
@@ -145,18 +152,21 @@ fn average(counts: [Size], steps: Steps, radius: Int, point: Int, fades: Fades) 
 
 // Rises along an S from 0, at a distance of 0, to `unit` at a distance of `span`.
 fn ease(distance: Int, span: Int) -> Int {
-  claim result >= 0 and (result > 0) == (distance > 0)
+  claim 0 <= result <= unit and (result > 0) == (distance > 0)
+  claim if distance >= span > 0 { result == unit }
 
   if distance <= 0 { return 0 }
   if distance >= span { return unit }
   part = (distance * unit).ceil_div(span)
-  scaled(scaled(part, part), 3 * unit - 2 * part)
+  (part * part * (3 * unit - 2 * part)).ceil_div(unit * unit)
 }
 
 // Multiplies by `factor / unit`. It rounds up, so that nothing rounds away to nothing.
 fn scaled(value: Int, factor: Int) -> Int {
   claim if value > 0 and factor > 0 { result > 0 }
   claim if value == 0 or factor == 0 { result == 0 }
+  claim if value >= 0 and factor <= unit { result <= value }
+  claim if factor == unit { result == value }
 
   (value * factor).ceil_div(unit)
 }

@@ -2,11 +2,13 @@ test "a steady character has a steady band" {
   expect thickness([3, 3, 3], 4, each(0, 1, 1_000_000)) == List.filled(13, 3 * unit)
 }
 
-test "a cameo rises and falls within its own chapter, and blending lowers it" {
-  expect thickness([0, 12, 0], 4, 0).map(value => value / unit)
-    == [0, 0, 0, 0, 0, 5, 12, 5, 0, 0, 0, 0, 0]
-  expect thickness([0, 12, 0], 4, 1).map(value => value / unit)
-    == [0, 0, 0, 0, 0, 2, 6, 2, 0, 0, 0, 0, 0]
+test "a cameo rises and falls within its own chapter, and blending doesn't lower it" {
+  expect thickness([0, 12, 0], 4, each(0, 1, 1_000_000)).map(value => value / unit)
+    == [0, 0, 0, 0, 0, 6, 12, 6, 0, 0, 0, 0, 0]
+}
+
+test "the top of a fade isn't rounded up past the count" {
+  expect thickness([0, 12, 0], 900, 0).max() == 12 * unit
 }
 
 test "with no blending, the middle of a chapter shows its own count" {
