@@ -233,6 +233,21 @@ test "a folder with a number twice goes by its file names, with a warning" with 
   })
 }
 
+test "in a folder that goes by its names, ch12 is before ch12.5 and its other parts"
+    with scenarios {
+  with_tool(() => {
+    write_file("names", "Ann\nBo\n")
+    write_file("serial/ch11.txt", "Ann woke.\n")
+    write_file("serial/ch12.txt", "Ann met Bo.\n")
+    write_file("serial/ch12.5.txt", "Ann dreamed, and Ann woke.\n")
+    write_file("serial/ch13.txt", "Ann rowed. Ann bailed. Ann swam.\n")
+    write_file("serial/ch13 part 2.md", "Ann landed.\n")
+    counted = run_command("names serial --counts --absence 3")
+    expect counted.stdout == "Chapter,Ann,Bo\n11,1,0\n12,1,1\nch12.5,2,0\n13,3,0\nch13 part 2,1,0\n"
+    expect counted.stderr.contains("not seen since 12 (3 chapters)")
+  })
+}
+
 test "a chapter has the same counts in a folder as in a file of its own" with scenarios {
   end = each("\n", "\r\n", "\r")
   text = "Chapter 1: Ann{end}Lee met Ann{end}Lee, and not Ann{end}{end}Lee"
