@@ -5,6 +5,40 @@ test "numbers in file names sort by their values" {
     == ["b1-12.md", "b2-1.md", "ch0.txt", "ch002.txt", "Ch9.txt", "ch10.txt"]
 }
 
+table Piece | text: Str {
+  word      | "ch"
+  capitals  | "CH"
+  zero      | "0"
+  number    | "12"
+  half      | ".5"
+  second    | " part 2"
+  aside     | "-interlude"
+  lettered  | "b"
+  copied    | " (1)"
+}
+
+table Ending | text: Str {
+  plain      | ".txt"
+  markdown   | ".md"
+  capitals   | ".TXT"
+}
+
+type Stem = List<Piece> where 1 <= it.size <= 3
+
+test "a name is before any longer one that begins with it, whatever their endings" (
+  files: List<(Stem, Ending)>,
+) {
+  // Each file comes with one for each start of its name.
+  names = files.flat_map(((stem, ending)) => List.filled_by(stem.size, at => {
+    stem[..=at].map(piece => piece.text).join("") + ending.text
+  }))
+
+  stems = in_order(names).map(name => name.cut_last('.').0.lower_ascii())
+  for at, stem in stems {
+    expect not stems[..at].any(earlier => earlier.starts_with(stem) and earlier != stem)
+  }
+}
+
 test "a prologue comes first, and an epilogue last" {
   expect in_order(["epilogue.txt", "part1.txt", "Prologue.txt"])
     == ["Prologue.txt", "part1.txt", "epilogue.txt"]
