@@ -48,7 +48,9 @@ A file in a folder takes its number from its heading, or else from its name, and
 order of their numbers. Files whose names begin with "prologue" come first, and "epilogue" last. If
 any other file has no number, as an interlude doesn't, or two have the same one, the numbers can't
 settle it. The whole folder then goes in order of its file names, with ch2 before ch10, and still
-with the prologue first and the epilogue last. A story in one file is never reordered.
+with the prologue first and the epilogue last. The .txt or .md is left off, and a name goes before any
+longer one that begins with it, so ch12 is before ch12.5 and `ch12 part 2`. A story in one file is never
+reordered.
 
 | Option | What it does |
 |-|-|

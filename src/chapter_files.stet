@@ -33,11 +33,14 @@ fn looks_like_chapter(file: (Text, Text), marker: Text?) -> Bool {
 }
 
 // Sorts file names as a person would, with ch2 before ch10, a prologue first and an epilogue last.
+// The ending only settles a tie, so that ch12.txt is before ch12.5.txt.
 pub fn in_order(names: [Text]) -> List<Text> {
   claim is_permutation(result, names) and result.is_sorted_by(name => part(name))
 
-  names.sorted_by(name => (part(name), sort_key(name)))
+  names.sorted_by(name => (part(name), sort_key(stem(name)), name.lower_ascii()))
 }
+
+fn stem(name: Str) -> Str { name.cut_last('.').0 }
 
 fn part(name: Str) -> Int {
   if name.lower_ascii().starts_with("prologue") { return 0 }
@@ -138,7 +141,7 @@ fn labeled(files: [(Text, Text)], marker: Text?) -> List<Chapter> {
     label: Text = if are_distinct and only_number(name) is some(number) {
       "{number}"
     } else {
-      name.cut_last('.').0
+      stem(name)
     }
 
     chapters.whole(text, marker, label)
