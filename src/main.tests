@@ -602,6 +602,25 @@ test "a paragraph that begins like a chapter is one, or is counted in one warnin
   })
 }
 
+// Counts Ann and Bo in a story that's in one file.
+fn count_pair(text: Str, options: Str = "") -> CommandResult {
+  write_file("names", "Ann\nBo\n")
+  write_file("story", text)
+  run_command("names story --counts {options}")
+}
+
+test "a Markdown heading in lower case needs no blank line, but wrapped prose does" with scenarios {
+  with_tool(() => {
+    counted = count_pair(
+      "## chapter 1\nAnn met Bo, as you will see in\nchapter 9. Ann left.\n"
+        + "## chapter 2\nAnn slept.\n---\n## epilogue\nAnn woke.\n",
+      "--absence 2",
+    )
+    expect counted.stdout == "Chapter,Ann,Bo\n1,2,1\n2,1,0\nEpilogue,1,0\n"
+    expect counted.stderr.contains("not seen since 1 (2 chapters)")
+  })
+}
+
 test "it counts a story that was exported as Markdown, with curly quotes" with scenarios {
   with_tool(() => {
     counted = count_story(
