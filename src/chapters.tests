@@ -97,6 +97,45 @@ test "prose isn't a heading" {
   expect labels(line).is_empty()
 }
 
+table Margin | text: Str | is_markdown: Bool {
+  nothing    | ""        | false
+  indented   | "  "      | false
+  bold       | "**"      | false
+  dash       | "- "      | false
+  top        | "# "      | true
+  close      | "##"      | true
+  deep       | " ### "   | true
+  deep_bold  | "## **"   | true
+}
+
+table Start | text: Str   | label: Str {
+  digits    | "Chapter 2" | "2"
+  numeral   | "Chapter V" | "5"
+  prologue  | "Prologue"  | "Prologue"
+  interlude | "Interlude" | "Interlude"
+  epilogue  | "Epilogue"  | "Epilogue"
+}
+
+type Case = lower | mixed | upper
+
+test "a heading is only missed if it could be wrapped prose" (
+  lines: List<(Margin, Start, Case, Bool)>,
+) {
+  var story = "Ann ran.", expected = List<Text>()
+  for (margin, start, case, is_apart) in lines {
+    text: Text = match case {
+      :lower => start.text.lower_ascii()
+      :mixed => start.text
+      :upper => start.text.upper_ascii()
+    }
+
+    story.add("{if is_apart { "\n\n" } else { "\n" }}{margin.text}{text}")
+    if is_apart or margin.is_markdown or case != :lower { expected.push(start.label) }
+  }
+
+  expect labels(story) == expected
+}
+
 test "a marker replaces the usual headings" {
   expect labels("Episode 4\nChapter 1\nEpisode V", "Episode") == ["4", "5"]
   expect labels("## Storm\n### Scene\n## Calm", "## ") == ["1", "2"]
