@@ -122,8 +122,10 @@ the story lacks or shows twice are all refused.
   12.9, 12.10 and 12.11 is read with 12.9 last, and no warning. Use two digits throughout, as in 12.09.
 - A word that's wrapped at its hyphen is one word. So if a line ends with "Mira-" and the next begins
   with "Tobin", neither is counted. Write a dash or two hyphens where someone is cut off.
-- A heading needs no blank line before it, so prose that's wrapped just before "Prologue. She knew"
-  starts a chapter, with no warning.
+- A heading in lower case, such as `chapter 2`, needs a blank line before it unless it begins with #,
+  since it may be wrapped prose. Without one, its text joins the chapter before.
+- No other heading needs a blank line before it, so prose that's wrapped just before "Prologue. She
+  knew" starts a chapter, with no warning.
 - Apart from the marks around a heading and a backslash before an apostrophe, Markdown is plain text.
   Ann is found in `*Ann*ual`, and `*Mira* Vale` is two mentions if both halves are listed.
 - Notes with a digit in their name, such as notes-2027.md, look like a chapter. Keep them outside the

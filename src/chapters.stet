@@ -93,7 +93,8 @@ fn cut_label_after(marker: Str, rest: Str) -> (Text, Str)? {
 // A sentence may begin with these words too, or be wrapped so that a line does.
 fn usual_heading(line: Str, starts_paragraph: Bool) -> Heading? {
   text = line.trim_chars(decoration)
-  if starts_in_lower_case(text) and not starts_paragraph { return none }
+  may_be_wrapped = not starts_paragraph and not line.trim_start().starts_with("#")
+  if may_be_wrapped and starts_in_lower_case(text) { return none }
   (label, title) = try cut_label(text)
   if starts_in_lower_case(title.trim()) or ["'", ","].any(it => title.starts_with(it)) {
     return none
