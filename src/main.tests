@@ -621,6 +621,28 @@ test "a Markdown heading in lower case needs no blank line, but wrapped prose do
   })
 }
 
+test "a folder goes by its headings' numbers, though they're in bold or italics" with scenarios {
+  with_tool(() => {
+    write_file("names", "Ann\nBo\n")
+    write_file("serial/zoe.md", "## **41. Storm**\nAnn met Bo.\n")
+    write_file("serial/max.md", "## _42. Calm_\nAnn slept, and Ann woke.\n")
+    write_file("serial/amy.md", "## **43**. Ann Goes Home\nThe end.\n")
+    counted = run_command("names serial --heading '## ' --counts --absence 2")
+    expect counted.stdout == "Chapter,Ann,Bo\n41,1,1\n42,2,0\n43,1,0\n"
+    expect counted.stderr.contains("not seen since 41 (2 chapters)")
+  })
+}
+
+test "a sentence that begins with a chapter in bold is text, and is pointed out" with scenarios {
+  with_tool(() => {
+    counted = count_pair(
+      "Chapter **41**\n\n**Epilogue**, Ann wrote.\n\n**Chapter 42** is coming soon, says Bo!\n"
+    )
+    expect counted.stdout == "Chapter,Ann,Bo\n41,1,1\n"
+    expect counted.stderr.contains("isn't taken as one: “Chapter 42 is coming soon, says Bo!”")
+  })
+}
+
 test "it counts a story that was exported as Markdown, with curly quotes" with scenarios {
   with_tool(() => {
     counted = count_story(
