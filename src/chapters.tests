@@ -189,6 +189,57 @@ test "after a marker, a chapter has the number that a reader would give it, and 
   expect split(story, marker).chapters.map(as_read) == expected
 }
 
+// Each row is the pieces of a line, which marks may go around.
+const lead_ins: List<List<Text>> = [[], ["Chapter", " "], ["chapter", " "], ["#"], [":", " "]]
+
+const numerals: List<List<Text>> = [
+  ["41"],
+  ["12", ".5"],
+  ["XI"],
+  ["Ten"],
+  ["Twenty", "-", "One"],
+  ["2", "b"],
+  ["Liv"],
+  ["Epilogue"],
+]
+
+const tails: List<List<Text>> = [
+  [],
+  [".", " ", "Storm"],
+  [":", " ", "the storm"],
+  [" ", "The Storm"],
+  [" ", "is", " ", "near!"],
+  [",", " ", "she wrote."],
+  ["'s", " ", "end"],
+  ["-", "like", " ", "dreams"],
+  [" - ", "Storm"],
+]
+
+fn shown(line: Str, marker: Text?) -> (List<Text>, List<Text>, Text) {
+  (labels(line, marker), split(line, marker).near_headings, whole(line, marker, "file").label)
+}
+
+test "bold and italics change no chapter's number, and neither make a heading nor hide one" {
+  (start, marker): (Str, Text?) =
+    each(("", none), ("## ", none), ("## ", "## "), ("Episode ", "Episode"))
+  pieces = each(lead_ins) + each(numerals) + each(tails)
+  plain = shown(start + pieces.join(""), marker)
+  for first in 0..pieces.size {
+    for end in first + 1..=pieces.size {
+      (before, inside, after) =
+        (pieces[..first].join(""), pieces[first..end].join(""), pieces[end..].join(""))
+      if inside != inside.trim() { continue }
+
+      // Markdown's underscores don't work inside a word.
+      is_in_word = [first, end].any(at => 0 < at < pieces.size and pieces[at] == "b")
+      for mark in ["*", "**", "***", "_", "__"] {
+        if is_in_word and mark.has('_') { continue }
+        expect shown("{start}{before}{mark}{inside}{mark}{after}", marker) == plain
+      }
+    }
+  }
+}
+
 test "a name is a title, even if its letters are numerals" {
   name = each("Liv", "Vi", "Di", "Li", "Xi", "Clix")
   expect split("## {name}", "## ").chapters.map(as_read) == [("1", name)]
