@@ -29,6 +29,7 @@ None.
 15. A range that takes in the whole story gives the same outputs as no `--chapters` at all.
 16. Smoothing never makes a whole visit thinner than its lowest count, or any of it thicker than its
     highest. A visit is a whole unbroken run of shown chapters that mention a character.
+17. A chapter's number is the same whether or not it's in bold or italics.
 
 ## Other rules
 Names
@@ -62,6 +63,8 @@ Names
 Chapters
 - A line isn't a heading if it reads on as a sentence, as "Chapter 12 is coming soon" does. With
   `--heading` it is, unless the marker is only the start of a word, as Part is in "Party".
+- A line is a heading, or is warned about, as it would be without the * and _ of bold and italics. Marks
+  that set a title apart still do, as in `Chapter 3 * the end`, `Chapter 3_end` and `**Chapter 3**The End`.
 - For the warning about lines that begin like a heading, a paragraph begins at the top of the file or
   after a blank line. The warning also comes before a file is refused for having no headings.
 - After a `--heading` marker, "Chapter 7" and "Prologue" keep their meanings. If the marker doesn't end

@@ -31,7 +31,8 @@ Case matters, so Will isn't found in "will". But `The Doctor` is also found in "
 straight quotes are the same, and a backslash just before an apostrophe is ignored, as in `T\'Pol`.
 
 The story is a UTF-8 text file with headings such as `Chapter 12`, `## CHAPTER XII: The Storm`,
-`Chapter Twelve` or `Prologue`. It can also be a folder with a .txt or .md file for each chapter.
+`Chapter Twelve` or `Prologue`. It can also be a folder with a .txt or .md file for each chapter. Bold and
+italics make no difference, so `Chapter **41**` is chapter 41, and `**Chapter 3** is coming soon!` is text.
 
 Lines such as `Chapter 2b`, `Chapter 2, Part 1` and `Chapter 3 the end` aren't headings, so their text
 joins the chapter before. In a story in one file, with no `--heading`, one warning says how many
@@ -126,8 +127,9 @@ the story lacks or shows twice are all refused.
   since it may be wrapped prose. Without one, its text joins the chapter before.
 - No other heading needs a blank line before it, so prose that's wrapped just before "Prologue. She
   knew" starts a chapter, with no warning.
-- Apart from the marks around a heading and a backslash before an apostrophe, Markdown is plain text.
-  Ann is found in `*Ann*ual`, and `*Mira* Vale` is two mentions if both halves are listed.
+- With `--heading`, a line has to begin with just that text, so `**Episode 4**` needs `--heading "**Episode"`.
+- Apart from the marks around a heading or its number, and a backslash before an apostrophe, Markdown is
+  plain text. Ann is found in `*Ann*ual`, and `*Mira* Vale` is two mentions if both halves are listed.
 - Notes with a digit in their name, such as notes-2027.md, look like a chapter. Keep them outside the
   folder, or begin the name with a dot.
 - `called I` counts every "I" in those chapters, whoever says it, and the one in "Henry I" too. It finds

@@ -1,5 +1,6 @@
 // Splits a story into chapters at its headings.
 import unicode
+import ./emphasis
 import ./numbers
 import ./typography
 import ./words
@@ -77,7 +78,10 @@ fn heading(line: Str, marker: Text?, default_label: Str, starts_paragraph: Bool)
 
 fn marked_heading(line: Str, marker: Str, default_label: Str) -> Heading? {
   rest = try line.strip_prefix(marker)
-  if cut_label_after(marker, rest) is some((label, title)) { return Heading { label, title } }
+  if cut_label_after(emphasis.removed(marker), emphasis.removed(rest)) is some((label, title)) {
+    return Heading { label, title: emphasis.restored(title, rest) }
+  }
+
   if words.runs_on(line, marker.size) { return none }
   Heading { label: default_label, title: rest }
 }
@@ -92,7 +96,8 @@ fn cut_label_after(marker: Str, rest: Str) -> (Text, Str)? {
 
 // A sentence may begin with these words too, or be wrapped so that a line does.
 fn usual_heading(line: Str, starts_paragraph: Bool) -> Heading? {
-  text = line.trim_chars(decoration)
+  typed = line.trim_chars(decoration)
+  text = emphasis.removed(typed)
   may_be_wrapped = not starts_paragraph and not line.trim_start().starts_with("#")
   if may_be_wrapped and starts_in_lower_case(text) { return none }
   (label, title) = try cut_label(text)
@@ -100,12 +105,12 @@ fn usual_heading(line: Str, starts_paragraph: Bool) -> Heading? {
     return none
   }
 
-  Heading { label, title }
+  Heading { label, title: emphasis.restored(title, typed) }
 }
 
 // Returns the line without its decoration, if it begins with "Chapter" and a number or a digit.
-fn near_heading(line: Str) -> Str? {
-  text = line.trim_chars(decoration)
+fn near_heading(line: Str) -> Text? {
+  text = emphasis.removed(line.trim_chars(decoration))
   (word, rest) = unicode.split_prefix_where(text, unicode.is_letter)
   if not word.equals_no_case_ascii("chapter") { return none }
   (first, _) = try rest.trim().decode_char(0)

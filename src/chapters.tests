@@ -240,6 +240,16 @@ test "bold and italics change no chapter's number, and neither make a heading no
   }
 }
 
+test "marks that set a title apart from its number still do" {
+  title = each(" * the storm", "_the storm", "**The Storm**", "_2")
+  expect labels("Chapter 3{title}", each(none, "Chapter")) == ["3"]
+}
+
+test "the marks in a title are text, as they are in the story" {
+  expect split("**Chapter 3**: *Mira* Vale", each(none, "**Chapter")).chapters.map(as_read)
+    == [("3", ": *Mira* Vale")]
+}
+
 test "a name is a title, even if its letters are numerals" {
   name = each("Liv", "Vi", "Di", "Li", "Xi", "Clix")
   expect split("## {name}", "## ").chapters.map(as_read) == [("1", name)]
@@ -290,4 +300,5 @@ test "numbers that don't count up are found" {
 
 test "any text can follow a heading's word" (text: Text, marker: Text?) {
   _ = split("Chapter {text}", marker)
+  _ = split("Chapter *2*{text}_", each(none, "Chapter"))
 }
