@@ -643,6 +643,31 @@ test "a sentence that begins with a chapter in bold is text, and is pointed out"
   })
 }
 
+test "an episode keeps a number that comes after # or a colon" with scenarios {
+  with_tool(() => {
+    counted = count_pair(
+      "Episode #41\n\nAnn met Bo.\n\nEpisode **42**\n\nAnn slept.\n\n"
+        + "Episode: 44\n\nAnn woke, and Ann left.\n",
+      "--heading Episode",
+    )
+    expect counted.stdout == "Chapter,Ann,Bo\n41,1,1\n42,1,0\n44,2,0\n"
+    expect counted.stderr.contains("chapter 44 follows chapter 42")
+  })
+}
+
+test "with a marker, chapter 2b is shown as 2b, and can begin a range" with scenarios {
+  with_tool(() => {
+    counted = count_pair(
+      "Chapter 1\n\nAnn woke.\n\nChapter 2\n\nBo rowed.\n\n"
+        + "Chapter 2b: Ann Alone\n\nAnn waited.\n\nChapter 3\n\nAnn met Bo.\n",
+      "--heading Chapter --chapters '2b to 3'",
+    )
+    expect counted.stdout == "Chapter,Ann,Bo\n2b,2,0\n3,1,1\n"
+    expect counted.stderr.starts_with("4 mentions in 2 of 4 chapters")
+    expect not counted.stderr.contains("Check the headings")
+  })
+}
+
 test "it counts a story that was exported as Markdown, with curly quotes" with scenarios {
   with_tool(() => {
     counted = count_story(
