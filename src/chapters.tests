@@ -240,6 +240,57 @@ test "bold and italics change no chapter's number, and neither make a heading no
   }
 }
 
+table Joint | text: Str {
+  space     | " "
+  hash      | " #"
+  spaced    | " # "
+  colon     | ": "
+  close     | ":"
+  both      | ": #"
+  wide      | " : "
+}
+
+// What may follow a marker's word. One with no label is all title.
+table Written | text: Str | label: Str? | is_counted: Bool {
+  digits      | "41"      | "41"        | true
+  padded      | "007"     | "7"         | true
+  half        | "12.5"    | "12.5"      | true
+  numeral     | "XI"      | "11"        | true
+  lettered    | "2b"      | "2b"        | false
+  capital     | "02B"     | "02B"       | false
+  cyrillic    | "2б"      | "2б"        | false
+  ordinal     | "2nd"     | none        | true
+  seat        | "2b3"     | none        | true
+  title       | "Storm"   | none        | true
+}
+
+test "after a marker's word, a chapter has its own label, or else its place" (
+  headings: List<(Joint, Written, Bool)>,
+) {
+  marker = each("Episode", "Chapter", "## Ep.", "Часть")
+  var story = "", expected = List<Text>(), place = 0
+  for (joint, written, has_title) in headings {
+    story.add("{marker}{joint.text}{written.text}{if has_title { ": Ann" } else { "" }}\n")
+    if written.is_counted { place += 1 }
+    expected.push(if written.label is some(label) { label } else { "{place}" })
+  }
+
+  expect labels(story, marker) == expected
+}
+
+test "a title after a marker's colon isn't a number because it begins like one" {
+  title = each("Ten Years Later", "Liv", "I Am Ann")
+  expect split("Episode: {title}", "Episode").chapters.map(as_read) == [("1", ": {title}")]
+}
+
+test "a word for \"chapter\" that follows its number isn't a letter such as the b of 2b" {
+  expect labels("第7章", "第") == ["7"] and labels("제7장", "제") == ["7"]
+}
+
+test "after a marker that doesn't end in a word, 3D is a title" {
+  expect labels("## 3D", "## ") == ["1"]
+}
+
 test "marks that set a title apart from its number still do" {
   title = each(" * the storm", "_the storm", "**The Storm**", "_2")
   expect labels("Chapter 3{title}", each(none, "Chapter")) == ["3"]
