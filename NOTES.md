@@ -70,7 +70,10 @@ Chapters
 - After a `--heading` marker, "Chapter 7" and "Prologue" keep their meanings. If the marker doesn't end
   in a word, a number in letters has to stand apart, so "## Ten: Home" is chapter 10, but "## Ten Years
   Later" and "## Liv" are titles. In one file, a heading with no number gets its place in the story,
-  not counting prologues, interludes and epilogues.
+  not counting prologues, interludes, epilogues and chapters such as 2b.
+- After a marker that ends in a word, a # or a colon may come before the number. After the colon, a number
+  in letters has to stand apart too, so "Episode: Ten Years Later" is a title.
+- The letter of a chapter such as 2b may be any that has a case. So with `--heading 第`, 第7章 is chapter 7.
 - Characters that can't be seen make no difference to a heading, so files can be joined into one even
   if each begins with a byte-order mark.
 - A heading's title is counted, but its number isn't. Text before the first heading isn't counted,

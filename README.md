@@ -39,6 +39,10 @@ joins the chapter before. In a story in one file, with no `--heading`, one warni
 paragraphs begin like that, with "Chapter" and a number, and quotes the first. Reword them, as in
 `Chapter 3: the end`, or use `--heading Chapter`.
 
+After a `--heading` that ends in a word, `Episode 41`, `Episode #41` and `Episode: 41` are all chapter 41.
+Digits with one letter straight after them, as in `Chapter 2b`, are shown as written. Like an interlude,
+that chapter has no number.
+
 A file looks like a chapter if it begins with a heading, or its name has a digit, or its name begins
 with "prologue", "interlude" or "epilogue" in any case. If more than half of a folder's .txt and .md
 files look like chapters, not counting the list or hidden files, then the others, such as notes.md,
@@ -127,6 +131,8 @@ the story lacks or shows twice are all refused.
   since it may be wrapped prose. Without one, its text joins the chapter before.
 - No other heading needs a blank line before it, so prose that's wrapped just before "Prologue. She
   knew" starts a chapter, with no warning.
+- With `--heading`, a heading whose number isn't read is shown with its place in the story, or in a folder
+  by its file. That goes for `Episode - 41`, and for `## Chapter 2b` unless the marker is `"## Chapter"`.
 - With `--heading`, a line has to begin with just that text, so `**Episode 4**` needs `--heading "**Episode"`.
 - Apart from the marks around a heading or its number, and a backslash before an apostrophe, Markdown is
   plain text. Ann is found in `*Ann*ual`, and `*Mira* Vale` is two mentions if both halves are listed.

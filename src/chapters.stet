@@ -18,6 +18,7 @@ type Heading { label: Text, title: Text }
 
 const unnumbered: List<Text> = ["Prologue", "Interlude", "Epilogue"]
 const decoration = ascii_set("#*=_~- \t")
+const before_number = ascii_set("#: \t")
 
 // If there's a `marker`, the headings are the lines that begin with it.
 pub fn split(story: Str, marker: Text?) -> Sections {
@@ -28,7 +29,7 @@ pub fn split(story: Str, marker: Text?) -> Sections {
 
     // Only a heading's title is text, so "Chapter Seven" doesn't mention someone called Seven.
     if heading(plain, marker, "{numbered + 1}", starts_paragraph) is some(found) {
-      if not unnumbered.has(found.label) { numbered += 1 }
+      if numbers.value(found.label) is not none { numbered += 1 }
       chapters.push(Chapter { label: found.label, text: "{found.title}\n\n" })
     } else {
       if marker is none and starts_paragraph and near_heading(plain) is some(text) {
@@ -90,8 +91,16 @@ fn marked_heading(line: Str, marker: Str, default_label: Str) -> Heading? {
 fn cut_label_after(marker: Str, rest: Str) -> (Text, Str)? {
   if cut_label(rest.trim_chars(decoration)) is some(found) { return found }
   last = marker.trim_end().trim_suffix(".").char_list().last()
-  if last is some(c) and unicode.is_letter(c) { return numbers.cut_number(rest.trim()) }
-  numbers.cut_bare_number(rest.trim())
+  if not (last is some(c) and unicode.is_letter(c)) { return numbers.cut_bare_number(rest.trim()) }
+  text = rest.trim_start_chars(before_number).trim()
+  if numbers.cut_lettered(text) is some(found) { return found }
+
+  // A colon may as well bring in a title, as in "Episode: Ten Years Later".
+  if rest.trim().starts_with(":") {
+    numbers.cut_bare_number(text)
+  } else {
+    numbers.cut_number(text)
+  }
 }
 
 // A sentence may begin with these words too, or be wrapped so that a line does.

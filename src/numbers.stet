@@ -1,4 +1,5 @@
 // Reads a chapter's number, however it's written: 21, XXI or Twenty-One.
+import unicode
 import ./words
 
 const small: List<Text> = [
@@ -40,6 +41,16 @@ pub fn cut_bare_number(text: Str) -> (Text, Str)? {
   is_apart = separators.any(separator => rest.trim_start().starts_with(separator))
     or not words.tokens(rest).any(token => words.is_word(token))
   if is_apart and not is_name { (number, rest) } else { none }
+}
+
+// Returns a label such as "2b" as it's written, and the text after it. The letter has to have a
+// case, since the 章 of 第7章 is a word.
+pub fn cut_lettered(text: Str) -> (Text, Str)? {
+  (digits, rest) = unicode.split_prefix_where(text, c => c.is_digit())
+  (letter, title) = unicode.split_prefix_where(rest, c => unicode.is_letter(c) or c.is_digit())
+  [only] = letter.char_list() else return none
+  has_case = unicode.category(only) is :lowercase_letter | :uppercase_letter
+  if has_case and not digits.is_empty() { (digits + letter, title) } else { none }
 }
 
 // Compares as the number does, since the digits after the point have no zeros at their end.
@@ -106,6 +117,8 @@ expect cut_number("Twenty-One Guns") == ("21", " Guns")
 expect cut_number("One Hundred and Two—End") == ("102", "—End")
 expect cut_number("Notes") is none
 expect cut_number("12th") is none
+expect cut_lettered("2b: Title") == ("2b", ": Title")
+expect ["2", "b", "2nd", "3x04", "2 b", "1º"].all(text => cut_lettered(text) is none)
 expect value("007") == value("7.0")
 expect value("12.50") == value("12.5")
 expect ["", "Prologue", "ch12.5", "12.", "1.2.3", "2026-05"].all(label => value(label) is none)
