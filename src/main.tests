@@ -668,6 +668,17 @@ test "with a marker, chapter 2b is shown as 2b, and can begin a range" with scen
   })
 }
 
+test "\"Prologue-like\" begins a sentence, and not a chapter" with scenarios {
+  with_tool(() => {
+    counted = count_pair(
+      "Chapter 1\n\nAnn met Bo.\n\n**Chapter 2** The Calm\n\nPrologue-like dreams woke Ann.\n\n"
+        + "**Epilogue**, Ann wrote.\n\n**Chapter 3** is coming soon, says Bo!\n"
+    )
+    expect counted.stdout == "Chapter,Ann,Bo\n1,1,1\n2,2,1\n"
+    expect counted.stderr.contains("1 line begins like a heading")
+  })
+}
+
 test "it counts a story that was exported as Markdown, with curly quotes" with scenarios {
   with_tool(() => {
     counted = count_story(
