@@ -136,6 +136,32 @@ test "a heading is only missed if it could be wrapped prose" (
   expect labels(story) == expected
 }
 
+// How a line may go on from a heading's words.
+table Onward  | text: Str             | is_sentence: Bool {
+  nothing     | ""                    | false
+  title       | " The Storm"          | false
+  colon       | ": the storm"         | false
+  hyphen      | "-The Storm"          | false
+  dash        | " - the storm"        | false
+  loose_dash  | "- the storm"         | false
+  two_hyphens | "--the storm"         | false
+  long_dash   | "—the storm"          | false
+  verb        | " is coming soon!"    | true
+  comma       | ", she wrote."        | true
+  possessive  | "'s end was near."    | true
+  compound    | "-like dreams came."  | true
+  accented    | "-évoquant, she said" | true
+}
+
+test "a sentence never starts a chapter, and is pointed out if it has a chapter's number" {
+  (start, onward, mark) = (each(Start.all), each(Onward.all), each("", "**", "_"))
+  found = split("{each("", "## ")}{mark}{start.text}{mark}{onward.text}", none)
+  expect found.chapters.map(chapter => chapter.label)
+    == if onward.is_sentence { [] } else { [start.label] }
+  expect found.near_headings.size
+    == if onward.is_sentence and start.text.starts_with("Chapter") { 1 } else { 0 }
+}
+
 test "a marker replaces the usual headings" {
   expect labels("Episode 4\nChapter 1\nEpisode V", "Episode") == ["4", "5"]
   expect labels("## Storm\n### Scene\n## Calm", "## ") == ["1", "2"]
