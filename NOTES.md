@@ -63,6 +63,8 @@ Names
 Chapters
 - A line isn't a heading if it reads on as a sentence, as "Chapter 12 is coming soon" does. With
   `--heading` it is, unless the marker is only the start of a word, as Part is in "Party".
+- A hyphen that runs straight into a word in lower case reads on too, as in "Prologue-like" and
+  "Chapter 3-the end". "Prologue-The Storm" and "Chapter 3 - the end" are headings.
 - A line is a heading, or is warned about, as it would be without the * and _ of bold and italics. Marks
   that set a title apart still do, as in `Chapter 3 * the end`, `Chapter 3_end` and `**Chapter 3**The End`.
 - For the warning about lines that begin like a heading, a paragraph begins at the top of the file or

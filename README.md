@@ -34,10 +34,10 @@ The story is a UTF-8 text file with headings such as `Chapter 12`, `## CHAPTER X
 `Chapter Twelve` or `Prologue`. It can also be a folder with a .txt or .md file for each chapter. Bold and
 italics make no difference, so `Chapter **41**` is chapter 41, and `**Chapter 3** is coming soon!` is text.
 
-Lines such as `Chapter 2b`, `Chapter 2, Part 1` and `Chapter 3 the end` aren't headings, so their text
-joins the chapter before. In a story in one file, with no `--heading`, one warning says how many
-paragraphs begin like that, with "Chapter" and a number, and quotes the first. Reword them, as in
-`Chapter 3: the end`, or use `--heading Chapter`.
+Lines such as `Chapter 2b`, `Chapter 2, Part 1`, `Chapter 3 the end` and `Chapter 3-the end` aren't
+headings, so their text joins the chapter before. In a story in one file, with no `--heading`, one warning
+says how many paragraphs begin like that, with "Chapter" and a number, and quotes the first. Reword them,
+as in `Chapter 3: the end`, or use `--heading Chapter`.
 
 After a `--heading` that ends in a word, `Episode 41`, `Episode #41` and `Episode: 41` are all chapter 41.
 Digits with one letter straight after them, as in `Chapter 2b`, are shown as written. Like an interlude,

@@ -110,11 +110,15 @@ fn usual_heading(line: Str, starts_paragraph: Bool) -> Heading? {
   may_be_wrapped = not starts_paragraph and not line.trim_start().starts_with("#")
   if may_be_wrapped and starts_in_lower_case(text) { return none }
   (label, title) = try cut_label(text)
-  if starts_in_lower_case(title.trim()) or ["'", ","].any(it => title.starts_with(it)) {
-    return none
-  }
-
+  if reads_on(title) { return none }
   Heading { label, title: emphasis.restored(title, typed) }
+}
+
+// Whether what follows a heading's words makes a sentence of them, as " is near" and "-like" do.
+fn reads_on(rest: Str) -> Bool {
+  starts_in_lower_case(rest.trim())
+    or starts_in_lower_case(rest.trim_prefix("-"))
+    or ["'", ","].any(it => rest.starts_with(it))
 }
 
 // Returns the line without its decoration, if it begins with "Chapter" and a number or a digit.
