@@ -96,6 +96,13 @@ test "it refuses input that it can't use" with scenarios {
   })
 }
 
+test "a list with \"Tom Ash, Jr.\" is refused" with scenarios {
+  with_tool(() => {
+    expect count_story("Ann\nTom Ash, Jr.\n", "Chapter 1\n\nAnn met Bob Lee, Jr. at noon.\n")
+      == refusal("names: line 2 has Jr. after a comma, but a name can't hold a comma")
+  })
+}
+
 test "a folder has a file for each chapter" with scenarios {
   files: [(Str, [u8])] = [
     ("serial/ch9.txt", "Bo"),
