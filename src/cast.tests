@@ -55,6 +55,38 @@ test "mistakes in the list" {
   expect parse("Ann\n\nANN: Nan") fails Problem.listed_twice(3, "ANN")
 }
 
+table Part | text: Str      | is_suffix: Bool {
+  junior   | "Jr."          | true
+  senior   | "Sr"           | true
+  lower    | "jr"           | true
+  shouted  | "SR."          | true
+  spaced   | "\u{a0} Sr.\t" | true
+  initials | "JR"           | false
+  spelled  | "Junior"       | false
+  in_name  | "Tom Jr."      | false
+  in_front | "Sr. Agnes"    | false
+  empty    | ""             | false
+}
+
+// Each part has a flag that says whether it follows a comma, and not a colon.
+test "a list is refused just if a comma would make a nickname of Jr or Sr" (
+  lines: List<List<(Bool, Part)>>,
+) {
+  var list = "# Tom Ash, Jr.\nAnn", wrong_line: Int? = none
+  for at, parts in lines {
+    list.add("\nName {at}")
+    for (follows_comma, part) in parts {
+      list.add("{if follows_comma { "," } else { ":" }} {part.text}")
+      if follows_comma and part.is_suffix and wrong_line is none { wrong_line = at + 3 }
+    }
+  }
+
+  outcome = "{parse(list).characters.size} characters" catch e { "{e}" }
+  expect outcome.starts_with(
+    if wrong_line is some(line) { "line {line} has " } else { "{lines.size + 1} characters" }
+  )
+}
+
 test "any text is read or refused, and no spelling is empty" (list: Text) {
   cast = parse(list) catch _ { return }
   expect cast.names.all(name => name.spellings.all(tokens => not tokens.is_empty()))
