@@ -59,6 +59,8 @@ Names
 - Each Chinese character and each hiragana is taken as a word, since nothing shows where words end.
 - In the list, commas and colons separate names, and a line that begins with # is a comment. Listing
   a character twice is an error.
+- Jr or Sr alone after a comma is refused in any case, except as the initials JR or SR, with no dot. After
+  a colon it's a nickname like any other.
 
 Chapters
 - A line isn't a heading if it reads on as a sentence, as "Chapter 12 is coming soon" does. With

@@ -140,6 +140,8 @@ the story lacks or shows twice are all refused.
   folder, or begin the name with a dot.
 - `called I` counts every "I" in those chapters, whoever says it, and the one in "Henry I" too. It finds
   "I'd", "I'll" and "I've", but "I'm" is a word of its own, and needs its own line, as "me" does.
+- A name can't hold a comma, since commas separate names. A line such as `Tom Ash, Jr.`, in which Jr or Sr
+  stands alone after one, is refused. Write `Tom Ash Jr.: Tom Ash`. Nothing warns of others, such as `, III`.
 - A `called` line gives one name, which can't have a comma or a colon, just as in the list. A name can't
   change hands partway through a chapter.
 - A timeline and `--chapters` have to write a chapter as the CSV does, so 7 and not 07 or VII. If the

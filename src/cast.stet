@@ -48,7 +48,11 @@ spec fn is_from(listings: [Listing], name: Name) -> Bool {
     }
 }
 
-pub type Problem = nobody | no_name(line: Int) | listed_twice(line: Int, name: Text)
+pub type Problem =
+  | nobody
+  | no_name(line: Int)
+  | listed_twice(line: Int, name: Text)
+  | comma_in_name(line: Int, suffix: Text)
 
 Problem is Shown {
   fn text(self) -> LogLine {
@@ -56,6 +60,8 @@ Problem is Shown {
       :nobody => "it lists no characters"
       :no_name(line) => "line {line} doesn't begin with a name"
       :listed_twice(line, name) => "line {line} lists {name} again"
+      :comma_in_name(line, suffix) =>
+        "line {line} has {suffix} after a comma, but a name can't hold a comma"
     }
   }
 }
@@ -84,6 +90,7 @@ pub fn parse(list: Str) -> Cast {
     parts = parts_of(line)
     character = parts[0]
     if character.is_empty() { fail Problem.no_name(index + 1) }
+    if suffix_after_comma(line) is some(suffix) { fail Problem.comma_in_name(index + 1, suffix) }
     if not seen.add(key_of(character)) { fail Problem.listed_twice(index + 1, character) }
 
     for text in parts.filter(part => not part.is_empty()) {
@@ -114,6 +121,15 @@ pub fn is_blank_or_comment(line: Str) -> Bool {
 }
 
 fn parts_of(line: Str) -> List<Text> { line.replace(":", ",").split(',').map(part => tidy(part)) }
+
+// Finds the "Jr." of "Tom Ash, Jr.", which as a nickname would be found after anyone's name. With
+// no dot, JR and SR are someone's initials.
+fn suffix_after_comma(line: Str) -> Text? {
+  after_commas = line.split(',').list()[1..].map(part => tidy(part.cut(':').0))
+  after_commas.first_where(
+    part => part.lower_ascii().trim_suffix(".") is "jr" | "sr" and part is not "JR" | "SR"
+  )
+}
 
 pub fn listing_of(who: Size, text: Str) -> Listing {
   claim result.who == who and result.text == text and result.key == key_of(text)
