@@ -994,7 +994,7 @@ test "a wrong range is refused by the option's name, and nothing is written" wit
     (" \u{a0}", "can't be blank"),
     ("1, 3", "takes just one chapter or one range, such as \"3 to 7\""),
     ("1 to 2, 3 to 4", "takes just one chapter or one range, such as \"3 to 7\""),
-    ("3,", "has “”, which isn't a chapter of the story or a range of them"),
+    ("3,", "has “3,”, which isn't a chapter of the story or a range of them"),
     ("4 to 6", "has “4 to 6”, which isn't a chapter of the story or a range of them"),
     ("4 to 2", "has “4 to 2”, which runs backwards"),
     ("Interlude to end", "has “Interlude”, which the story shows more than once"),
