@@ -17,8 +17,36 @@ test "a range goes by the story's order, and not by the numbers" {
 }
 
 test "a chapter that the story lacks is refused" {
-  item = each("3", "02", "II", "2.50", "end", "1 to 3", "0 to 2", "1 to", "1-2", "1 to 2 to 10", "")
+  item = each("3", "02", "II", "2.50", "end", "1 to 3", "0 to 2", "1 to", "1-2", "1 to 2 to 10")
   expect meant(serial, "1, {item}") fails Problem.unknown(item)
+}
+
+test "a comma with no chapter beside it is refused, with all of the text" {
+  text = each("1, ", "1,", ",1", ",", "1, , 2", "1 to 2,,")
+  expect meant(serial, text) fails Problem.unknown(text)
+}
+
+table Piece | text: Str {
+  comma     | ","
+  spaced    | ", "
+  first     | "1"
+  last      | "10"
+  missing   | "3"
+  to        | " to "
+  twice     | "Interlude"
+}
+
+test "a refusal always quotes something that was typed" (pieces: List<Piece>) {
+  text = cast.tidy(pieces.map(piece => piece.text).join(""))
+  if text.is_empty() { return }  // The option and the timeline each have their own refusal of that.
+  _ = meant(serial + ["Interlude", "Interlude"], text) catch e {
+    quoted = match e {
+      :unknown(it) | :shown_twice(it) | :backwards(it) => it
+    }
+
+    expect not quoted.is_blank() and text.contains(quoted)
+    return
+  }
 }
 
 test "a chapter that's shown twice can't be named, but a range may pass over it" {
