@@ -112,7 +112,8 @@ The timeline
   has a comma or the word "to" in it is read whole, before it's tried as a list or a range. After "to",
   "end" is always the last chapter.
 - Labels that differ only in case are one chapter shown twice. A range may pass over such a chapter, but
-  can't begin or end with its label. A comma with no chapter beside it is refused.
+  can't begin or end with its label. A comma with no chapter beside it is refused, and the message
+  quotes all of the chapters as they were given.
 - Those who are away but mentioned are reported in the table's order. A use of a shared name isn't a
   mention there either.
 

@@ -50,7 +50,9 @@ pub fn Contents.read(self, text: Str) -> List<Range> {
     // A label that comes from a file's name may have commas, and a range has two labels.
     var end = min(start + 2 * @most_commas + 1, parts.size)
     while end > start + 1 and @ends_of(parts[start..end].join(",")) is none { end -= 1 }
-    ranges.push(@range_of(parts[start..end].join(",").trim()))
+    item = parts[start..end].join(",")
+    if item.is_blank() { fail Problem.unknown(text) }
+    ranges.push(@range_of(item.trim()))
     start = end
   }
 
