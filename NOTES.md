@@ -1,7 +1,10 @@
 # Notes
 
 ## Open questions
-None.
+- **With `--heading Episode`, is `**Episode 41**` a heading?** Taken as no, since it doesn't begin with the
+  marker, and rule 17 is read as being about the number. It joins the chapter before, as it always has.
+- **With `--heading "## "`, should `## Chapter 2b` be shown as 2b?** Taken as no, since the ticket asks for
+  that after a marker that ends in a word. It's shown with its place in the story.
 
 ## Rules that must always hold
 1. No mention is counted twice. Where names overlap, the longest one wins.
