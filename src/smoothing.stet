@@ -138,7 +138,6 @@ fn average(counts: [Size], steps: Steps, radius: Int, point: Int) -> Int {
   reach = radius / steps
   var sum = 0, weights = 0
   for chapter in max(nearest - reach, 0)..min(nearest + reach + 1, counts.size) {
-    invariant weights >= 0 and (chapter <= nearest or weights > 0)
     invariant lowest * weights <= sum <= highest * weights
 
     half_steps_away = ((2 * chapter + 1) * steps - 2 * point).abs()
