@@ -52,9 +52,20 @@ test refusal {
   "Mira Vale: away: 1 to Prologue" => "line 1 has \"1 to Prologue\", which runs backwards"
 }
 
+test "a name such as \"Ash, Jr.\" is refused, as it is in the list" {
+  name = each("Ash, Jr.", " ,sr")
+  expect cast.parse("Mira Vale: {name}") fails cast.Problem.comma_in_name(1, _)
+  expect read("Mira Vale: called {name}: 1") fails Mistake { line: 1, problem: :comma_in_name }
+}
+
 test "any name is refused, or is the one that the list would have" (name: Text) {
   if name.has(':') or typography.lines(name).size > 1 { return }
-  listed = cast.parse("Mira Vale: {name}").listings
+  listed = cast.parse("Mira Vale: {name}").listings catch cast.Problem(:comma_in_name(_, _)) {
+    expect name.has(',')
+    expect read("Mira Vale: called {name}: 1") fails Mistake { line: 1, .. }
+    return
+  }
+
   found = read("Mira Vale: called {name}: 1") catch _ {
     expect listed.size == 1 or name.has(',')
     return
