@@ -1,11 +1,5 @@
 # Notes
 
-## Open questions
-- **With `--heading Episode`, is `**Episode 41**` a heading?** Taken as no, since it doesn't begin with the
-  marker, and rule 17 is read as being about the number. It joins the chapter before, as it always has.
-- **With `--heading "## "`, should `## Chapter 2b` be shown as 2b?** Taken as no, since the ticket asks for
-  that after a marker that ends in a word. It's shown with its place in the story.
-
 ## Rules that must always hold
 1. No mention is counted twice. Where names overlap, the longest one wins.
 2. A name is never found inside another word.
@@ -32,7 +26,7 @@
 15. A range that takes in the whole story gives the same outputs as no `--chapters` at all.
 16. Smoothing never makes a whole visit thinner than its lowest count, or any of it thicker than its
     highest. A visit is a whole unbroken run of shown chapters that mention a character.
-17. A chapter's number is the same whether or not it's in bold or italics.
+17. Bold and italics never change the number that's read from a heading.
 
 ## Other rules
 Names
@@ -70,8 +64,11 @@ Chapters
   `--heading` it is, unless the marker is only the start of a word, as Part is in "Party".
 - A hyphen that runs straight into a word in lower case reads on too, as in "Prologue-like" and
   "Chapter 3-the end". "Prologue-The Storm" and "Chapter 3 - the end" are headings.
-- A line is a heading, or is warned about, as it would be without the * and _ of bold and italics. Marks
-  that set a title apart still do, as in `Chapter 3 * the end`, `Chapter 3_end` and `**Chapter 3**The End`.
+- With no `--heading`, a line is a heading, or is warned about, as it would be without the * and _ of bold
+  and italics. A marker has to begin its line as it was given, and only the rest is read that way. So with
+  `--heading Episode`, `Episode **41**` is chapter 41, and `**Episode 41**` is text.
+- Marks that set a title apart still do, as in `Chapter 3 * the end`, `Chapter 3_end` and
+  `**Chapter 3**The End`.
 - For the warning about lines that begin like a heading, a paragraph begins at the top of the file or
   after a blank line. The warning also comes before a file is refused for having no headings.
 - After a `--heading` marker, "Chapter 7" and "Prologue" keep their meanings. If the marker doesn't end
