@@ -1,8 +1,37 @@
 // These tests run the real main on a simulated machine.
 import server/scenarios { CommandResult, read_file, run_command, write_file }
 
-const names = "Ann Lee: Ann, Doc\nBo: Doc\nCy\nDi"
-const story = """
+// A story is the text of one file, or the name and the text of each file in a folder.
+pub type Story = file(Text) | folder(List<(Text, Text)>)
+
+// Runs the scene on a machine that has the tool, and no files.
+pub fn with_tool(scene: fn()) { scenarios.run(main, autostart: false, scene) }
+
+// Writes the inputs as `names`, `story` or `serial/`, and `timeline`, and runs the tool on them.
+pub fn run_on(list: Str, story: Story, options: Str = "", timeline: Text? = none) -> CommandResult {
+  write_file("names", list)
+  match story {
+    :file(text) => write_file("story", text)
+    :folder(files) => for (name, text) in files { write_file("serial/{name}", text) }
+  }
+
+  command = "names {if story is :file(_) { "story" } else { "serial" }} {options}"
+  lines = timeline else return run_command(command)
+  write_file("timeline", lines)
+  run_command("{command} --timeline timeline")
+}
+
+// A story in one file, with a chapter for each text, numbered from 1.
+pub fn numbered(texts: [Text]) -> Story {
+  :file(List.filled_by(texts.size, at => "Chapter {at + 1}\n\n{texts[at]}\n\n").join(""))
+}
+
+pub fn refusal(message: Str) -> CommandResult {
+  CommandResult { exit_code: 2, stderr: "carries: {message}\n" }
+}
+
+pub const sample_list = "Ann Lee: Ann, Doc\nBo: Doc\nCy\nDi"
+pub const sample_story = """
   Chapter 1
   Ann Lee, Bo and Cy sent for Doc.
   Chapter 2
@@ -12,20 +41,12 @@ const story = """
   Chapter 4
   BO! Doc!
   """
-const counts = "Chapter,Ann Lee,Bo,Cy,Di\n1,1,1,1,0\n2,1,0,0,0\n3,1,0,0,0\n4,0,1,0,0\n"
-
-fn with_tool(scene: fn()) {
-  scenarios.run(main, autostart: false, files: [("names", names), ("story", story)], scene)
-}
-
-fn refusal(message: Str) -> CommandResult {
-  CommandResult { exit_code: 2, stderr: "carries: {message}\n" }
-}
+const sample_counts = "Chapter,Ann Lee,Bo,Cy,Di\n1,1,1,1,0\n2,1,0,0,0\n3,1,0,0,0\n4,0,1,0,0\n"
 
 test "it counts, and reports absences and shared nicknames" with scenarios {
   with_tool(() => {
-    expect run_command("names story --counts --absence 2") == CommandResult {
-      stdout: counts,
+    expect run_on(sample_list, :file(sample_story), "--counts --absence 2") == CommandResult {
+      stdout: sample_counts,
       stderr: """
         6 mentions in 4 chapters
         Character  Mentions  Chapters  Long absences
@@ -42,7 +63,7 @@ test "it counts, and reports absences and shared nicknames" with scenarios {
 
 test "it prints a picture" with scenarios {
   with_tool(() => {
-    drawn = run_command("names story --title Saga --smooth 0").stdout
+    drawn = run_on(sample_list, :file(sample_story), "--title Saga --smooth 0").stdout
     expect drawn.starts_with("<svg ") and drawn.contains("<title>Saga</title>")
     expect drawn.contains(">never mentioned</text>") and drawn.contains("“Doc” is shared by")
     expect drawn != run_command("names story --title Saga").stdout
@@ -51,19 +72,19 @@ test "it prints a picture" with scenarios {
 
 test "it saves to a file, but never over an input" with scenarios {
   with_tool(() => {
-    expect run_command("names story --counts -o out").stdout == ""
-    expect read_file("out") == counts
+    expect run_on(sample_list, :file(sample_story), "--counts -o out").stdout == ""
+    expect read_file("out") == sample_counts
     input = each("names", "./story")
     expect run_command("names story -o {input}") == refusal("--out would overwrite an input")
-    expect read_file("names") == names and read_file("story") == story
+    expect read_file("names") == sample_list and read_file("story") == sample_story
     expect run_command("names story -o missing/out").exit_code == 3
   })
 }
 
 test "it points out text that it skips, and headings that it may have missed" with scenarios {
   with_tool(() => {
-    write_file("story", "For Ann\nEpisode 1\nEpisode 3\nBo")
-    stderr = run_command("names story --heading Episode").stderr
+    stderr =
+      run_on(sample_list, :file("For Ann\nEpisode 1\nEpisode 3\nBo"), "--heading Episode").stderr
     expect stderr.starts_with("The text before the first heading isn't counted.\n1 mention in 2 ")
     expect stderr.ends_with("Check the headings: chapter 3 follows chapter 1.\n")
   })
@@ -74,31 +95,34 @@ test "it points out a chapter such as 7.5 that's out of place, or there twice" w
     each(("1 7.5", "1", "7.5"), ("2 1.5", "2", "1.5"), ("1.5 1.5", "1.5", "1.5"))
   with_tool(() => {
     text = told.words().map(number => "Chapter {number}\n").join("")
-    expect count_story("Ann", text).stderr.ends_with("chapter {after} follows chapter {before}.\n")
+    expect run_on("Ann", :file(text), "--counts").stderr
+      .ends_with("chapter {after} follows chapter {before}.\n")
   })
 }
 
 test "a file's name is never a negative chapter number" with scenarios {
   with_tool(() => {
-    counted = count_folder([("+1.txt", "Chapter 1"), ("-9223372036854775808.txt", "Mira")])
+    story = Story.folder([("+1.txt", "Chapter 1"), ("-9223372036854775808.txt", "Mira")])
+    counted = run_on("Mira\nTobin\n", story, "--counts --absence 1")
     expect counted.exit_code == 0 and not counted.stderr.contains("Check the headings")
   })
 }
 
 test "it refuses input that it can't use" with scenarios {
   with_tool(() => {
+    expect run_on(sample_list, :file(sample_story), "--absence 0").exit_code == 2
     expect run_command("names x") == refusal("\"x\": no such file or folder")
     expect run_command("names names")
       == refusal("names: no line is a heading such as \"Chapter 1\"; see --heading")
     write_file("twice", "Ann\nAnn")
     expect run_command("twice story") == refusal("twice: line 2 lists Ann again")
-    expect run_command("names story --absence 0").exit_code == 2
   })
 }
 
 test "a list with \"Tom Ash, Jr.\" is refused" with scenarios {
   with_tool(() => {
-    expect count_story("Ann\nTom Ash, Jr.\n", "Chapter 1\n\nAnn met Bob Lee, Jr. at noon.\n")
+    text = "Chapter 1\n\nAnn met Bob Lee, Jr. at noon.\n"
+    expect run_on("Ann\nTom Ash, Jr.\n", :file(text), "--counts")
       == refusal("names: line 2 has Jr. after a comma, but a name can't hold a comma")
   })
 }
@@ -122,13 +146,6 @@ test "a folder has a file for each chapter" with scenarios {
   })
 }
 
-// Counts a story that's in one file.
-fn count_story(list: Str, text: Str) -> CommandResult {
-  write_file("names", list)
-  write_file("story", text)
-  run_command("names story --counts")
-}
-
 test "a name that's listed with \"The\" is found with \"the\"" with scenarios {
   with_tool(() => {
     text = """
@@ -144,17 +161,16 @@ test "a name that's listed with \"The\" is found with \"the\"" with scenarios {
 
       Rose sent for the doctor.
       """
-    expect count_story("Rose\nThe Doctor\n", text).stdout
+    expect run_on("Rose\nThe Doctor\n", :file(text), "--counts").stdout
       == "Chapter,The Doctor,Rose\n1,2,1\n2,1,0\n3,0,1\n"
   })
 }
 
 test "a shared nickname's uses with \"the\" are reported, and count for nobody" with scenarios {
   with_tool(() => {
-    counted = count_story(
-      "Jack: The Captain\nAdelaide: The Captain\nHook: Captain\n",
-      "Chapter 1\n\nJack saluted the Captain. The Captain saluted Jack. Aye, Captain.\n",
-    )
+    text = "Chapter 1\n\nJack saluted the Captain. The Captain saluted Jack. Aye, Captain.\n"
+    counted =
+      run_on("Jack: The Captain\nAdelaide: The Captain\nHook: Captain\n", :file(text), "--counts")
     expect counted.stdout == "Chapter,Jack,Hook,Adelaide\n1,2,1,0\n"
     expect counted.stderr.ends_with(
       "“The Captain” is shared by Jack and Adelaide, so it isn't counted (2 uses).\n"
@@ -162,21 +178,15 @@ test "a shared nickname's uses with \"the\" are reported, and count for nobody" 
   })
 }
 
-// Counts Mira and Tobin in a folder of these files, where one chapter is a long absence.
-fn count_folder(files: [(Text, Text)]) -> CommandResult {
-  write_file("names", "Mira\nTobin\n")
-  for (name, text) in files { write_file("serial/{name}", text) }
-  run_command("names serial --counts --absence 1")
-}
-
 test "a folder's chapters go by number, however their files are named" with scenarios {
   with_tool(() => {
-    counted = count_folder([
+    story = Story.folder([
       ("ch1.txt", "Mira met Tobin.\n"),
       ("ch2.txt", "Mira slept.\n"),
       ("Chapter 3.txt", "Mira woke. Mira ate.\n"),
       ("ch4.txt", "Tobin found Mira.\n"),
     ])
+    counted = run_on("Mira\nTobin\n", story, "--counts --absence 1")
     expect counted == CommandResult {
       stdout: "Chapter,Mira,Tobin\n1,1,1\n2,1,0\n3,2,0\n4,1,1\n",
       stderr: """
@@ -194,7 +204,7 @@ test "a folder's chapters go by number, however their files are named" with scen
 
 test "headings order a folder, between its prologue and its epilogue" with scenarios {
   with_tool(() => {
-    counted = count_folder([
+    story = Story.folder([
       ("epilogue.txt", "Epilogue\n\nTobin.\n"),
       ("four.txt", "Chapter Four\n\nMira, Mira, Mira, Mira.\n"),
       ("one.txt", "Chapter One\n\nMira.\n"),
@@ -202,6 +212,7 @@ test "headings order a folder, between its prologue and its epilogue" with scena
       ("three.txt", "Chapter Three\n\nMira, Mira, Mira.\n"),
       ("two.txt", "Chapter Two\n\nMira, Mira.\n"),
     ])
+    counted = run_on("Mira\nTobin\n", story, "--counts --absence 1")
     expect counted.stdout
       == "Chapter,Mira,Tobin\nPrologue,0,2\n1,1,0\n2,2,0\n3,3,0\n4,4,0\nEpilogue,0,1\n"
   })
@@ -209,32 +220,31 @@ test "headings order a folder, between its prologue and its epilogue" with scena
 
 test "a title isn't taken for its chapter's number" with scenarios {
   with_tool(() => {
-    write_file("names", "Liv")
-    write_file("serial/1.md", "# Liv")
-    write_file("serial/2.md", "# Ten Years Later")
-    write_file("serial/3.md", "# Calm")
-    expect run_command("names serial --counts --heading #").stdout == "Chapter,Liv\n1,1\n2,0\n3,0\n"
+    story = Story.folder([("1.md", "# Liv"), ("2.md", "# Ten Years Later"), ("3.md", "# Calm")])
+    expect run_on("Liv", story, "--counts --heading #").stdout == "Chapter,Liv\n1,1\n2,0\n3,0\n"
   })
 }
 
 test "chapter 9.5 comes between 9 and 10" with scenarios {
   with_tool(() => {
-    counted = count_folder([
+    story = Story.folder([
       ("ash.txt", "Chapter 10\n\nMira.\n"),
       ("birch.txt", "Chapter 9.5\n\nTobin.\n"),
       ("cedar.txt", "Chapter IX\n\nMira and Mira.\n"),
     ])
+    counted = run_on("Mira\nTobin\n", story, "--counts --absence 1")
     expect counted.stdout == "Chapter,Mira,Tobin\n9,2,0\n9.5,0,1\n10,1,0\n"
   })
 }
 
 test "a folder with a number twice goes by its file names, with a warning" with scenarios {
   with_tool(() => {
-    counted = count_folder([
+    story = Story.folder([
       ("a.txt", "Chapter 2\n\nMira.\n"),
       ("b.txt", "Chapter 1\n\nTobin.\n"),
       ("c.txt", "Chapter 2\n\nMira and Mira.\n"),
     ])
+    counted = run_on("Mira\nTobin\n", story, "--counts --absence 1")
     expect counted.stdout == "Chapter,Mira,Tobin\n2,1,0\n1,0,1\n2,2,0\n"
     expect counted.stderr.ends_with("Check the headings: chapter 1 follows chapter 2.\n")
   })
@@ -243,13 +253,14 @@ test "a folder with a number twice goes by its file names, with a warning" with 
 test "in a folder that goes by its names, ch12 is before ch12.5 and its other parts"
     with scenarios {
   with_tool(() => {
-    write_file("names", "Ann\nBo\n")
-    write_file("serial/ch11.txt", "Ann woke.\n")
-    write_file("serial/ch12.txt", "Ann met Bo.\n")
-    write_file("serial/ch12.5.txt", "Ann dreamed, and Ann woke.\n")
-    write_file("serial/ch13.txt", "Ann rowed. Ann bailed. Ann swam.\n")
-    write_file("serial/ch13 part 2.md", "Ann landed.\n")
-    counted = run_command("names serial --counts --absence 3")
+    story = Story.folder([
+      ("ch11.txt", "Ann woke.\n"),
+      ("ch12.txt", "Ann met Bo.\n"),
+      ("ch12.5.txt", "Ann dreamed, and Ann woke.\n"),
+      ("ch13.txt", "Ann rowed. Ann bailed. Ann swam.\n"),
+      ("ch13 part 2.md", "Ann landed.\n"),
+    ])
+    counted = run_on("Ann\nBo\n", story, "--counts --absence 3")
     expect counted.stdout == "Chapter,Ann,Bo\n11,1,0\n12,1,1\nch12.5,2,0\n13,3,0\nch13 part 2,1,0\n"
     expect counted.stderr.contains("not seen since 12 (3 chapters)")
   })
@@ -259,16 +270,16 @@ test "a chapter has the same counts in a folder as in a file of its own" with sc
   end = each("\n", "\r\n", "\r")
   text = "Chapter 1: Ann{end}Lee met Ann{end}Lee, and not Ann{end}{end}Lee"
   with_tool(() => {
-    expect count_story("Ann Lee", text).stdout == "Chapter,Ann Lee\n1,1\n"
-    write_file("serial/1.txt", text)
-    expect run_command("names serial --counts").stdout == "Chapter,Ann Lee\n1,1\n"
+    expect run_on("Ann Lee", :file(text), "--counts").stdout == "Chapter,Ann Lee\n1,1\n"
+    expect run_on("Ann Lee", :folder([("1.txt", text)]), "--counts").stdout
+      == "Chapter,Ann Lee\n1,1\n"
   })
 }
 
 test "a word processor's line and paragraph separators end lines" with scenarios {
   text = "Chapter 1\u{2028}Ann\u{2028}Lee\u{2029}Chapter 2\u{2029}Ann\u{2029}Lee"
   with_tool(() => {
-    expect count_story("Ann Lee", text).stdout == "Chapter,Ann Lee\n1,1\n2,0\n"
+    expect run_on("Ann Lee", :file(text), "--counts").stdout == "Chapter,Ann Lee\n1,1\n2,0\n"
   })
 }
 
@@ -308,9 +319,9 @@ test "how lines end makes no difference, in a list, a file or a folder" (
   with_tool(() => {
     runs = [LineEnd.lf, other].map(end => {
       text = "Chapter 1: Ann{end.line}{with_ends(told, end)}"
-      write_file("serial/a.txt", "{end.line}{text}")
-      in_file = count_story("Ann Lee{end.line}{with_ends(listed, end)}", text)
-      [in_file, run_command("names serial --counts")]
+      list = "Ann Lee{end.line}{with_ends(listed, end)}"
+      stories: List<Story> = [:file(text), :folder([("a.txt", "{end.line}{text}")])]
+      stories.map(story => run_on(list, story, "--counts"))
     })
 
     expect runs[0] == runs[1]
@@ -319,7 +330,8 @@ test "how lines end makes no difference, in a list, a file or a folder" (
 
 test "a story in one file is never reordered" with scenarios {
   with_tool(() => {
-    expect count_story("Mira", "Chapter 2\nMira\nChapter 1\n").stdout == "Chapter,Mira\n2,1\n1,0\n"
+    expect run_on("Mira", :file("Chapter 2\nMira\nChapter 1\n"), "--counts").stdout
+      == "Chapter,Mira\n2,1\n1,0\n"
   })
 }
 
@@ -389,18 +401,21 @@ test "any folder is in order, with each chapter once, and its own counts" (
     rows.add("{file.label},{at + 1},0\n")
   }
 
-  with_tool(() => { expect count_folder(files).stdout == rows })
+  with_tool(() => {
+    expect run_on("Mira\nTobin\n", :folder(files), "--counts --absence 1").stdout == rows
+  })
 }
 
 test "notes beside the chapters don't bring a character back" with scenarios {
   with_tool(() => {
-    counted = count_folder([
+    story = Story.folder([
       ("ch1.txt", "Mira met Tobin.\n"),
       ("ch2.txt", "Mira slept.\n"),
       ("ch3.txt", "Mira woke.\n"),
       ("ch4.txt", "Mira left.\n"),
       ("notes.md", "Remember Tobin.\n"),
     ])
+    counted = run_on("Mira\nTobin\n", story, "--counts --absence 1")
     expect counted.stdout == "Chapter,Mira,Tobin\n1,1,1\n2,1,0\n3,1,0\n4,1,0\n"
     expect counted.stderr.starts_with("notes.md isn't read as a chapter")
     expect counted.stderr.contains("not seen since 1 (3 chapters)")
@@ -409,11 +424,12 @@ test "notes beside the chapters don't bring a character back" with scenarios {
 
 test "saved counts don't stop a folder from going by its headings" with scenarios {
   with_tool(() => {
-    counted = count_folder([
+    story = Story.folder([
       ("ash.txt", "Chapter 2\n\nMira and Mira.\n"),
       ("birch.txt", "Chapter 1\n\nMira met Tobin.\n"),
       ("counts.txt", "Chapter,Mira,Tobin\n1,1,1\n"),
     ])
+    counted = run_on("Mira\nTobin\n", story, "--counts --absence 1")
     expect counted.stdout == "Chapter,Mira,Tobin\n1,1,1\n2,2,0\n"
     expect counted.stderr.starts_with("counts.txt isn't read as a chapter")
   })
@@ -421,12 +437,13 @@ test "saved counts don't stop a folder from going by its headings" with scenario
 
 test "an interlude is a chapter, and an outline isn't" with scenarios {
   with_tool(() => {
-    counted = count_folder([
+    story = Story.folder([
       ("ch1.txt", "Mira ran.\n"),
       ("ch2.txt", "Mira hid.\n"),
       ("Interlude.txt", "Tobin waited.\n"),
       ("outline.md", "Tobin, Tobin and Tobin.\n"),
     ])
+    counted = run_on("Mira\nTobin\n", story, "--counts --absence 1")
     expect counted.stdout == "Chapter,Mira,Tobin\n1,1,0\n2,1,0\nInterlude,0,1\n"
     expect counted.stderr.starts_with("outline.md isn't read as a chapter")
   })
@@ -434,7 +451,8 @@ test "an interlude is a chapter, and an outline isn't" with scenarios {
 
 test "every file is read if only half of them look like chapters" with scenarios {
   with_tool(() => {
-    counted = count_folder([("arrival.txt", "Mira met Tobin.\n"), ("room 9.txt", "Mira slept.\n")])
+    story = Story.folder([("arrival.txt", "Mira met Tobin.\n"), ("room 9.txt", "Mira slept.\n")])
+    counted = run_on("Mira\nTobin\n", story, "--counts --absence 1")
     expect counted.stdout == "Chapter,Mira,Tobin\narrival,1,1\n9,1,0\n"
   })
 }
@@ -504,22 +522,16 @@ test "a file is counted once or named in the report, and one that's left out cha
 test "it draws ninety chapters in which three characters take turns" with scenarios {
   turns: List<Text> = ["Tobin met Pip.", "Mira met Pip.", "Mira met Tobin."]
   with_tool(() => {
-    write_file("names", "Mira\nTobin\nPip\n")
-    write_file(
-      "story",
-      List.filled_by(90, at => "Chapter {at + 1}\n\n{turns[at % 3]}\n\n").join(""),
-    )
-    drawn = run_command("names story -o story.svg")
+    story = numbered(List.filled_by(90, at => turns[at % 3]))
+    drawn = run_on("Mira\nTobin\nPip\n", story, "-o story.svg")
     expect drawn.exit_code == 0 and drawn.stdout == "" and drawn.stderr.starts_with("180 mentions")
   })
 }
 
 test "it draws a story whose lead is in every other chapter" with scenarios {
   with_tool(() => {
-    write_file("names", "Ann\nBo\n")
     texts = List.filled_by(5, at => "Ann ran. ".repeat(at % 2 * 25) + "Bo sat. ".repeat(10))
-    write_file("story", List.filled_by(5, at => "Chapter {at + 1}\n\n{texts[at]}\n\n").join(""))
-    drawn = run_command("names story -o story.svg")
+    drawn = run_on("Ann\nBo\n", numbered(texts), "-o story.svg")
     expect drawn.exit_code == 0 and drawn.stdout == ""
     expect drawn.stderr.starts_with("100 mentions in 5 chapters")
   })
@@ -527,11 +539,9 @@ test "it draws a story whose lead is in every other chapter" with scenarios {
 
 test "it points out a line that looks like a heading and wasn't taken as one" with scenarios {
   with_tool(() => {
-    counted = count_story(
-      "Mira\nTobin\n",
-      "Chapter 1\n\nMira ran.\n\nChapter 2\n\nMira hid.\n\n"
-        + "Chapter 2b\n\nTobin waited.\n\nChapter 3\n\nMira left.\n",
-    )
+    text = "Chapter 1\n\nMira ran.\n\nChapter 2\n\nMira hid.\n\n"
+      + "Chapter 2b\n\nTobin waited.\n\nChapter 3\n\nMira left.\n"
+    counted = run_on("Mira\nTobin\n", :file(text), "--counts")
     expect counted.exit_code == 0 and counted.stdout == "Chapter,Mira,Tobin\n1,1,0\n2,1,1\n3,1,0\n"
     expect counted.stderr.starts_with(
       "Check the headings: 1 line begins like a heading but isn't taken as one: “Chapter 2b”.\n"
@@ -546,7 +556,8 @@ test "it points out a last heading that was missed, and quotes only its start" w
     ("Chapter 3 {"o".repeat(5000)}", "Chapter 3 {"o".repeat(49)}…"),
   )
   with_tool(() => {
-    expect count_story("Tobin", "Chapter 1\n\nChapter 2\n\n{line}\n").stderr.contains("“{quoted}”")
+    expect run_on("Tobin", :file("Chapter 1\n\nChapter 2\n\n{line}\n"), "--counts").stderr
+      .contains("“{quoted}”")
   })
 }
 
@@ -590,7 +601,7 @@ test "a paragraph that begins like a chapter is one, or is counted in one warnin
   }
 
   with_tool(() => {
-    counted = count_story("Ann", "{text}Chapter 9")
+    counted = run_on("Ann", :file("{text}Chapter 9"), "--counts")
     headings = lines.count(((_, line, _)) => line.reading == :heading) + 1
     expect counted.exit_code == 0 and counted.stdout.lines().size == 1 + headings
 
@@ -601,28 +612,21 @@ test "a paragraph that begins like a chapter is one, or is counted in one warnin
     }
 
     // With a marker, or in a folder, such lines aren't headings at all.
-    write_file("serial/1.txt", text)
-    for arguments in ["story --heading 'Chapter 9'", "serial"] {
-      other = run_command("names {arguments} --counts")
+    others = [
+      run_command("names story --counts --heading 'Chapter 9'"),
+      run_on("Ann", :folder([("1.txt", text)]), "--counts"),
+    ]
+    for other in others {
       expect other.exit_code == 0 and not other.stderr.contains("like a heading")
     }
   })
 }
 
-// Counts Ann and Bo in a story that's in one file.
-fn count_pair(text: Str, options: Str = "") -> CommandResult {
-  write_file("names", "Ann\nBo\n")
-  write_file("story", text)
-  run_command("names story --counts {options}")
-}
-
 test "a Markdown heading in lower case needs no blank line, but wrapped prose does" with scenarios {
   with_tool(() => {
-    counted = count_pair(
-      "## chapter 1\nAnn met Bo, as you will see in\nchapter 9. Ann left.\n"
-        + "## chapter 2\nAnn slept.\n---\n## epilogue\nAnn woke.\n",
-      "--absence 2",
-    )
+    text = "## chapter 1\nAnn met Bo, as you will see in\nchapter 9. Ann left.\n"
+      + "## chapter 2\nAnn slept.\n---\n## epilogue\nAnn woke.\n"
+    counted = run_on("Ann\nBo\n", :file(text), "--counts --absence 2")
     expect counted.stdout == "Chapter,Ann,Bo\n1,2,1\n2,1,0\nEpilogue,1,0\n"
     expect counted.stderr.contains("not seen since 1 (2 chapters)")
   })
@@ -630,11 +634,12 @@ test "a Markdown heading in lower case needs no blank line, but wrapped prose do
 
 test "a folder goes by its headings' numbers, though they're in bold or italics" with scenarios {
   with_tool(() => {
-    write_file("names", "Ann\nBo\n")
-    write_file("serial/zoe.md", "## **41. Storm**\nAnn met Bo.\n")
-    write_file("serial/max.md", "## _42. Calm_\nAnn slept, and Ann woke.\n")
-    write_file("serial/amy.md", "## **43**. Ann Goes Home\nThe end.\n")
-    counted = run_command("names serial --heading '## ' --counts --absence 2")
+    story = Story.folder([
+      ("zoe.md", "## **41. Storm**\nAnn met Bo.\n"),
+      ("max.md", "## _42. Calm_\nAnn slept, and Ann woke.\n"),
+      ("amy.md", "## **43**. Ann Goes Home\nThe end.\n"),
+    ])
+    counted = run_on("Ann\nBo\n", story, "--heading '## ' --counts --absence 2")
     expect counted.stdout == "Chapter,Ann,Bo\n41,1,1\n42,2,0\n43,1,0\n"
     expect counted.stderr.contains("not seen since 41 (2 chapters)")
   })
@@ -642,9 +647,8 @@ test "a folder goes by its headings' numbers, though they're in bold or italics"
 
 test "a sentence that begins with a chapter in bold is text, and is pointed out" with scenarios {
   with_tool(() => {
-    counted = count_pair(
-      "Chapter **41**\n\n**Epilogue**, Ann wrote.\n\n**Chapter 42** is coming soon, says Bo!\n"
-    )
+    text = "Chapter **41**\n\n**Epilogue**, Ann wrote.\n\n**Chapter 42** is coming soon, says Bo!\n"
+    counted = run_on("Ann\nBo\n", :file(text), "--counts")
     expect counted.stdout == "Chapter,Ann,Bo\n41,1,1\n"
     expect counted.stderr.contains("isn't taken as one: “Chapter 42 is coming soon, says Bo!”")
   })
@@ -652,11 +656,9 @@ test "a sentence that begins with a chapter in bold is text, and is pointed out"
 
 test "an episode keeps a number that comes after # or a colon" with scenarios {
   with_tool(() => {
-    counted = count_pair(
-      "Episode #41\n\nAnn met Bo.\n\nEpisode **42**\n\nAnn slept.\n\n"
-        + "Episode: 44\n\nAnn woke, and Ann left.\n",
-      "--heading Episode",
-    )
+    text = "Episode #41\n\nAnn met Bo.\n\nEpisode **42**\n\nAnn slept.\n\n"
+      + "Episode: 44\n\nAnn woke, and Ann left.\n"
+    counted = run_on("Ann\nBo\n", :file(text), "--counts --heading Episode")
     expect counted.stdout == "Chapter,Ann,Bo\n41,1,1\n42,1,0\n44,2,0\n"
     expect counted.stderr.contains("chapter 44 follows chapter 42")
   })
@@ -664,11 +666,9 @@ test "an episode keeps a number that comes after # or a colon" with scenarios {
 
 test "with a marker, chapter 2b is shown as 2b, and can begin a range" with scenarios {
   with_tool(() => {
-    counted = count_pair(
-      "Chapter 1\n\nAnn woke.\n\nChapter 2\n\nBo rowed.\n\n"
-        + "Chapter 2b: Ann Alone\n\nAnn waited.\n\nChapter 3\n\nAnn met Bo.\n",
-      "--heading Chapter --chapters '2b to 3'",
-    )
+    text = "Chapter 1\n\nAnn woke.\n\nChapter 2\n\nBo rowed.\n\n"
+      + "Chapter 2b: Ann Alone\n\nAnn waited.\n\nChapter 3\n\nAnn met Bo.\n"
+    counted = run_on("Ann\nBo\n", :file(text), "--counts --heading Chapter --chapters '2b to 3'")
     expect counted.stdout == "Chapter,Ann,Bo\n2b,2,0\n3,1,1\n"
     expect counted.stderr.starts_with("4 mentions in 2 of 4 chapters")
     expect not counted.stderr.contains("Check the headings")
@@ -677,10 +677,10 @@ test "with a marker, chapter 2b is shown as 2b, and can begin a range" with scen
 
 test "\"Prologue-like\" begins a sentence, and not a chapter" with scenarios {
   with_tool(() => {
-    counted = count_pair(
+    text =
       "Chapter 1\n\nAnn met Bo.\n\n**Chapter 2** The Calm\n\nPrologue-like dreams woke Ann.\n\n"
         + "**Epilogue**, Ann wrote.\n\n**Chapter 3** is coming soon, says Bo!\n"
-    )
+    counted = run_on("Ann\nBo\n", :file(text), "--counts")
     expect counted.stdout == "Chapter,Ann,Bo\n1,1,1\n2,2,1\n"
     expect counted.stderr.contains("1 line begins like a heading")
   })
@@ -688,11 +688,9 @@ test "\"Prologue-like\" begins a sentence, and not a chapter" with scenarios {
 
 test "it counts a story that was exported as Markdown, with curly quotes" with scenarios {
   with_tool(() => {
-    counted = count_story(
-      "Tobin: Tobin \"Toby\" Ash, Toby\nT'Pol\nDon\n",
-      "Chapter 1\n\nTobin “Toby” Ash bowed. Don\\'t, said T\\'Pol.\n\n"
-        + "Chapter 2\n\nT\\'Pol\\'s ship took Tobin \"Toby\" Ash, T'Pol and Don\\'s dog.\n",
-    )
+    text = "Chapter 1\n\nTobin “Toby” Ash bowed. Don\\'t, said T\\'Pol.\n\n"
+      + "Chapter 2\n\nT\\'Pol\\'s ship took Tobin \"Toby\" Ash, T'Pol and Don\\'s dog.\n"
+    counted = run_on("Tobin: Tobin \"Toby\" Ash, Toby\nT'Pol\nDon\n", :file(text), "--counts")
     expect counted.stdout == "Chapter,T'Pol,Tobin,Don\n1,1,1,0\n2,2,1,1\n"
   })
 }
@@ -700,7 +698,8 @@ test "it counts a story that was exported as Markdown, with curly quotes" with s
 test "a chapter in UTF-16 with no byte-order mark is refused" with scenarios {
   with_tool(() => {
     in_utf16 = "Tobin hid.\n".char_list().map(c => "{c}\u{0}").join("")
-    expect count_folder([("ch1.txt", "Mira ran.\n"), ("ch2.txt", in_utf16)])
+    story = Story.folder([("ch1.txt", "Mira ran.\n"), ("ch2.txt", in_utf16)])
+    expect run_on("Mira\nTobin\n", story, "--counts --absence 1")
       == refusal("serial/ch2.txt: it holds a NUL character, so it may be UTF-16; save it as UTF-8")
   })
 }
@@ -716,6 +715,8 @@ test "any input with a NUL anywhere in it is refused by name, and nothing is wri
     ("serial", "serial/notes.md"),
   )
   with_tool(() => {
+    write_file("names", sample_list)
+    write_file("story", sample_story)
     write_file("serial/1.txt", "Ann")
     write_file("serial/ash.md", "Chapter 2\nBo")
     write_file("serial/notes.md", "Cy")
@@ -730,30 +731,17 @@ test "any input with a NUL anywhere in it is refused by name, and nothing is wri
   })
 }
 
-// Counts a story whose chapters are numbered from 1, with a timeline.
-fn count_timed(list: Str, lines: Str, texts: [Text], options: Str = "") -> CommandResult {
-  write_file("names", list)
-  write_file("timeline", lines)
-  write_file(
-    "story",
-    List.filled_by(texts.size, at => "Chapter {at + 1}\n\n{texts[at]}\n\n").join(""),
-  )
-  run_command("names story --timeline timeline --counts {options}")
-}
-
 test "a title changes hands, and is shared only while both have it" with scenarios {
   with_tool(() => {
-    counted = count_timed(
-      "Jack: the Captain\nAda: the Captain\n",
-      "# The command changes hands in chapter 3.\nJack: called the Captain: 1 to 3\n\n"
-        + "Ada: called The Captain: 3 to end\n",
-      [
-        "Jack woke. The Captain was late.",
-        "They cheered the Captain, and the Captain bowed.",
-        "Ada met the Captain. Jack saluted the Captain.",
-        "The Captain sailed.",
-      ],
-    )
+    lines = "# The command changes hands in chapter 3.\nJack: called the Captain: 1 to 3\n\n"
+      + "Ada: called The Captain: 3 to end\n"
+    story = numbered([
+      "Jack woke. The Captain was late.",
+      "They cheered the Captain, and the Captain bowed.",
+      "Ada met the Captain. Jack saluted the Captain.",
+      "The Captain sailed.",
+    ])
+    counted = run_on("Jack: the Captain\nAda: the Captain\n", story, "--counts", timeline: lines)
     note = "“the Captain” is shared by Jack and Ada, so it isn't counted (2 uses)."
     expect counted.stdout == "Chapter,Jack,Ada\n1,2,0\n2,2,0\n3,1,1\n4,0,1\n"
     expect counted.stderr.ends_with("\n{note}\n")
@@ -765,17 +753,15 @@ test "a title changes hands, and is shared only while both have it" with scenari
 
 test "narrators take turns at \"I\", and nothing is reported as shared" with scenarios {
   with_tool(() => {
-    counted = count_timed(
-      "Mira Vale: Mira\nTobin\n",
-      "Mira Vale: called I: 2\nTobin: called I: 1\nmira vale: Called I: 3, 5\n",
-      [
-        "I saw Mira, and I ran.",
-        "I hid. I'd lost Tobin.",
-        "I waited.",
-        "“I know,” said the cook.",
-        "I left, and I sang.",
-      ],
-    )
+    lines = "Mira Vale: called I: 2\nTobin: called I: 1\nmira vale: Called I: 3, 5\n"
+    story = numbered([
+      "I saw Mira, and I ran.",
+      "I hid. I'd lost Tobin.",
+      "I waited.",
+      "“I know,” said the cook.",
+      "I left, and I sang.",
+    ])
+    counted = run_on("Mira Vale: Mira\nTobin\n", story, "--counts", timeline: lines)
     expect counted.stdout == "Chapter,Mira Vale,Tobin\n1,1,2\n2,2,1\n3,1,0\n4,0,0\n5,2,0\n"
     expect not counted.stderr.contains("shared")
   })
@@ -783,42 +769,39 @@ test "narrators take turns at \"I\", and nothing is reported as shared" with sce
 
 test "where nobody has a name, the shorter names inside it count" with scenarios {
   with_tool(() => {
-    counted = count_timed(
-      "Mira: Mira Ash\nTobin: Ash\nThe Master\n",
-      "Mira: called Mira Ash: 2 to end\nThe Master: called The Master: 1\nTobin: called the Master: 3\n",
-      [
-        "Mira Ash? The Master laughed.",
-        "Mira Ash wept for the Master.",
-        "Mira Ash and Ash, who was the Master now. The Master!",
-      ],
-    )
+    lines = "Mira: called Mira Ash: 2 to end\nThe Master: called The Master: 1\nTobin: called the Master: 3\n"
+    story = numbered([
+      "Mira Ash? The Master laughed.",
+      "Mira Ash wept for the Master.",
+      "Mira Ash and Ash, who was the Master now. The Master!",
+    ])
+    counted = run_on("Mira: Mira Ash\nTobin: Ash\nThe Master\n", story, "--counts", timeline: lines)
     expect counted.stdout == "Chapter,Tobin,Mira,The Master\n1,1,1,1\n2,0,1,0\n3,3,1,0\n"
   })
 }
 
 test "a name matches as the list spells it and as that chapter's lines do" with scenarios {
   with_tool(() => {
-    counted = count_timed(
-      "A: Skipper\nB",
-      "A: called SKIPPER: 1\nB: called hope: 1\nB: called Hope: 2",
-      ["Skipper, hope, Hope", "Skipper, hope, Hope"],
-    )
+    lines = "A: called SKIPPER: 1\nB: called hope: 1\nB: called Hope: 2"
+    story = numbered(["Skipper, hope, Hope", "Skipper, hope, Hope"])
+    counted = run_on("A: Skipper\nB", story, "--counts", timeline: lines)
     expect counted.stdout == "Chapter,B,A\n1,2,1\n2,1,0\n"
   })
 }
 
 test "a timeline in the story's folder isn't a chapter" with scenarios {
   with_tool(() => {
-    write_file("names", "Mira\nPip\n")
     lines = "Mira: called Skipper: prologue to 2\nPip: called Skipper: 2.5 to end\n"
-    write_file("serial/timeline2.txt", lines)
-    write_file("serial/prologue.txt", "Prologue\n\nSkipper.\n")
-    write_file("serial/d.txt", "Chapter 1\n\nSkipper, Skipper.\n")
-    write_file("serial/c.txt", "Chapter 2\n\nSkipper and Pip.\n")
-    write_file("serial/b.txt", "Chapter 2.5\n\nSkipper and Mira.\n")
-    write_file("serial/a.txt", "Chapter 10\n\nSkipper.\n")
-    write_file("serial/epilogue.txt", "Epilogue\n\nSkipper and Mira.\n")
-    counted = run_command("names serial --timeline ./serial/timeline2.txt --counts")
+    story = Story.folder([
+      ("timeline2.txt", lines),
+      ("prologue.txt", "Prologue\n\nSkipper.\n"),
+      ("d.txt", "Chapter 1\n\nSkipper, Skipper.\n"),
+      ("c.txt", "Chapter 2\n\nSkipper and Pip.\n"),
+      ("b.txt", "Chapter 2.5\n\nSkipper and Mira.\n"),
+      ("a.txt", "Chapter 10\n\nSkipper.\n"),
+      ("epilogue.txt", "Epilogue\n\nSkipper and Mira.\n"),
+    ])
+    counted = run_on("Mira\nPip\n", story, "--timeline ./serial/timeline2.txt --counts")
     expect counted.stdout
       == "Chapter,Mira,Pip\nPrologue,1,0\n1,2,0\n2,1,1\n2.5,1,1\n10,0,1\nEpilogue,1,1\n"
     expect counted.stderr.starts_with("timeline2.txt isn't read as a chapter.\n")
@@ -828,12 +811,8 @@ test "a timeline in the story's folder isn't a chapter" with scenarios {
 test "a wrong timeline is refused by its name and line, and nothing is written" with scenarios {
   with_tool(() => {
     lines = "# Who is where\nMira: away: 2\nTobin: away: 2 to 7\n"
-    expect count_timed(
-      "Mira\nTobin\n",
-      lines,
-      ["Mira met Tobin.", "Rain.", "Mira."],
-      each("", "-o out"),
-    )
+    story = numbered(["Mira met Tobin.", "Rain.", "Mira."])
+    expect run_on("Mira\nTobin\n", story, "--counts {each("", "-o out")}", timeline: lines)
       == refusal(
         "timeline: line 3 has \"2 to 7\", which isn't a chapter of the story or a range of them"
       )
@@ -843,10 +822,11 @@ test "a wrong timeline is refused by its name and line, and nothing is written" 
 
 test "a timeline is refused as the list is, and is never overwritten" with scenarios {
   with_tool(() => {
-    expect run_command("names story --timeline x") == refusal("\"x\": no such file or folder")
-    expect count_timed("Ann", "#\u{0}", ["Ann"])
+    expect run_on(sample_list, :file(sample_story), "--timeline x")
+      == refusal("\"x\": no such file or folder")
+    expect run_on("Ann", numbered(["Ann"]), "--counts", timeline: "#\u{0}")
       == refusal("timeline: it holds a NUL character, so it may be UTF-16; save it as UTF-8")
-    expect count_timed("Ann", "# Soon", ["Ann"], "-o ./timeline")
+    expect run_on("Ann", numbered(["Ann"]), "--counts -o ./timeline", timeline: "# Soon")
       == refusal("--out would overwrite an input")
     expect read_file("timeline") == "# Soon"
   })
@@ -854,9 +834,9 @@ test "a timeline is refused as the list is, and is never overwritten" with scena
 
 test "an empty timeline changes nothing" with scenarios {
   with_tool(() => {
-    write_file("timeline", "")
-    command = "names story --absence 2 {each("", "--counts")}"
-    expect run_command("{command} --timeline timeline") == run_command(command)
+    options = "--absence 2 {each("", "--counts")}"
+    expect run_on(sample_list, :file(sample_story), options, timeline: "")
+      == run_on(sample_list, :file(sample_story), options)
   })
 }
 
@@ -869,7 +849,7 @@ test "an absence is planned if its character is away for enough of it" with scen
   )
   with_tool(() => {
     texts: List<Text> = ["Mira met Tobin.", "Mira.", "Mira.", "Mira.", "Mira.", last]
-    counted = count_timed("Mira\nTobin\n", lines, texts, "--absence 3")
+    counted = run_on("Mira\nTobin\n", numbered(texts), "--counts --absence 3", timeline: lines)
     expect counted.stdout == run_command("names story --counts").stdout
     expect counted.stdout.starts_with("Chapter,Mira,Tobin\n1,1,1\n2,1,0\n3,1,0\n4,1,0\n5,1,0\n")
     expect counted.stderr.contains(" {told}\n")
@@ -878,17 +858,22 @@ test "an absence is planned if its character is away for enough of it" with scen
 
 test "a mention of someone who's away counts, and is pointed out" with scenarios {
   with_tool(() => {
-    counted = count_timed(
-      "Mira\nTobin: Toby\n",
-      each("Tobin: away: 2 to end\n", "Tobin: away: 5, 3 to 5\nTobin: away: 3"),
-      ["Mira met Tobin.", "Mira.", "Mira mourned Toby.", "Mira.", "Mira dreamed of Tobin."],
-    )
+    lines = each("Tobin: away: 2 to end\n", "Tobin: away: 5, 3 to 5\nTobin: away: 3")
+    story = numbered([
+      "Mira met Tobin.",
+      "Mira.",
+      "Mira mourned Toby.",
+      "Mira.",
+      "Mira dreamed of Tobin.",
+    ])
+    counted = run_on("Mira\nTobin: Toby\n", story, "--counts", timeline: lines)
     expect counted.stdout == "Chapter,Mira,Tobin\n1,1,1\n2,1,0\n3,1,1\n4,1,0\n5,1,1\n"
     expect counted.stderr.ends_with("\nTobin is away but mentioned in 3, 5.\n")
     expect counted.stderr.count("is away") == 1
   })
 }
 
+const crew = "Mira Vale: Mira\nTobin\nPip\n"
 const voyage = """
   Chapter 1
   Mira woke Tobin. Mira ran, and Mira Vale fell.
@@ -902,16 +887,10 @@ const voyage = """
   Tobin's boat took Pip home.
   """
 
-fn run_voyage(options: Str, list: Str = "Mira Vale: Mira\nTobin\nPip\n") -> CommandResult {
-  write_file("names", list)
-  write_file("story", voyage)
-  run_command("names story {options}")
-}
-
 test "a range has a row for each of its chapters, and its own totals and order" with scenarios {
   with_tool(() => {
     range = each("3 to end", "3 to 5", " 3\u{a0} TO\tEnd ")
-    expect run_voyage("--counts --chapters '{range}'") == CommandResult {
+    expect run_on(crew, :file(voyage), "--counts --chapters '{range}'") == CommandResult {
       stdout: "Chapter,Pip,Tobin,Mira Vale\n3,2,1,0\n4,1,0,1\n5,1,1,0\n",
       stderr: """
         7 mentions in 3 of 5 chapters
@@ -927,7 +906,8 @@ test "a range has a row for each of its chapters, and its own totals and order" 
 
 test "in one chapter, everyone keeps their column, and ties go by the list" with scenarios {
   with_tool(() => {
-    counted = run_voyage("--counts --chapters 2", "Juniper\nTobin\nPip\nMira Vale: Mira\n")
+    counted =
+      run_on("Juniper\nTobin\nPip\nMira Vale: Mira\n", :file(voyage), "--counts --chapters 2")
     expect counted.stdout == "Chapter,Tobin,Pip,Mira Vale,Juniper\n2,1,1,1,0\n"
     expect counted.stderr.starts_with("3 mentions in 1 of 5 chapters\n")
   })
@@ -935,12 +915,13 @@ test "in one chapter, everyone keeps their column, and ties go by the list" with
 
 test "a range goes by a folder's order, and may begin with its prologue" with scenarios {
   with_tool(() => {
-    write_file("names", "Mira Vale: Mira\nTobin\n")
-    write_file("serial/prologue.txt", "Prologue\n\nTobin dreamed.\n")
-    write_file("serial/a.txt", "Chapter 2\n\nTobin rowed, and Mira slept.\n")
-    write_file("serial/b.txt", "Chapter 1\n\nTobin packed.\n")
-    write_file("serial/c.txt", "Chapter 3\n\nMira, Mira, Mira! Tobin sighed at Mira.\n")
-    counted = run_command("names serial --counts --chapters 'prologue to 2'")
+    story = Story.folder([
+      ("prologue.txt", "Prologue\n\nTobin dreamed.\n"),
+      ("a.txt", "Chapter 2\n\nTobin rowed, and Mira slept.\n"),
+      ("b.txt", "Chapter 1\n\nTobin packed.\n"),
+      ("c.txt", "Chapter 3\n\nMira, Mira, Mira! Tobin sighed at Mira.\n"),
+    ])
+    counted = run_on("Mira Vale: Mira\nTobin\n", story, "--counts --chapters 'prologue to 2'")
     expect counted.stdout == "Chapter,Tobin,Mira Vale\nPrologue,1,0\n1,1,0\n2,1,1\n"
     expect counted.stderr.starts_with("4 mentions in 3 of 4 chapters\n")
   })
@@ -957,19 +938,19 @@ test "a name is reported with just its uses in the range, if it's shared there" 
     "Jack wrote to the Captain.",
   ]
   with_tool(() => {
-    counted = count_timed(list, lines, texts, "--chapters '3 to 4'")
+    counted = run_on(list, numbered(texts), "--counts --chapters '3 to 4'", timeline: lines)
     expect counted.stdout == "Chapter,Ada,Jack\n3,0,1\n4,2,0\n"
     expect counted.stderr.ends_with("is shared by Jack and Ada, so it isn't counted (1 use).\n")
 
-    later = count_timed(list, lines, texts, "--chapters '4 to 5'")
+    later = run_on(list, numbered(texts), "--counts --chapters '4 to 5'", timeline: lines)
     expect later.exit_code == 0 and not later.stderr.contains("shared")
   })
 }
 
 test "someone who's away is pointed out in just the range's chapters" with scenarios {
   with_tool(() => {
-    write_file("timeline", "Tobin: away: 1, 3 to end\n")
-    counted = run_voyage("--counts --timeline timeline --chapters '2 to 4'")
+    lines = "Tobin: away: 1, 3 to end\n"
+    counted = run_on(crew, :file(voyage), "--counts --chapters '2 to 4'", timeline: lines)
     expect counted.stdout == "Chapter,Pip,Mira Vale,Tobin\n2,1,1,1\n3,2,0,1\n4,1,1,0\n"
     expect counted.stderr.ends_with("\nTobin is away but mentioned in 3.\n")
   })
@@ -977,11 +958,13 @@ test "someone who's away is pointed out in just the range's chapters" with scena
 
 test "a range that takes in the whole story changes nothing" with scenarios {
   with_tool(() => {
-    write_file("timeline", "Tobin: away: 3 to 4\nPip: called Mira: 2")
-    options = "--absence 1 {each("", "--counts")} {each("", "--timeline timeline")}"
-    expect run_voyage("{options} --chapters '1 to {each("5", "end")}'") == run_voyage(options)
+    lines: Text? = each(none, "Tobin: away: 3 to 4\nPip: called Mira: 2")
+    options = "--absence 1 {each("", "--counts")}"
+    with_range = "{options} --chapters '1 to {each("5", "end")}'"
+    expect run_on(crew, :file(voyage), with_range, timeline: lines)
+      == run_on(crew, :file(voyage), options, timeline: lines)
 
-    counted = run_voyage("--counts --chapters '1 to 5'")
+    counted = run_on(crew, :file(voyage), "--counts --chapters '1 to 5'")
     expect counted.stdout
       == "Chapter,Mira Vale,Pip,Tobin\n1,3,0,1\n2,1,1,1\n3,0,2,1\n4,1,1,0\n5,0,1,1\n"
     expect counted.stderr.starts_with("14 mentions in 5 chapters\n")
@@ -1000,8 +983,8 @@ test "a wrong range is refused by the option's name, and nothing is written" wit
     ("Interlude to end", "has “Interlude”, which the story shows more than once"),
   )
   with_tool(() => {
-    write_file("story", "{voyage}\nInterlude\nInterlude\n")
-    expect run_command("names story --chapters '{range}' {each("--counts", "-o out")}")
+    text = "{voyage}\nInterlude\nInterlude\n"
+    expect run_on(sample_list, :file(text), "--chapters '{range}' {each("--counts", "-o out")}")
       == refusal("--chapters {message}")
     expect read_file("out") is none
   })
@@ -1009,16 +992,16 @@ test "a wrong range is refused by the option's name, and nothing is written" wit
 
 test "a chapter whose label has a comma is one chapter" with scenarios {
   with_tool(() => {
-    for name in ["Home", "Home, Again", "Again"] { write_file("serial/{name}.txt", "Bo") }
-    expect run_command("names serial --counts --chapters 'home, again'").stdout
+    story = Story.folder([("Home.txt", "Bo"), ("Home, Again.txt", "Bo"), ("Again.txt", "Bo")])
+    expect run_on(sample_list, story, "--counts --chapters 'home, again'").stdout
       == "Chapter,Bo,Ann Lee,Cy,Di\n\"Home, Again\",1,0,0,0\n"
   })
 }
 
 test "warnings about headings go by the whole story, whatever is shown" with scenarios {
   with_tool(() => {
-    write_file("story", "Chapter 1\n\nChapter 2b\n\nChapter 3\n\nChapter 4\n")
-    stderr = run_command("names story --chapters 4").stderr
+    text = "Chapter 1\n\nChapter 2b\n\nChapter 3\n\nChapter 4\n"
+    stderr = run_on(sample_list, :file(text), "--chapters 4").stderr
     expect stderr.starts_with("Check the headings: 1 line begins like a heading")
     expect stderr.ends_with("Check the headings: chapter 3 follows chapter 1.\n")
   })
@@ -1037,7 +1020,9 @@ test "a range neither hides a long absence nor makes one up" with scenarios {
     "Back, Pausing, Early, Late",
   ]
   with_tool(() => {
-    expect count_timed(list, "Gone: away: 2 to 6", texts, "--absence 3 --chapters '5 to 6'").stderr
+    lines = "Gone: away: 2 to 6"
+    story = numbered(texts)
+    expect run_on(list, story, "--counts --absence 3 --chapters '5 to 6'", timeline: lines).stderr
       == """
         5 mentions in 2 of 8 chapters
         Character  Mentions  Chapters  Long absences
@@ -1056,9 +1041,8 @@ test "a range neither hides a long absence nor makes one up" with scenarios {
 test "a range's stream is that of a story with just those chapters" with scenarios {
   (first, last) = each((1, 1), (3, 3), (1, 2), (2, 4), (3, 5))
   with_tool(() => {
-    drawn = run_voyage("--chapters '{first} to {last}'").stdout
-    write_file("story", voyage.lines()[2 * first - 2..2 * last].join("\n"))
-    cut_up = run_command("names story").stdout
+    drawn = run_on(crew, :file(voyage), "--chapters '{first} to {last}'").stdout
+    cut_up = run_on(crew, :file(voyage.lines()[2 * first - 2..2 * last].join("\n"))).stdout
     streams = [drawn, cut_up].map(svg => {
       above_rows = svg.cut_text("class=\"row\"").0
       above_rows.lines().filter(line => not line.contains(" mentions in ")).join("\n")
