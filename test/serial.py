@@ -30,11 +30,8 @@ counted = run("--counts")
 assert list(csv.DictReader(counted.stdout.splitlines())) == true_counts
 assert "“the Captain” is shared by Mira Vale and Corvin Drake" in counted.stderr
 
+
 # The rest checks the picture as a viewer gets it.
-svg = ElementTree.fromstring(run().stdout)
-chapter_width = STREAM_WIDTH / len(true_counts)
-
-
 def with_class(parent, name):
     return parent.findall(f".//*[@class='{name}']")
 
@@ -48,23 +45,50 @@ def pieces(band):
         yield [(x, top, bottom) for (x, top), (_, bottom) in zip(there, back)]
 
 
-bands = {band[0].text: list(pieces(band)) for band in with_class(svg, "band")}
-rows = {row[0].text: row for row in with_class(svg, "row")}
-for name in list(true_counts[0])[1:]:
-    presence = "".join("-" if chapter[name] == "0" else "x" for chapter in true_counts)
-    covered = [
-        (round(piece[0][0] / chapter_width, 2), round(piece[-1][0] / chapter_width, 2))
-        for piece in bands.get(name, [])
-    ]
-    assert covered == [found.span() for found in re.finditer("x+", presence)], name
-    assert all(top <= bottom for piece in bands.get(name, []) for _, top, bottom in piece), name
+def bands_of(svg):
+    return {band[0].text: list(pieces(band)) for band in with_class(svg, "band")}
 
-    marked = [
-        tuple(round(float(x) / chapter_width, 2) for x in re.findall(r"M([\d.]+)", mark[1].get("d")))
-        for mark in with_class(rows[name], "absence")
-    ]
-    assert marked == [found.span() for found in re.finditer("(?<=x)-{10,}|^-+$", presence)], name
 
+def is_solid(mark):
+    return mark[1].get("stroke-dasharray") is None
+
+
+def ends_of(mark):
+    """Each half of a mark's line begins at one of its ends, and so does each bar of a solid one."""
+    left, right, *bars = map(float, re.findall(r"M([\d.]+)", mark[1].get("d")))
+    assert bars == ([left, right] if is_solid(mark) else [])
+    return left, right
+
+
+def runs_in_pixels(letter, chapters):
+    """Takes a letter for each chapter that's shown, and returns the edges of each run of this one."""
+    return [
+        tuple(round(edge * STREAM_WIDTH / len(chapters), 2) for edge in found.span())
+        for found in re.finditer(f"{letter}+", chapters)
+    ]
+
+
+def check_bands_and_marks(svg, shown):
+    """Checks a picture of the slice `shown` of the chapters against the true counts."""
+    bands = bands_of(svg)
+    rows = {row[0].text: row for row in with_class(svg, "row")}
+    for name in list(true_counts[0])[1:]:
+        presence = "".join("-" if chapter[name] == "0" else "x" for chapter in true_counts)
+        band = bands.get(name, [])
+        covered = [(piece[0][0], piece[-1][0]) for piece in band]
+        assert covered == runs_in_pixels("x", presence[shown]), name
+        assert all(top <= bottom for piece in band for _, top, bottom in piece), name
+
+        absent = re.sub("(?<=x)-{10,}|^-+$", lambda found: "A" * len(found[0]), presence)
+        marked = [ends_of(mark) for mark in with_class(rows[name], "absence")]
+        assert marked == runs_in_pixels("A", absent[shown]), name
+
+
+svg = ElementTree.fromstring(run().stdout)
+check_bands_and_marks(svg, slice(None))
+assert not any(is_solid(mark) for mark in with_class(svg, "absence"))
+
+bands = bands_of(svg)
 names = {text.text: text for text in with_class(svg, "name")}
 for name in ["Mira Vale", "Old Will", "Pip"]:
     x, y, size, length = (float(names[name].get(key)) for key in ["x", "y", "font-size", "textLength"])
@@ -83,31 +107,12 @@ assert list(csv.DictReader(timed.stdout.splitlines())) == true_counts
 assert f"so it isn't counted ({uses[39]} uses)" in timed.stderr
 
 svg = ElementTree.fromstring(run("--timeline", EXAMPLE / "timeline.txt").stdout)
-solid = [
-    mark[0].text for mark in with_class(svg, "absence") if mark[1].get("stroke-dasharray") is None
-]
+solid = [mark[0].text for mark in with_class(svg, "absence") if is_solid(mark)]
 assert solid == ["absent 34–60 (27 chapters, planned)", "not seen since 37 (53 chapters, planned)"]
 
 # A close look has the same counts, and marks the same chapters, as the whole story does.
 for first, last, written in [(71, 90, "71 to end"), (30, 49, "30 to 49"), (1, 12, "1 to 12"), (7, 7, "7")]:
     options = ["--timeline", EXAMPLE / "timeline.txt", "--chapters", written]
-    shown = true_counts[first - 1 : last]
-    assert list(csv.DictReader(run(*options, "--counts").stdout.splitlines())) == shown
-
-    svg = ElementTree.fromstring(run(*options).stdout)
-    bands = {band[0].text: list(pieces(band)) for band in with_class(svg, "band")}
-    rows = {row[0].text: row for row in with_class(svg, "row")}
-    chapter_width = STREAM_WIDTH / len(shown)
-    for name in list(true_counts[0])[1:]:
-        presence = "".join("-" if chapter[name] == "0" else "x" for chapter in true_counts)
-        covered = [
-            (piece[0][0] / chapter_width, piece[-1][0] / chapter_width) for piece in bands.get(name, [])
-        ]
-        assert covered == [found.span() for found in re.finditer("x+", presence[first - 1 : last])], name
-
-        absent = re.sub("(?<=x)-{10,}|^-+$", lambda found: "A" * len(found[0]), presence)
-        marked = [
-            tuple(float(x) / chapter_width for x in re.findall(r"M([\d.]+),0H", mark[1].get("d")))
-            for mark in with_class(rows[name], "absence")
-        ]
-        assert marked == [found.span() for found in re.finditer("A+", absent[first - 1 : last])], name
+    shown = slice(first - 1, last)
+    assert list(csv.DictReader(run(*options, "--counts").stdout.splitlines())) == true_counts[shown]
+    check_bands_and_marks(ElementTree.fromstring(run(*options).stdout), shown)
