@@ -315,3 +315,21 @@ test "a file is counted once or named in the report, and one that's left out cha
     }
   })
 }
+
+test "a file's name says whether it's read, and whether it goes at an end" with scenarios {
+  with_tool(() => {
+    story = Story.folder([
+      ("Prologue b.md", "Chapter 7\n\nBo.\n"),
+      ("prologue a.txt", "Ann.\n"),
+      ("x.txt", "Chapter 2\n\nAnn, Ann.\n"),
+      ("y.TXT", "Chapter 1\n\nAnn, Ann, Ann.\n"),
+      ("epilogue, at last.txt", "Bo, Bo.\n"),
+      ("ch3.doc", "Bo.\n"),
+      (".ch4.txt", "Bo.\n"),
+    ])
+    counted = run_on("Ann\nBo\n", story, "--counts")
+    expect counted.stdout
+      == "Chapter,Ann,Bo\nprologue a,1,0\n7,0,1\n1,3,0\n2,2,0\n\"epilogue, at last\",0,2\n"
+    expect counted.stderr.starts_with("ch3.doc isn't read as a chapter.\n")
+  })
+}

@@ -163,3 +163,24 @@ test "\"Prologue-like\" begins a sentence, and not a chapter" with scenarios {
     expect counted.stderr.contains("1 line begins like a heading")
   })
 }
+
+test "marks may set a title apart, but a hyphen before lower case doesn't" with scenarios {
+  with_tool(() => {
+    text = "For Bo\n\n**Chapter I**: *Mira* Vale\n\nBo woke.\n\n"
+      + "Chapter Two * the end\n\nMira Vale slept.\n\nChapter 3-the end came for Bo.\n\n"
+      + "**Chapter 3**The Storm\n\nMira ran.\n\nEpilogue-The Calm\n\nMira sat.\n"
+    counted = run_on("Mira Vale: Mira, Vale\nBo\n", :file(text), "--counts")
+    expect counted.stdout == "Chapter,Mira Vale,Bo\n1,2,1\n2,1,1\n3,1,0\nEpilogue,1,0\n"
+    expect counted.stderr.contains("The text before the first heading isn't counted.")
+  })
+}
+
+test "a marker in bold is text, and a heading with no number gets its place" with scenarios {
+  with_tool(() => {
+    text = "Episode One\n\nAnn met Bo.\n\nEpisode 1b: Ann Alone\n\nRain.\n\n"
+      + "Episode: Ten Years Later\n\nAnn woke.\n\n**Episode 41**\n\nBo rowed.\n\n"
+      + "Episodes like this tired Ann.\n\nEpisode - 41\n\nAnn left.\n"
+    expect run_on("Ann\nBo\n", :file(text), "--heading Episode --counts").stdout
+      == "Chapter,Ann,Bo\n1,1,1\n1b,1,0\n2,2,1\n3,1,0\n"
+  })
+}

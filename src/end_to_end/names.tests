@@ -1,6 +1,6 @@
 // The list of names, and how they're matched in the story.
 import server/scenarios
-import ../main { refusal, run_on, with_tool }
+import ../main { numbered, refusal, run_on, with_tool }
 
 test "a name that's listed with \"The\" is found with \"the\"" with scenarios {
   with_tool(() => {
@@ -48,5 +48,17 @@ test "a list with \"Tom Ash, Jr.\" is refused" with scenarios {
     text = "Chapter 1\n\nAnn met Bob Lee, Jr. at noon.\n"
     expect run_on("Ann\nTom Ash, Jr.\n", :file(text), "--counts")
       == refusal("names: line 2 has Jr. after a comma, but a name can't hold a comma")
+  })
+}
+
+test "the longest name wins, as whole words in their own case, and within a paragraph"
+    with scenarios {
+  with_tool(() => {
+    story = numbered([
+      "Ann Lee Roy met Anne-Marie. Will will go, and WILL's dog too.",
+      "They called Ann\nLee, and then Ann\n\nLee Roy came. Will'd seen Anne. Ann Lee and Will sang.",
+    ])
+    expect run_on("Lee Roy\nAnn Lee\nWill\nAnne\n", story, "--counts").stdout
+      == "Chapter,Will,Ann Lee,Lee Roy,Anne\n1,2,1,0,0\n2,2,2,1,1\n"
   })
 }

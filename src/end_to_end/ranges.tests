@@ -181,3 +181,22 @@ test "a range's stream is that of a story with just those chapters" with scenari
     expect drawn.count("class=\"row\"") == 3
   })
 }
+
+test "an absence that began before the range is described in full" with scenarios {
+  with_tool(() => {
+    story = numbered(["Ann met Bo.", "Ann.", "Ann.", "Ann.", "Ann met Bo.", "Ann met Cy."])
+    counted = run_on("Cy\nBo\nAnn\n", story, "--chapters '4 to 5' --absence 3 --counts")
+    expect counted.stdout == "Chapter,Ann,Bo,Cy\n4,1,0,0\n5,1,1,0\n"
+    expect counted.stderr.contains("absent 2–4 (3 chapters)")
+  })
+}
+
+test "the option and a timeline each quote a wrong range in their own way" with scenarios {
+  with_tool(() => {
+    story = numbered(["Ann.", "Bo.", "Ann."])
+    expect run_on("Ann\nBo\n", story, "--chapters '3 to 1' --counts")
+      == refusal("--chapters has “3 to 1”, which runs backwards")
+    expect run_on("Ann\nBo\n", story, "--counts", timeline: "# Gone\nBo: away: 3 to 1\n")
+      == refusal("timeline: line 2 has \"3 to 1\", which runs backwards")
+  })
+}
