@@ -1,7 +1,7 @@
 // The survey in words and numbers.
 import csv
 import unicode
-import ./chapters
+import ./numbering
 import ./survey { Character, Survey }
 
 const longest_quote = 60  // In columns.
@@ -25,7 +25,7 @@ fn lines_of(found: Survey) -> List<Text> {
 
   table = unicode.format_table(rows, [:left, :right, :right, :left])
   heading: List<Text> = [found.summary(), table.trim_end()]
-  warnings = chapters.jumps(found.story_labels)
+  warnings = numbering.jumps(found.story_labels)
     .map(((before, after)) => "Check the headings: chapter {after} follows chapter {before}.")
   slips = found.characters.filter_map(character => slips_line(character, found.story_labels))
   heading + found.shared.map(name => name.describe()) + slips + warnings
