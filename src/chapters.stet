@@ -12,27 +12,25 @@ pub data Sections {
   near_headings: List<Text>,  // Lines that begin a paragraph like a heading, and aren't one.
 }
 
-// If there's a `marker`, the headings are the lines that begin with it.
+// If there's a `marker`, the headings are the lines that begin with it. One that has no label gets
+// its place among the numbered chapters.
 pub fn split(story: Str, marker: Text?) -> Sections {
   var front_matter = "", chapters = List<Chapter>(), numbered = 0, starts_paragraph = true
   var near_headings = List<Text>()
   for line in typography.lines(story) {
     plain = typography.plain(line)
+    reading = headings.read(plain, marker, starts_paragraph)
+    if reading is :near_heading(text) { near_headings.push(text) }
 
     // Only a heading's title is text, so "Chapter Seven" doesn't mention someone called Seven.
-    if headings.heading(plain, marker, "{numbered + 1}", starts_paragraph) is some(found) {
-      if numbers.value(found.label) is not none { numbered += 1 }
-      chapters.push(Chapter { label: found.label, text: "{found.title}\n\n" })
+    if reading is :heading(found) {
+      label = found.label else "{numbered + 1}"
+      if numbers.value(label) is not none { numbered += 1 }
+      chapters.push(Chapter { label, text: "{found.title}\n\n" })
+    } else if chapters.is_empty() {
+      front_matter.add("{plain}\n")
     } else {
-      if marker is none and starts_paragraph and headings.near_heading(plain) is some(text) {
-        near_headings.push(text)
-      }
-
-      if chapters.is_empty() {
-        front_matter.add("{plain}\n")
-      } else {
-        chapters[chapters.size - 1].text.add("{line}\n")
-      }
+      chapters[chapters.size - 1].text.add("{line}\n")
     }
 
     starts_paragraph = plain.is_blank()
@@ -45,17 +43,18 @@ pub fn split(story: Str, marker: Text?) -> Sections {
 // another.
 pub fn whole(text: Str, marker: Text?, label: Str) -> Chapter {
   lines = typography.lines(text)
-  (at, found) = opening_heading(lines, marker, label) else return Chapter { label, text }
-  Chapter { label: found.label, text: "{found.title}\n\n{lines[at + 1..].join("\n")}" }
+  (at, found) = opening_heading(lines, marker) else return Chapter { label, text }
+  Chapter { label: found.label else label, text: "{found.title}\n\n{lines[at + 1..].join("\n")}" }
 }
 
 pub fn begins_with_heading(text: Str, marker: Text?) -> Bool {
-  opening_heading(typography.lines(text), marker, "") is not none
+  opening_heading(typography.lines(text), marker) is not none
 }
 
 // Returns the first line that isn't blank, and its position, if it's a heading.
-fn opening_heading(lines: [Text], marker: Text?, default_label: Str) -> (Int, Heading)? {
+fn opening_heading(lines: [Text], marker: Text?) -> (Int, Heading)? {
   at = try lines.find_where(line => not typography.plain(line).is_blank())
   first = typography.plain(lines[at])
-  (at, try headings.heading(first.trim_start(), marker, default_label, true))
+  :heading(found) = headings.read(first.trim_start(), marker, true) else return none
+  (at, found)
 }
