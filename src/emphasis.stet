@@ -23,12 +23,22 @@ fn is_separator(before: Str, run: Str, after: Str) -> Bool {
   if unicode.split_suffix_where(before, is_alphanumeric).1.is_empty() { return false }
   word = unicode.split_prefix_where(after, is_alphanumeric).0
   (first, size) = word.decode_char(0) else return false
-  run.has('_') or (unicode.is_upper(first) and size < word.size)
+
+  // The run has a letter or a digit on each side. Markdown takes no underscore there as emphasis,
+  // so one always separates. Asterisks only do before a new word, which is a capital with more
+  // after it. So "*Ann*ual" and "**2**B" are each one word.
+  starts_new_word = unicode.is_upper(first) and size < word.size
+  run.has('_') or starts_new_word
 }
 
 fn is_alphanumeric(c: Char) -> Bool { unicode.is_letter(c) or unicode.is_digit(c) }
 
-// Takes the end of `removed(text)`, and returns that part of `text`, with its marks.
+// Takes the end of `removed(text)`, which may have been trimmed, and returns `text` from there on,
+// with its marks.
+//
+// `removed` only drops marks, so the bytes of `ending` are all in `text`, in order, and a search
+// back finds each in turn. A mark is ASCII, so it's never taken for part of another character. The
+// last byte that's found is the first of `ending`, so the cut is between two characters.
 pub fn restored(ending: Str, text: Str) -> Str {
   var start = text.size
   for byte in reverse ending.bytes {
@@ -40,4 +50,5 @@ pub fn restored(ending: Str, text: Str) -> Str {
 
 expect removed("**Chapter** _2_: *Ann*ual") == "Chapter 2: Annual"
 expect removed("3 * Storm, 3_storm, **3**The Storm") == "3 * Storm, 3_storm, 3**The Storm"
+expect removed("**2**B") == "2B"
 expect restored(": Zoé Lee", "**Chapter 2**: *Zoé* Lee") == ": *Zoé* Lee"
