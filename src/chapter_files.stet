@@ -3,33 +3,33 @@ import unicode
 import ./chapters { Chapter }
 import ./numbers
 
-pub fn is_chapter(name: Str) -> Bool {
+pub data File { name: Text, text: Text }
+
+// The strays are the files that aren't the story's, such as the authors' notes.
+pub data Separated { story: List<File>, strays: List<File> }
+
+// Whether a file of this name is read at all. It may still turn out to be a stray.
+pub fn is_visible_text_name(name: Str) -> Bool {
   not name.starts_with(".") and [".txt", ".md"].any(ending => name.lower_ascii().ends_with(ending))
 }
 
-// Takes each file's name and text. Returns the files that are the story's, and then the strays,
-// such as the authors' notes.
-pub fn separate_strays(
-  files: [(Text, Text)],
-  marker: Text?,
-) -> (List<(Text, Text)>, List<(Text, Text)>) {
+pub fn separate_strays(files: [File], marker: Text?) -> Separated {
   // No file is lost, or is in both lists, and most of them are always the story's.
-  claim is_permutation(result.0 + result.1, files)
-  claim result.1.is_empty() or result.1.size < result.0.size
+  claim is_permutation(result.story + result.strays, files)
+  claim result.strays.is_empty() or result.strays.size < result.story.size
 
   spec likely = files.filter(file => looks_like_chapter(file, marker))
-  claim result.0 == if 2 * likely.size > files.size { likely } else { files }
+  claim result.story == if 2 * likely.size > files.size { likely } else { files }
 
   strays = files.filter(file => not looks_like_chapter(file, marker))
-  if 2 * strays.size >= files.size { return (files, []) }
-  (files.filter(file => looks_like_chapter(file, marker)), strays)
+  if 2 * strays.size >= files.size { return Separated { story: files, strays: [] } }
+  Separated { story: files.filter(file => looks_like_chapter(file, marker)), strays }
 }
 
-fn looks_like_chapter(file: (Text, Text), marker: Text?) -> Bool {
-  (name, text) = file
-  name.chars.any(unicode.is_digit)
-    or ["prologue", "interlude", "epilogue"].any(word => name.lower_ascii().starts_with(word))
-    or chapters.begins_with_heading(text, marker)
+fn looks_like_chapter(file: File, marker: Text?) -> Bool {
+  file.name.chars.any(unicode.is_digit)
+    or ["prologue", "interlude", "epilogue"].any(word => file.name.lower_ascii().starts_with(word))
+    or chapters.begins_with_heading(file.text, marker)
 }
 
 // Sorts file names as a person would, with ch2 before ch10, a prologue first and an epilogue last.
@@ -63,10 +63,10 @@ fn sort_key(name: Str) -> List<Int> {
   key
 }
 
-// Takes each file's name and text, as `in_order` sorts them. The chapters between the prologues and
+// Takes the files as `in_order` sorts their names. The chapters between the prologues and
 // the epilogues then go by their numbers, if those settle it.
-pub fn read(files: [(Text, Text)], marker: Text?) -> List<Chapter> {
-  require files.is_sorted_by(((name, _)) => part(name))
+pub fn read(files: [File], marker: Text?) -> List<Chapter> {
+  require files.is_sorted_by(file => part(file.name))
 
   // No chapter is lost or repeated, or parted from its label.
   spec named = labeled(files, marker)
@@ -74,10 +74,11 @@ pub fn read(files: [(Text, Text)], marker: Text?) -> List<Chapter> {
 
   // Prologues and epilogues stay at the ends, and the rest go by their numbers or stay as they
   // were.
-  spec first = files.count(((name, _)) => part(name) == 0)
-  spec last = files.size - files.count(((name, _)) => part(name) == 2)
-  claim every at, (name, _) in files {
-    (part(name) == 1) == (first <= at < last) and (part(name) == 1 or result[at] == named[at])
+  spec first = files.count(file => part(file.name) == 0)
+  spec last = files.size - files.count(file => part(file.name) == 2)
+  claim every at, file in files {
+    (part(file.name) == 1) == (first <= at < last)
+      and (part(file.name) == 1 or result[at] == named[at])
   }
 
   claim if have_own_numbers(named[first..last]) {
@@ -87,20 +88,21 @@ pub fn read(files: [(Text, Text)], marker: Text?) -> List<Chapter> {
   }
 
   var story = labeled(files, marker)
-  start = files.count(((name, _)) => part(name) == 0)
-  end = files.size - files.count(((name, _)) => part(name) == 2)
+  start = files.count(file => part(file.name) == 0)
+  end = files.size - files.count(file => part(file.name) == 2)
   proof parts_are_in_runs(files)
   sort_by_number(edit story[start..end])
   story
 }
 
-proof fn parts_are_in_runs(files: [(Text, Text)]) {
-  require every at in 1..files.size { part(files[at - 1].0) <= part(files[at].0) }
+proof fn parts_are_in_runs(files: [File]) {
+  require every at in 1..files.size { part(files[at - 1].name) <= part(files[at].name) }
 
-  spec prologues = files.count(((name, _)) => part(name) == 0)
-  spec epilogues = files.count(((name, _)) => part(name) == 2)
-  claim every at, (name, _) in files {
-    (part(name) == 0) == (at < prologues) and (part(name) == 2) == (at >= files.size - epilogues)
+  spec prologues = files.count(file => part(file.name) == 0)
+  spec epilogues = files.count(file => part(file.name) == 2)
+  claim every at, file in files {
+    (part(file.name) == 0) == (at < prologues)
+      and (part(file.name) == 2) == (at >= files.size - epilogues)
   }
 
   if files.size > 0 { parts_are_in_runs(files[..files.size - 1]) }
@@ -131,20 +133,22 @@ fn sort_by_number(edit story: [Chapter]) {
 
 // A chapter is called what its first line calls it, if that's a heading. Otherwise it has the
 // number in its file's name, or else that name.
-fn labeled(files: [(Text, Text)], marker: Text?) -> List<Chapter> {
+fn labeled(files: [File], marker: Text?) -> List<Chapter> {
   claim result.size == files.size
-  claim every at, (_, text) in files { result[at].text == chapters.whole(text, marker, "").text }
+  claim every at, file in files {
+    result[at].text == chapters.whole(file.text, marker, "").text
+  }
 
-  in_names = files.filter_map(((name, _)) => only_number(name))
+  in_names = files.filter_map(file => only_number(file.name))
   are_distinct = Set.of(in_names).size == in_names.size
-  files.map(((name, text)) => {
-    label: Text = if are_distinct and only_number(name) is some(number) {
+  files.map(file => {
+    label: Text = if are_distinct and only_number(file.name) is some(number) {
       "{number}"
     } else {
-      stem(name)
+      stem(file.name)
     }
 
-    chapters.whole(text, marker, label)
+    chapters.whole(file.text, marker, label)
   })
 }
 

@@ -1,4 +1,11 @@
-fn labels(files: [(Text, Text)]) -> List<Text> { read(files, none).map(chapter => chapter.label) }
+// Takes each file's name and text.
+fn chapters_of(files: [(Text, Text)], marker: Text? = none) -> List<Chapter> {
+  read(files.map(((name, text)) => File { name, text }), marker)
+}
+
+fn labels(files: [(Text, Text)], marker: Text? = none) -> List<Text> {
+  chapters_of(files, marker).map(chapter => chapter.label)
+}
 
 test "numbers in file names sort by their values" {
   expect in_order(["ch10.txt", "Ch9.txt", "ch002.txt", "b2-1.md", "b1-12.md", "ch0.txt"])
@@ -45,8 +52,8 @@ test "a prologue comes first, and an epilogue last" {
 }
 
 test "only text and Markdown files are chapters" {
-  expect ["1.txt", "2.MD"].all(name => is_chapter(name))
-  expect not ["._1.txt", "cover.png", "out.svg"].any(name => is_chapter(name))
+  expect ["1.txt", "2.MD"].all(name => is_visible_text_name(name))
+  expect not ["._1.txt", "cover.png", "out.svg"].any(name => is_visible_text_name(name))
 }
 
 test "a chapter is named by its heading or its file" {
@@ -59,7 +66,7 @@ test "a chapter is named by its heading or its file" {
 
 test "a heading's number outranks the one in its file's name" {
   expect labels([("1.txt", "Chapter 3"), ("2.txt", "")]) == ["2", "3"]
-  expect read([("a.txt", "Part 2"), ("b.txt", "Part 1")], "Part").map(it => it.label) == ["1", "2"]
+  expect labels([("a.txt", "Part 2"), ("b.txt", "Part 1")], "Part") == ["1", "2"]
 }
 
 test "prologues and epilogues keep their places, whatever their numbers" {
@@ -85,6 +92,6 @@ test "the names decide if a chapter isn't shown with a number of its own" {
 }
 
 test "all of a file is its chapter, apart from a heading's number" {
-  expect read([("a.txt", "Chapter Seven: Ann\nBo\nInterlude\nCy")], none)
+  expect chapters_of([("a.txt", "Chapter Seven: Ann\nBo\nInterlude\nCy")])
     == [Chapter { label: "7", text: ": Ann\n\nBo\nInterlude\nCy" }]
 }

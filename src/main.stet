@@ -2,7 +2,7 @@ import cli
 import io
 import system
 import ./cast { Cast }
-import ./chapter_files
+import ./chapter_files { File }
 import ./chapters { Chapter }
 import ./picture
 import ./ranges { Contents, Range }
@@ -132,13 +132,13 @@ fn read_folder(
   timeline_file: Path?,
   out: Path?,
 ) -> List<Chapter> {
-  var files = List<(Text, Text)>()
+  var files = List<File>()
   for name in chapter_files.in_order(io.list_names(folder)) {
     path: Path = "{folder}/{name}"
-    if chapter_files.is_chapter(name)
+    if chapter_files.is_visible_text_name(name)
         and not io.is_same_file(path, names)
         and not (timeline_file is some(file) and io.is_same_file(path, file)) {
-      files.push((name, read_input(path, out)))
+      files.push(File { name, text: read_input(path, out) })
     } else if not name.starts_with(".") {
       io.print_error("{name} isn't read as a chapter.")
     }
@@ -148,14 +148,14 @@ fn read_folder(
     fail Failure.bad_input("{folder}: it has no chapters in .txt or .md files")
   }
 
-  (story, strays) = chapter_files.separate_strays(files, marker)
-  for (name, _) in strays {
+  separated = chapter_files.separate_strays(files, marker)
+  for stray in separated.strays {
     io.print_error(
-      "{name} isn't read as a chapter. If it's one, begin it with a heading, or number its name."
+      "{stray.name} isn't read as a chapter. If it's one, begin it with a heading, or number its name."
     )
   }
 
-  chapter_files.read(story, marker)
+  chapter_files.read(separated.story, marker)
 }
 
 fn read_story_file(story: Path, marker: Text?, out: Path?) -> List<Chapter> {
