@@ -1,6 +1,7 @@
 // Makes chapters of the files in a folder, one for each.
 import unicode
 import ./chapters { Chapter }
+import ./headings { Unnumbered }
 import ./numbers
 
 pub data File { name: Text, text: Text }
@@ -28,23 +29,39 @@ pub fn separate_strays(files: [File], marker: Text?) -> Separated {
 
 fn looks_like_chapter(file: File, marker: Text?) -> Bool {
   file.name.chars.any(unicode.is_digit)
-    or ["prologue", "interlude", "epilogue"].any(word => file.name.lower_ascii().starts_with(word))
+    or unnumbered_by_name(file.name) is not none
     or chapters.begins_with_heading(file.text, marker)
+}
+
+// Returns the word that a file's name begins with, in any case, if it's one such as "prologue".
+fn unnumbered_by_name(name: Str) -> Unnumbered? {
+  lower = name.lower_ascii()
+  Unnumbered.all.first_where(kind => lower.starts_with(kind.name))
 }
 
 // Sorts file names as a person would, with ch2 before ch10, a prologue first and an epilogue last.
 // The ending only settles a tie, so that ch12.txt is before ch12.5.txt.
 pub fn in_order(names: [Text]) -> List<Text> {
-  claim is_permutation(result, names) and result.is_sorted_by(name => part(name))
+  claim is_permutation(result, names) and result.is_sorted_by(name => part(name).rank)
 
-  names.sorted_by(name => (part(name), sort_key(stem(name)), name.lower_ascii()))
+  names.sorted_by(name => (part(name).rank, sort_key(stem(name)), name.lower_ascii()))
 }
 
 fn stem(name: Str) -> Str { name.cut_last('.').0 }
 
-fn part(name: Str) -> Int {
-  if name.lower_ascii().starts_with("prologue") { return 0 }
-  if name.lower_ascii().starts_with("epilogue") { 2 } else { 1 }
+// Where a file's name puts it in the story.
+table Part | rank: Int {
+  front    | 0
+  middle   | 1
+  back     | 2
+}
+
+fn part(name: Str) -> Part {
+  match unnumbered_by_name(name) {
+    some(:prologue) => :front
+    some(:interlude) | none => :middle
+    some(:epilogue) => :back
+  }
 }
 
 // Writes each run of digits as its length and then its digits, so that shorter numbers sort first.
@@ -63,10 +80,10 @@ fn sort_key(name: Str) -> List<Int> {
   key
 }
 
-// Takes the files as `in_order` sorts their names. The chapters between the prologues and
-// the epilogues then go by their numbers, if those settle it.
+// Takes the files as `in_order` sorts their names. The chapters between the prologues and the
+// epilogues then go by their numbers, if those settle it.
 pub fn read(files: [File], marker: Text?) -> List<Chapter> {
-  require files.is_sorted_by(file => part(file.name))
+  require files.is_sorted_by(file => part(file.name).rank)
 
   // No chapter is lost or repeated, or parted from its label.
   spec named = labeled(files, marker)
@@ -74,11 +91,11 @@ pub fn read(files: [File], marker: Text?) -> List<Chapter> {
 
   // Prologues and epilogues stay at the ends, and the rest go by their numbers or stay as they
   // were.
-  spec first = files.count(file => part(file.name) == 0)
-  spec last = files.size - files.count(file => part(file.name) == 2)
+  spec first = files.count(file => part(file.name) == :front)
+  spec last = files.size - files.count(file => part(file.name) == :back)
   claim every at, file in files {
-    (part(file.name) == 1) == (first <= at < last)
-      and (part(file.name) == 1 or result[at] == named[at])
+    (part(file.name) == :middle) == (first <= at < last)
+      and (part(file.name) == :middle or result[at] == named[at])
   }
 
   claim if have_own_numbers(named[first..last]) {
@@ -88,21 +105,21 @@ pub fn read(files: [File], marker: Text?) -> List<Chapter> {
   }
 
   var story = labeled(files, marker)
-  start = files.count(file => part(file.name) == 0)
-  end = files.size - files.count(file => part(file.name) == 2)
+  start = files.count(file => part(file.name) == :front)
+  end = files.size - files.count(file => part(file.name) == :back)
   proof parts_are_in_runs(files)
   sort_by_number(edit story[start..end])
   story
 }
 
 proof fn parts_are_in_runs(files: [File]) {
-  require every at in 1..files.size { part(files[at - 1].name) <= part(files[at].name) }
+  require every at in 1..files.size { part(files[at - 1].name).rank <= part(files[at].name).rank }
 
-  spec prologues = files.count(file => part(file.name) == 0)
-  spec epilogues = files.count(file => part(file.name) == 2)
+  spec prologues = files.count(file => part(file.name) == :front)
+  spec epilogues = files.count(file => part(file.name) == :back)
   claim every at, file in files {
-    (part(file.name) == 0) == (at < prologues)
-      and (part(file.name) == 2) == (at >= files.size - epilogues)
+    (part(file.name) == :front) == (at < prologues)
+      and (part(file.name) == :back) == (at >= files.size - epilogues)
   }
 
   if files.size > 0 { parts_are_in_runs(files[..files.size - 1]) }

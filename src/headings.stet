@@ -13,7 +13,13 @@ pub type Reading =
 // A heading that's only a marker and a title, such as "## Storm", has no label.
 pub data Heading { label: Text?, title: Text }
 
-const unnumbered: List<Text> = ["Prologue", "Interlude", "Epilogue"]
+// The chapters that go by a word in place of a number, in a heading or in a file's name.
+pub table Unnumbered | label: Str {
+  prologue           | "Prologue"
+  interlude          | "Interlude"
+  epilogue           | "Epilogue"
+}
+
 const decoration = ascii_set("#*=_~- \t")
 const before_number = ascii_set("#: \t")
 
@@ -55,7 +61,8 @@ fn read_usual(line: Str, starts_paragraph: Bool) -> Reading {
 fn cut_usual_label(text: Str) -> (Text, Str)? {
   if after_chapter(text) is some(rest) { return numbers.cut_number(rest) }
   (word, rest) = unicode.split_prefix_where(text, unicode.is_letter)
-  (try unnumbered.first_where(name => name.equals_no_case_ascii(word)), rest)
+  kind = try Unnumbered.all.first_where(it => it.label.equals_no_case_ascii(word))
+  (kind.label, rest)
 }
 
 // Whether it begins with "Chapter" and a number or a digit, as "Chapter 2b" does.
