@@ -1,7 +1,7 @@
 // The list of characters, and every name that they go by.
 import unicode
 import ./typography
-import ./words
+import ./words { key_of, tidy }
 
 // A full name or a nickname, as the list has it for the character at position `who`.
 pub data Listing { who: Size, text: Text, key: Text, spellings: List<List<Text>> }
@@ -173,13 +173,6 @@ fn Name.add(edit self, listing: Listing) {
   @owners.push_unique(listing.who)
   for tokens in listing.spellings { @spellings.push_unique(tokens) }
 }
-
-pub fn tidy(name: Str) -> Text { words.tokens(name).join("").trim() }
-
-// Names that differ only in case have the same key. Capitals alone wouldn't do, since ß has two,
-// and nor would lower case, since ı and i share a capital. The capitals of ΐ and ŉ need tidying
-// again.
-pub fn key_of(name: Str) -> Text { tidy(unicode.upper(unicode.lower(name))) }
 
 // Case matters, or Will and Rose would be found everywhere. But a name may also begin a sentence,
 // or be shouted.

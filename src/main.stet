@@ -10,6 +10,7 @@ import ./report
 import ./survey
 import ./timeline { Timeline }
 import ./typography
+import ./words
 
 type ChapterCount = Int where it >= 1, "must be at least 1"
 type Marker = Text where not typography.plain(it).is_blank(), "can't be blank"
@@ -189,7 +190,7 @@ fn read_range(option: Text?, serial: [Chapter]) -> Range {
     succeeds and result.first == 0 and result.last == serial.size - 1
   }
 
-  text = cast.tidy(option else return ranges.all(serial.size))
+  text = words.tidy(option else return ranges.all(serial.size))
   if text.is_empty() { fail Failure.bad_input("--chapters can't be blank") }
   given = Contents(serial.map(chapter => chapter.label)).read(text) catch e {
     fail Failure.bad_input(match e {

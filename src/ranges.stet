@@ -1,6 +1,6 @@
 // Reads which chapters are meant by text such as "Prologue, 7, 12 to 14".
 import csv
-import ./cast { key_of }
+import ./words { key_of }
 
 // The chapters at the positions `first..=last`.
 pub data Range { first: Int, last: Int } where first <= last
@@ -42,7 +42,7 @@ fn spellings(label: Str) -> List<Text> {
   [label, cell, cell.trim_prefix(`"`).trim_suffix(`"`).replace(`""`, `"`)]
 }
 
-// `text` has single spaces, as `cast.tidy` leaves it.
+// `text` has single spaces, as `words.tidy` leaves it.
 pub fn Contents.read(self, text: Str) -> List<Range> {
   parts = text.split(',').list()
   var ranges = List<Range>(), start = 0
@@ -72,10 +72,10 @@ fn Contents.range_of(self, item: Str) -> Range {
 fn Contents.ends_of(self, item: Str) -> (Text, Text?)? {
   if @has(item) { return (item, item) }
 
-  words = item.words().list()
-  for at, word in words {
+  parts = item.words().list()
+  for at, word in parts {
     if not word.equals_no_case_ascii("to") { continue }
-    (from, to) = (words[..at].join(" "), words[at + 1..].join(" "))
+    (from, to) = (parts[..at].join(" "), parts[at + 1..].join(" "))
     if not @has(from) { continue }
     if to.equals_no_case_ascii("end") { return (from, none) }
     if @has(to) { return (from, to) }

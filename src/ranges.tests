@@ -37,7 +37,7 @@ table Piece | text: Str {
 }
 
 test "a refusal always quotes something that was typed" (pieces: List<Piece>) {
-  text = cast.tidy(pieces.map(piece => piece.text).join(""))
+  text = words.tidy(pieces.map(piece => piece.text).join(""))
   if text.is_empty() { return }  // The option and the timeline each have their own refusal of that.
   _ = meant(serial + ["Interlude", "Interlude"], text) catch e {
     quoted = match e {

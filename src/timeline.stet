@@ -1,7 +1,8 @@
 // Says in which chapters a character goes by a name, and in which they're away on purpose.
-import ./cast { Cast, Listing, is_blank_or_comment, key_of, listing_of, tidy }
+import ./cast { Cast, Listing, is_blank_or_comment, listing_of }
 import ./ranges { Contents, Range, covers }
 import ./typography
+import ./words { key_of, tidy }
 
 pub data Called { listing: Listing, chapters: List<Range> }
 pub data Away { who: Size, chapters: List<Range> }

@@ -21,6 +21,14 @@ pub fn tokens(text: Str) -> List<Text> {
   List.filled_by(ends.size - 1, i => token_text(chars[ends[i]..ends[i + 1]]))
 }
 
+// Returns `text` as its tokens spell it, with no space at either end.
+pub fn tidy(text: Str) -> Text { tokens(text).join("").trim() }
+
+// Texts that differ only in case have the same key. Capitals alone wouldn't do, since ß has two,
+// and nor would lower case, since ı and i share a capital. The capitals of ΐ and ŉ need tidying
+// again.
+pub fn key_of(text: Str) -> Text { tidy(unicode.upper(unicode.lower(text))) }
+
 fn cuts(chars: [Char]) -> List<Int> {
   claim are_cuts(chars, result)
   claim every cut in result { not is_inside_word(chars, cut) }
