@@ -193,12 +193,7 @@ fn read_range(option: Text?, serial: [Chapter]) -> Range {
   text = words.tidy(option else return ranges.all(serial.size))
   if text.is_empty() { fail Failure.bad_input("--chapters can't be blank") }
   given = Contents(serial.map(chapter => chapter.label)).read(text) catch e {
-    fail Failure.bad_input(match e {
-      :unknown(item) =>
-        "--chapters has “{item}”, which isn't a chapter of the story or a range of them"
-      :shown_twice(label) => "--chapters has “{label}”, which the story shows more than once"
-      :backwards(item) => "--chapters has “{item}”, which runs backwards"
-    })
+    fail Failure.bad_input("--chapters has “{e.quoted()}”, {e.reason()}")
   }
 
   [range] = given else fail Failure.bad_input(

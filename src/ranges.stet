@@ -16,6 +16,22 @@ pub fn covers(ranges: [Range], chapter: Int) -> Bool {
 
 pub type Problem = unknown(Text) | shown_twice(Text) | backwards(Text)
 
+// What a message quotes from the text that was read. Each caller has its own way to quote it.
+pub fn Problem.quoted(self) -> Str {
+  match self {
+    :unknown(text) | :shown_twice(text) | :backwards(text) => text
+  }
+}
+
+// The words that follow the quote.
+pub fn Problem.reason(self) -> LogLine {
+  match self {
+    :unknown(_) => "which isn't a chapter of the story or a range of them"
+    :shown_twice(_) => "which the story shows more than once"
+    :backwards(_) => "which runs backwards"
+  }
+}
+
 // Finds a story's chapters by their labels, in any case.
 pub type Contents { positions: Map<Text, List<Int>>, chapters: Size, most_commas: Int }
 

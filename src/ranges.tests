@@ -40,11 +40,7 @@ test "a refusal always quotes something that was typed" (pieces: List<Piece>) {
   text = words.tidy(pieces.map(piece => piece.text).join(""))
   if text.is_empty() { return }  // The option and the timeline each have their own refusal of that.
   _ = meant(serial + ["Interlude", "Interlude"], text) catch e {
-    quoted = match e {
-      :unknown(it) | :shown_twice(it) | :backwards(it) => it
-    }
-
-    expect not quoted.is_blank() and text.contains(quoted)
+    expect not e.quoted().is_blank() and text.contains(e.quoted())
     return
   }
 }

@@ -26,11 +26,7 @@ Mistake is Shown {
         "line {@line} begins with {name}, which isn't a full name in the list"
       :empty_name => "line {@line} has no name after \"called\""
       :comma_in_name => "line {@line} has a comma in its name; give each name its own line"
-      :chapters(:unknown(item)) =>
-        "line {@line} has {item}, which isn't a chapter of the story or a range of them"
-      :chapters(:shown_twice(label)) =>
-        "line {@line} has {label}, which the story shows more than once"
-      :chapters(:backwards(item)) => "line {@line} has {item}, which runs backwards"
+      :chapters(problem) => "line {@line} has {problem.quoted()}, {problem.reason()}"
     }
   }
 }
