@@ -1,4 +1,4 @@
-// Finds the long stretches in which a character isn't mentioned.
+// Finds the long runs of chapters in which a character isn't mentioned.
 import ./ranges { Range, covers }
 
 // The chapters at the positions `start..end`.

@@ -15,7 +15,7 @@ fn stream_of(top: [F64], bottom: [F64]) -> Stream {
 
 fn label_in(flow: Stream, name: Str) -> Label? { inside(flow, flow.bands[0], name) }
 
-test "a name prefers a broad stretch to a taller spike" {
+test "a name prefers a broad span to a taller spike" {
   flow = stream_of([0.0; 7], [0.0, 90.0, 0.0, 24.0, 24.0, 24.0, 0.0])
   expect label_in(flow, "Tobin") == Label { lines: ["Tobin"], x: 200.0, y: 12.0, size: 20.0 }
 }

@@ -2,9 +2,14 @@
 //
 // A chapter is `steps` steps wide, so chapter c runs from point c * steps to point (c + 1) * steps.
 // The picture joins those points with straight lines. A curve through them could overshoot.
+//
+// A visit is a whole unbroken run of chapters that mention the character.
 
 // The thickness of one mention in each chapter.
-pub const unit = 4096
+pub const one_mention = 4096
+
+// The 1 of weights and fades, which are fractions of it.
+const full = 4096
 
 pub type Steps = Int where it >= 2
 
@@ -34,8 +39,7 @@ pub fn thickness(counts: [Size], steps: Steps, blend: Size) -> List<Int> {
 
   var band = List.filled(counts.size * steps + 1, 0), start = 0
   while start < counts.size {
-    // Each stretch of mentions is smoothed whole, so its ends only ever meet an absence or the
-    // edge.
+    // Each visit is smoothed whole, so its ends only ever meet an absence or the edge.
     invariant start == 0 or start == counts.size or counts[start - 1] == 0 or counts[start] == 0
 
     if counts[start] == 0 {
@@ -50,7 +54,7 @@ pub fn thickness(counts: [Size], steps: Steps, blend: Size) -> List<Int> {
     overwrite(
       edit band,
       start * steps,
-      stretch(counts[start..end], steps, min(blend, counts.size), fades),
+      smoothed_visit(counts[start..end], steps, min(blend, counts.size), fades),
     )
     start = end
   }
@@ -70,7 +74,7 @@ pub spec fn is_filled(band: [Int], first: Int, last: Int) -> Bool {
   }
 }
 
-// Whether the chapters `start..end` are a whole unbroken run of those with mentions.
+// Whether the chapters `start..end` are a visit.
 spec fn is_visit(counts: [Size], start: Int, end: Int) -> Bool {
   0 <= start < end <= counts.size
     and (every chapter in start..end { counts[chapter] > 0 })
@@ -82,8 +86,8 @@ spec fn peaks_within(band: [Int], first: Int, last: Int, counts: [Size]) -> Bool
   0 <= first <= last < band.size
     and counts.min() is some(lowest)
     and counts.max() is some(highest)
-    and (any point in first..=last { band[point] >= lowest * unit })
-    and every point in first..=last { band[point] <= highest * unit }
+    and (any point in first..=last { band[point] >= lowest * one_mention })
+    and every point in first..=last { band[point] <= highest * one_mention }
 }
 
 fn overwrite(edit band: List<Int>, from: Int, values: [Int]) {
@@ -97,12 +101,12 @@ fn overwrite(edit band: List<Int>, from: Int, values: [Int]) {
   for at, value in values { band[from + at] = value }
 }
 
-// Which ends of a stretch meet an absence, and not the edge of the picture.
+// Which ends of a visit meet an absence, and not the edge of the picture.
 type Fades { start: Bool, end: Bool }
 
-// Smooths a visit. What fading takes from the ends isn't given back to the middle, since that would
-// turn each cameo into a spike.
-fn stretch(counts: [Size], steps: Steps, blend: Size, fades: Fades) -> List<Int> {
+// What fading takes from the ends isn't given back to the middle, since that would turn each cameo
+// into a spike.
+fn smoothed_visit(counts: [Size], steps: Steps, blend: Size, fades: Fades) -> List<Int> {
   proved require counts.size > 0 and every count in counts { count > 0 }
   claim result.size == counts.size * steps + 1
   claim every value in result { value >= 0 }
@@ -121,7 +125,7 @@ fn stretch(counts: [Size], steps: Steps, blend: Size, fades: Fades) -> List<Int>
   })
 
   // Neither fade takes anything from the middle.
-  prove band[last / 2] >= (counts.min() else 0) * unit
+  prove band[last / 2] >= (counts.min() else 0) * one_mention
   band
 }
 
@@ -132,7 +136,7 @@ fn average(counts: [Size], steps: Steps, radius: Int, point: Int) -> Int {
   proved require radius >= steps and 0 <= point <= counts.size * steps
   spec lowest = counts.min() else 0
   spec highest = counts.max() else 0
-  claim lowest * unit <= result <= highest * unit
+  claim lowest * one_mention <= result <= highest * one_mention
 
   nearest = min(point / steps, counts.size - 1)
   reach = radius / steps
@@ -146,26 +150,26 @@ fn average(counts: [Size], steps: Steps, radius: Int, point: Int) -> Int {
     weights += weight
   }
 
-  (sum * unit).ceil_div(weights)
+  (sum * one_mention).ceil_div(weights)
 }
 
-// Rises along an S from 0, at a distance of 0, to `unit` at a distance of `span`.
+// Rises along an S from 0, at a distance of 0, to `full` at a distance of `span`.
 fn ease(distance: Int, span: Int) -> Int {
-  claim 0 <= result <= unit and (result > 0) == (distance > 0)
-  claim if distance >= span > 0 { result == unit }
+  claim 0 <= result <= full and (result > 0) == (distance > 0)
+  claim if distance >= span > 0 { result == full }
 
   if distance <= 0 { return 0 }
-  if distance >= span { return unit }
-  part = (distance * unit).ceil_div(span)
-  (part * part * (3 * unit - 2 * part)).ceil_div(unit * unit)
+  if distance >= span { return full }
+  part = (distance * full).ceil_div(span)
+  (part * part * (3 * full - 2 * part)).ceil_div(full * full)
 }
 
-// Multiplies by `factor / unit`. It rounds up, so that nothing rounds away to nothing.
+// Multiplies by `factor / full`. It rounds up, so that nothing rounds away to nothing.
 fn scaled(value: Int, factor: Int) -> Int {
   claim if value > 0 and factor > 0 { result > 0 }
   claim if value == 0 or factor == 0 { result == 0 }
-  claim if value >= 0 and factor <= unit { result <= value }
-  claim if factor == unit { result == value }
+  claim if value >= 0 and factor <= full { result <= value }
+  claim if factor == full { result == value }
 
-  (value * factor).ceil_div(unit)
+  (value * factor).ceil_div(full)
 }

@@ -1,19 +1,19 @@
 test "a steady character has a steady band" {
-  expect thickness([3, 3, 3], 4, each(0, 1, 1_000_000)) == List.filled(13, 3 * unit)
+  expect thickness([3, 3, 3], 4, each(0, 1, 1_000_000)) == List.filled(13, 3 * one_mention)
 }
 
 test "a cameo rises and falls within its own chapter, and blending doesn't lower it" {
-  expect thickness([0, 12, 0], 4, each(0, 1, 1_000_000)).map(value => value / unit)
+  expect thickness([0, 12, 0], 4, each(0, 1, 1_000_000)).map(value => value / one_mention)
     == [0, 0, 0, 0, 0, 6, 12, 6, 0, 0, 0, 0, 0]
 }
 
 test "the top of a fade isn't rounded up past the count" {
-  expect thickness([0, 12, 0], 900, 0).max() == 12 * unit
+  expect thickness([0, 12, 0], 900, 0).max() == 12 * one_mention
 }
 
 test "with no blending, the middle of a chapter shows its own count" {
   band = thickness([1, 9, 2], 2, 0)
-  expect [band[1], band[3], band[5]] == [unit, 9 * unit, 2 * unit]
+  expect [band[1], band[3], band[5]] == [one_mention, 9 * one_mention, 2 * one_mention]
 }
 
 test "more blending flattens a spike more" {
@@ -30,5 +30,5 @@ test "a band is never thicker than its busiest chapter" (
 ) {
   most = Int(counts.max() else 0)
   expect thickness(counts.map(count => Size(count)), steps, blend)
-    .all(value => value <= most * unit)
+    .all(value => value <= most * one_mention)
 }
