@@ -7,8 +7,8 @@ test "a thin band's name goes outside the nearer side that has room" {
   flow = Stream { width: 200.0, height: 100.0, chapters: 1, steps: 2, bands: [thin, thick] }
   var taken = List<Area>()
   placed = place(flow, thin, "Pip", edit taken) else panic("there's room")
-  expect (placed.x, placed.band_y, placed.label_y) == (100.0, 91.0, 98.0)
-  expect place(flow, thin, "Pip", edit taken)?.label_y == 4.0
+  expect (placed.x, placed.band_y, placed.tag_y) == (100.0, 91.0, 98.0)
+  expect place(flow, thin, "Pip", edit taken)?.tag_y == 4.0
   expect place(flow, thin, "Pip", edit taken) is none
 }
 
@@ -17,7 +17,7 @@ test "callouts cover neither the stream nor each other" (rows: samples.Rows) {
   var taken = List<Area>(), names = List<Area>()
   for band in flow.bands {
     placed = place(flow, band, "The Cartographer", edit taken) else continue
-    area = placed.label.area()
+    area = placed.tag.area()
     expect not names.any(other => area.overlaps(other))
     names.push(area)
     for other in flow.bands {

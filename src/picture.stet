@@ -3,8 +3,8 @@ import colors { Color }
 import markup
 import unicode
 import ./callouts
-import ./labels { Area, Label }
 import ./lettering
+import ./name_tags { Area, NameTag }
 import ./palette { faint_ink, ink, paper, rule }
 import ./roll_call
 import ./stream { Band, Stream, px }
@@ -137,9 +137,9 @@ fn footnotes(found: Survey, top: F64) -> List<Html> {
 fn names(found: Survey, flow: Stream) -> List<Html> {
   var drawn = List<Html>(), taken = List<Area>(), too_thin = List<Int>()
   for level, band in flow.bands {
-    if labels.inside(flow, band, found.characters[band.who].name) is some(label) {
-      taken.push(label.area())
-      drawn.append(label_lines(label, palette.ink_on(palette.fill(level))))
+    if name_tags.inside(flow, band, found.characters[band.who].name) is some(tag) {
+      taken.push(tag.area())
+      drawn.append(tag_lines(tag, palette.ink_on(palette.fill(level))))
     } else {
       too_thin.push(level)
     }
@@ -150,22 +150,22 @@ fn names(found: Survey, flow: Stream) -> List<Html> {
     band = flow.bands[level]
     callout = callouts.place(flow, band, found.characters[band.who].name, edit taken) else continue
     drawn.push("""
-      <path d="M{px(callout.x)},{px(callout.band_y)} V{px(callout.label_y)}" stroke="{ink}" stroke-width="0.6"/>
+      <path d="M{px(callout.x)},{px(callout.band_y)} V{px(callout.tag_y)}" stroke="{ink}" stroke-width="0.6"/>
       <circle cx="{px(callout.x)}" cy="{px(callout.band_y)}" r="1.4"/>
 
       """)
-    drawn.append(label_lines(callout.label, ink))
+    drawn.append(tag_lines(callout.tag, ink))
   }
 
   drawn
 }
 
-fn label_lines(label: Label, color: Color) -> List<Html> {
+fn tag_lines(tag: NameTag, color: Color) -> List<Html> {
   var lines = List<Html>()
-  for at, line in label.lines {
-    baseline = label.area().top + (F64(at) * labels.line_height + ascent) * label.size
+  for at, line in tag.lines {
+    baseline = tag.area().top + (F64(at) * name_tags.line_height + ascent) * tag.size
     lines.push("""
-      <text class="name" x="{px(label.x)}" y="{px(baseline)}" font-size="{px(label.size)}" fill="{color}" text-anchor="middle" textLength="{px(lettering.width(line, label.size))}" lengthAdjust="spacingAndGlyphs">{line}</text>
+      <text class="name" x="{px(tag.x)}" y="{px(baseline)}" font-size="{px(tag.size)}" fill="{color}" text-anchor="middle" textLength="{px(lettering.width(line, tag.size))}" lengthAdjust="spacingAndGlyphs">{line}</text>
 
       """)
   }

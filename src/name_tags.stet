@@ -12,8 +12,8 @@ const side_padding = 0.25
 // How much larger a name has to get to be worth breaking in two.
 const gain_from_breaking = 1.25
 
-// `x` and `y` are the middle of the text.
-pub data Label { lines: List<Text>, x: F64, y: F64, size: F64 }
+// A character's name as the picture writes it. `x` and `y` are the middle of the text.
+pub data NameTag { lines: List<Text>, x: F64, y: F64, size: F64 }
 
 pub data Area { left: F64, right: F64, top: F64, bottom: F64 }
 
@@ -21,7 +21,7 @@ pub fn Area.overlaps(self, other: Area) -> Bool {
   @left < other.right and other.left < @right and @top < other.bottom and other.top < @bottom
 }
 
-pub fn Label.area(self) -> Area {
+pub fn NameTag.area(self) -> Area {
   half_width = padded_width(@lines) * @size / 2.0
   half_height = F64(@lines.size) * line_height * @size / 2.0
   Area {
@@ -33,7 +33,7 @@ pub fn Label.area(self) -> Area {
 }
 
 // Returns none if the name would be too small to read.
-pub fn inside(flow: Stream, band: Band, name: Str) -> Label? {
+pub fn inside(flow: Stream, band: Band, name: Str) -> NameTag? {
   var best = roomiest(flow, band, [name])
   if two_lines(name) is some(lines) {
     broken = roomiest(flow, band, lines)
@@ -46,7 +46,7 @@ pub fn inside(flow: Stream, band: Band, name: Str) -> Label? {
 
 // Tries each span of points. The band's edges are straight between points, so a box that clears
 // every point in its span is inside the band.
-fn roomiest(flow: Stream, band: Band, lines: [Text]) -> Label {
+fn roomiest(flow: Stream, band: Band, lines: [Text]) -> NameTag {
   text_width = padded_width(lines)
   text_height = F64(lines.size) * line_height
   var size = 0.0, x = 0.0, y = 0.0
@@ -66,7 +66,7 @@ fn roomiest(flow: Stream, band: Band, lines: [Text]) -> Label {
     }
   }
 
-  Label { lines, x, y, size: min(size, largest_size) }
+  NameTag { lines, x, y, size: min(size, largest_size) }
 }
 
 // Breaks a name at the space that leaves it narrowest.
