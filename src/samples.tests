@@ -23,11 +23,11 @@ pub fn part_of(counts: [List<Size>], shown: Range) -> Survey {
   }
 }
 
-// Half of these are none, so that absences are common.
+// Zero has three of the six rows, so that absences are common.
 pub table Mentions | count: Size {
-  absent           | 0
-  away             | 0
-  gone             | 0
+  zero             | 0
+  zero_again       | 0
+  zero_once_more   | 0
   one              | 1
   few              | 6
   many             | 400
