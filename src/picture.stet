@@ -13,7 +13,6 @@ import ./survey { Survey }
 const margin = 40.0
 const header_height = 120.0
 const axis_height = 58.0
-const totals_width = 48.0
 const title_size = 30.0
 const serif_allowance = 1.15  // The title's font is wider than the one that's measured.
 const text_size = 12.0
@@ -29,7 +28,8 @@ pub fn svg(found: Survey, title: Str, blend: Size) -> Text {
   roll_call_top = flow.height + axis_height
   notes_top = header_height + roll_call_top + roll_call.height(found)
   notes = footnotes(found, notes_top)
-  width = px(max(left + flow.width + totals_width, margin + widest_line(found, title)) + margin)
+  width =
+    px(max(left + flow.width + roll_call.totals_width, margin + widest_line(found, title)) + margin)
   height = px(notes_top + F64(notes.size) * footnote_height + margin)
   page: Html = """
     <svg xmlns="http://www.w3.org/2000/svg" width="{width}" height="{height}" viewBox="0 0 {width} {height}"

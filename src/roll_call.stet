@@ -13,6 +13,9 @@ const name_size = 13.0
 const note_size = 11.0
 const name_gap = 26.0
 
+// The room that the totals need to the right of the stream.
+pub const totals_width = 48.0
+
 pub fn height(found: Survey) -> F64 { F64(found.characters.size) * row_height }
 
 // The room that the names need to the left of the stream.
@@ -34,7 +37,7 @@ pub fn rows(found: Survey, flow: Stream) -> List<Html> {
       <g class="row" transform="translate(0 {px((F64(who) + 0.5) * row_height)})">
       <text x="{px(-name_gap)}" y="4.5" text-anchor="end" font-size="{px(name_size)}">{character.name}</text>
       <circle cx="-14" r="5" fill="{color}"/>
-      <text x="{px(flow.width + 48.0)}" y="4" text-anchor="end" fill="{faint_ink}">{character.total().with_commas()}</text>
+      <text x="{px(flow.width + totals_width)}" y="4" text-anchor="end" fill="{faint_ink}">{character.total().with_commas()}</text>
       {presence(flow, character, color)}{marks}</g>
 
       """)
