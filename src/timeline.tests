@@ -58,7 +58,8 @@ test "a name such as \"Ash, Jr.\" is refused, as it is in the list" {
   expect read("Mira Vale: called {name}: 1") fails Mistake { line: 1, problem: :comma_in_name }
 }
 
-test "any name is refused, or is the one that the list would have" (name: Text) {
+test "any name is refused, or is the one that the list would have" (drawn: Text) {
+  name = drawn + each("", ", Jr.")
   if name.has(':') or typography.lines(name).size > 1 { return }
   listed = cast.parse("Mira Vale: {name}").listings catch cast.Problem(:comma_in_name(_, _)) {
     expect name.has(',')
