@@ -6,6 +6,7 @@ import ./callouts
 import ./lettering
 import ./name_tags { Area, NameTag }
 import ./palette { faint_ink, ink, paper, rule }
+import ./report
 import ./roll_call
 import ./stream { Band, Stream, px }
 import ./survey { Survey }
@@ -37,7 +38,7 @@ pub fn svg(found: Survey, title: Str, blend: Size) -> Text {
     <title>{title}</title>
     <rect width="100%" height="100%" fill="{paper}"/>
     <text x="{px(margin)}" y="56" font-family="Georgia, serif" font-size="{px(title_size)}">{title}</text>
-    <text x="{px(margin)}" y="80" font-size="14" fill="{faint_ink}">{found.summary()}. The thicker a band, the more its character is mentioned. Dashed lines below are long absences.</text>
+    <text x="{px(margin)}" y="80" font-size="14" fill="{faint_ink}">{report.summary(found)}. The thicker a band, the more its character is mentioned. Dashed lines below are long absences.</text>
     <g transform="translate({px(left)} {px(header_height)})">
     {axis(found, flow)}{bands(found, flow)}{names(found, flow)}<g transform="translate(0 {px(roll_call_top)})">
     {roll_call.rows(found, flow)}</g></g>
@@ -118,7 +119,7 @@ fn outline(flow: Stream, band: Band) -> Text {
 }
 
 fn footnote_texts(found: Survey) -> List<Text> {
-  var texts = found.shared.map(name => name.describe())
+  var texts = found.shared.map(name => report.describe_shared(name))
   if found.characters.any(character => character.absences.any(absence => absence.is_planned)) {
     texts.insert(0, planned_key)
   }

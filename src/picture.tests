@@ -147,7 +147,7 @@ test "the page is wide enough for a nickname that a whole crew shares" {
     uses: 7,
   })
 
-  needed = margin + lettering.width(found.shared[0].describe(), 12.0)
+  needed = margin + lettering.width(report.describe_shared(found.shared[0]), 12.0)
   expect page_width(svg(found, "Title", 1)) >= needed
 }
 

@@ -1,8 +1,9 @@
-// The survey in words and numbers.
+// The survey in words and numbers: the report, the CSV, and the phrases that the picture shares.
 import csv
 import unicode
+import ./absences { Absence }
 import ./numbering
-import ./survey { Character, Survey }
+import ./survey { Character, SharedName, Survey }
 
 const longest_quote = 60  // In columns.
 
@@ -11,7 +12,7 @@ pub fn text(found: Survey) -> Text { lines_of(found).join("\n") }
 fn lines_of(found: Survey) -> List<Text> {
   // Each shared nickname has a line, below the summary and the table.
   claim result.size >= 2 + found.shared.size
-  claim every at, name in found.shared { result[2 + at] == name.describe() }
+  claim every at, name in found.shared { result[2 + at] == describe_shared(name) }
 
   var rows: List<List<Text>> = [["Character", "Mentions", "Chapters", "Long absences"]]
   for character in found.characters {
@@ -19,16 +20,46 @@ fn lines_of(found: Survey) -> List<Text> {
       character.name,
       character.total().with_commas(),
       character.counts.count(count => count > 0).with_commas(),
-      character.absences.map(absence => found.describe(absence)).join(", "),
+      character.absences.map(absence => describe_absence(found, absence)).join(", "),
     ])
   }
 
   table = unicode.format_table(rows, [:left, :right, :right, :left])
-  heading: List<Text> = [found.summary(), table.trim_end()]
+  heading: List<Text> = [summary(found), table.trim_end()]
   warnings = numbering.jumps(found.story_labels)
     .map(((before, after)) => "Check the headings: chapter {after} follows chapter {before}.")
   slips = found.characters.filter_map(character => slips_line(character, found.story_labels))
-  heading + found.shared.map(name => name.describe()) + slips + warnings
+  heading + found.shared.map(name => describe_shared(name)) + slips + warnings
+}
+
+pub fn summary(found: Survey) -> Text {
+  var chapters = found.story_labels.size.with_noun("chapter", "chapters")
+  if found.labels.size < found.story_labels.size {
+    chapters = "{found.labels.size.with_commas()} of {chapters}"
+  }
+
+  "{found.total().with_noun("mention", "mentions")} in {chapters}"
+}
+
+pub fn describe_absence(found: Survey, absence: Absence) -> Text {
+  if absence.start == 0 { return "never mentioned" }
+  var length = absence.length().with_noun("chapter", "chapters")
+  if absence.is_planned { length.add(", planned") }
+  if absence.end == found.story_labels.size {
+    return "not seen since {found.story_labels[absence.start - 1]} ({length})"
+  }
+
+  if absence.length() == 1 {
+    return "absent {found.story_labels[absence.start]} ({length})"
+  }
+
+  "absent {found.story_labels[absence.start]}–{found.story_labels[absence.end - 1]} ({length})"
+}
+
+pub fn describe_shared(name: SharedName) -> Text {
+  owners =
+    "{name.owners[..name.owners.size - 1].join(", ")} and {name.owners[name.owners.size - 1]}"
+  "“{name.text}” is shared by {owners}, so it isn't counted ({name.uses.with_noun("use", "uses")})."
 }
 
 fn slips_line(character: Character, labels: [Text]) -> Text? {

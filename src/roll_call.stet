@@ -5,6 +5,7 @@ import markup
 import ./absences { Absence }
 import ./lettering
 import ./palette { alarm, faint_ink }
+import ./report
 import ./stream { Stream, px }
 import ./survey { Character, Survey }
 
@@ -68,7 +69,7 @@ fn absence_mark(found: Survey, flow: Stream, absence: Absence) -> Html {
   right = flow.chapter_x(min(absence.end - found.shown.first, flow.chapters))
   is_to_the_end = absence.end == found.story_labels.size
   color = if is_to_the_end and not absence.is_planned { alarm } else { faint_ink }
-  note = found.describe(absence)
+  note = report.describe_absence(found, absence)
   wordings: List<Text> = [note, note.cut_text(" (").0, "{absence.length()}"]
   shown =
     wordings.first_where(text => lettering.width(text, note_size) + 16.0 <= right - left) else ""

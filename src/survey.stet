@@ -264,26 +264,3 @@ pub fn Character.total(self) -> Int {
 }
 
 pub fn Survey.total(self) -> Int { @characters.sum(character => character.total()) }
-
-pub fn Survey.summary(self) -> Text {
-  var chapters = @story_labels.size.with_noun("chapter", "chapters")
-  if @labels.size < @story_labels.size { chapters = "{@labels.size.with_commas()} of {chapters}" }
-  "{@total().with_noun("mention", "mentions")} in {chapters}"
-}
-
-pub fn Survey.describe(self, absence: Absence) -> Text {
-  if absence.start == 0 { return "never mentioned" }
-  var length = absence.length().with_noun("chapter", "chapters")
-  if absence.is_planned { length.add(", planned") }
-  if absence.end == @story_labels.size {
-    return "not seen since {@story_labels[absence.start - 1]} ({length})"
-  }
-
-  if absence.length() == 1 { return "absent {@story_labels[absence.start]} ({length})" }
-  "absent {@story_labels[absence.start]}–{@story_labels[absence.end - 1]} ({length})"
-}
-
-pub fn SharedName.describe(self) -> Text {
-  owners = "{@owners[..@owners.size - 1].join(", ")} and {@owners[@owners.size - 1]}"
-  "“{@text}” is shared by {owners}, so it isn't counted ({@uses.with_noun("use", "uses")})."
-}

@@ -1,6 +1,7 @@
 // Compares a survey that has a timeline with a model, which writes a list for each chapter and
 // counts that chapter with no timeline.
 import ./cast
+import ./report
 
 const full_names: List<Text> = ["Al", "Bo", "Al Bo"]
 
@@ -159,6 +160,8 @@ test "a range has its part of the whole story's counts, absences and slips" (
 
   expect found.characters == expected.sorted_by(character => -character.total())
   for character in found.characters {
-    for absence in character.absences { expect found.describe(absence) == whole.describe(absence) }
+    for absence in character.absences {
+      expect report.describe_absence(found, absence) == report.describe_absence(whole, absence)
+    }
   }
 }
