@@ -61,11 +61,12 @@ fn axis(found: Survey, flow: Stream) -> List<Html> {
   var marks: List<Html> = [
     "<text x='-26' y='{y}' text-anchor='end' fill='{faint_ink}'>Chapter</text>\n",
   ]
-  for chapter in ticks(found.labels, flow.chapter_x(1)) {
+  labels = found.shown_labels()
+  for chapter in ticks(labels, flow.chapter_x(1)) {
     x = px((flow.chapter_x(chapter) + flow.chapter_x(chapter + 1)) / 2.0)
     marks.push("""
       <line x1="{x}" x2="{x}" y2="{px(flow.height + 30.0)}" stroke="{rule}"/>
-      <text x="{x}" y="{y}" text-anchor="middle" fill="{faint_ink}">{unicode.truncate(found.labels[chapter], longest_tick)}</text>
+      <text x="{x}" y="{y}" text-anchor="middle" fill="{faint_ink}">{unicode.truncate(labels[chapter], longest_tick)}</text>
 
       """)
   }

@@ -7,6 +7,8 @@ pub data Range { first: Int, last: Int } where first <= last
 
 pub fn all(chapters: Size) -> Range { Range { first: 0, last: chapters - 1 } }
 
+pub fn Range.size(self) -> Int { @last - @first + 1 }
+
 // Whether it has any of the chapters at the positions `start..end`.
 pub fn Range.meets(self, start: Int, end: Int) -> Bool { start <= @last and @first < end }
 

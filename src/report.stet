@@ -26,16 +26,16 @@ fn lines_of(found: Survey) -> List<Text> {
 
   table = unicode.format_table(rows, [:left, :right, :right, :left])
   heading: List<Text> = [summary(found), table.trim_end()]
-  warnings = numbering.jumps(found.story_labels)
+  warnings = numbering.jumps(found.labels)
     .map(((before, after)) => "Check the headings: chapter {after} follows chapter {before}.")
-  slips = found.characters.filter_map(character => slips_line(character, found.story_labels))
+  slips = found.characters.filter_map(character => slips_line(character, found.labels))
   heading + found.shared.map(name => describe_shared(name)) + slips + warnings
 }
 
 pub fn summary(found: Survey) -> Text {
-  var chapters = found.story_labels.size.with_noun("chapter", "chapters")
-  if found.labels.size < found.story_labels.size {
-    chapters = "{found.labels.size.with_commas()} of {chapters}"
+  var chapters = found.labels.size.with_noun("chapter", "chapters")
+  if found.shown.size() < found.labels.size {
+    chapters = "{found.shown.size().with_commas()} of {chapters}"
   }
 
   "{found.total().with_noun("mention", "mentions")} in {chapters}"
@@ -45,15 +45,13 @@ pub fn describe_absence(found: Survey, absence: Absence) -> Text {
   if absence.start == 0 { return "never mentioned" }
   var length = absence.length().with_noun("chapter", "chapters")
   if absence.is_planned { length.add(", planned") }
-  if absence.end == found.story_labels.size {
-    return "not seen since {found.story_labels[absence.start - 1]} ({length})"
+  if absence.end == found.labels.size {
+    return "not seen since {found.labels[absence.start - 1]} ({length})"
   }
 
-  if absence.length() == 1 {
-    return "absent {found.story_labels[absence.start]} ({length})"
-  }
+  if absence.length() == 1 { return "absent {found.labels[absence.start]} ({length})" }
 
-  "absent {found.story_labels[absence.start]}–{found.story_labels[absence.end - 1]} ({length})"
+  "absent {found.labels[absence.start]}–{found.labels[absence.end - 1]} ({length})"
 }
 
 pub fn describe_shared(name: SharedName) -> Text {
@@ -84,7 +82,7 @@ pub fn counts_csv(found: Survey) -> Text {
   for character in found.characters { out.write_cell(character.name) }
   out.end_row()
 
-  for chapter, label in found.labels {
+  for chapter, label in found.shown_labels() {
     out.write_cell(label)
     for character in found.characters { out.write_cell("{character.counts[chapter]}") }
     out.end_row()

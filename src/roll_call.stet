@@ -67,7 +67,7 @@ fn absence_mark(found: Survey, flow: Stream, absence: Absence) -> Html {
   // The line stops at the edges of what's shown, but the words are about all of the absence.
   left = flow.chapter_x(max(absence.start - found.shown.first, 0))
   right = flow.chapter_x(min(absence.end - found.shown.first, flow.chapters))
-  is_to_the_end = absence.end == found.story_labels.size
+  is_to_the_end = absence.end == found.labels.size
   color = if is_to_the_end and not absence.is_planned { alarm } else { faint_ink }
   note = report.describe_absence(found, absence)
   wordings: List<Text> = [note, note.cut_text(" (").0, "{absence.length()}"]

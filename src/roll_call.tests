@@ -73,13 +73,13 @@ test "in any range, marks cover just the chapters that they cover in the whole s
   whole = samples.generated(rows)
   shown = Range { first: min(from, to), last: max(from, to) }
   found = samples.part_of(whole.characters.map(character => character.counts), shown)
-  width = 1200 / found.labels.size
+  width = 1200 / shown.size()
   parts = drawn(found).split_text("class=\"row\"").list()
   for who, character in whole.characters {
     var expected = List<Text>()
     for absence in character.absences {
       marked = List
-        .filled_by(found.labels.size, at => at)
+        .filled_by(shown.size(), at => at)
         .filter(at => absence.start <= shown.first + at < absence.end)
       if marked.is_empty() { continue }
       expected.extend(["{marked[0] * width}", "{(marked[marked.size - 1] + 1) * width}"])

@@ -7,11 +7,9 @@ import ./survey { Character, Survey }
 pub fn survey_of(counts: [List<Size>]) -> Survey { part_of(counts, ranges.all(counts[0].size)) }
 
 pub fn part_of(counts: [List<Size>], shown: Range) -> Survey {
-  labels = List.filled_by(counts[0].size, at => "{at + 1}")
   Survey {
-    story_labels: labels,
+    labels: List.filled_by(counts[0].size, at => "{at + 1}"),
     shown,
-    labels: labels[shown.first..=shown.last],
     characters: List.filled_by(counts.size, who => {
       Character {
         name: "Name {who}",

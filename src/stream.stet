@@ -22,8 +22,8 @@ pub data Stream {
 pub data Band { who: Int, top: List<F64>, bottom: List<F64> }
 
 pub fn lay_out(found: Survey, blend: Size) -> Stream {
-  require every character in found.characters { character.counts.size == found.labels.size }
-  claim result.chapters == found.labels.size and result.steps >= 2
+  require every character in found.characters { character.counts.size == found.shown.size() }
+  claim result.chapters == found.shown.size() and result.steps >= 2
   claim are_the_mentioned(found.characters, result.bands.map(band => band.who))
 
   spec points = result.chapters * result.steps + 1
@@ -54,7 +54,7 @@ pub fn lay_out(found: Survey, blend: Size) -> Stream {
   claim leveling.fills_its_height(stacked[0], stacked[smoothed.size])
   claim leveling.is_as_calm_as_centered(smoothed, stacked[0], stacked[smoothed.size])
 
-  chapters = found.labels.size
+  chapters = found.shown.size()
   steps = max(usual_points.ceil_div(chapters), 2)
   (order, shapes) = calm_stack(found.characters, chapters, steps, blend)
   Stream {

@@ -8,9 +8,8 @@ import ./ranges { Range, covers }
 import ./timeline { Timeline, both_have, whole_cast }
 
 pub data Survey {
-  story_labels: List<Text>,  // One for each chapter of the story.
+  labels: List<Text>,  // One for each chapter of the story.
   shown: Range,
-  labels: List<Text>,           // One for each chapter that's shown.
   characters: List<Character>,  // The most mentioned in those chapters comes first.
   shared: List<SharedName>,
 }
@@ -35,8 +34,7 @@ pub fn of(
 ) -> Survey {
   require 0 <= shown.first and shown.last < chapters.size
   spec counted = mentions.tally(cast, timeline.called, chapters.map(chapter => chapter.text))
-  claim result.story_labels == chapters.map(chapter => chapter.label) and result.shown == shown
-  claim result.labels == result.story_labels[shown.first..=shown.last]
+  claim result.labels == chapters.map(chapter => chapter.label) and result.shown == shown
 
   // Each character is there once, with their own count for each chapter, whatever else is shown.
   claim is_permutation(
@@ -48,7 +46,7 @@ pub fn of(
       )
     ),
   )
-  claim every character in result.characters { character.counts.size == result.labels.size }
+  claim every character in result.characters { character.counts.size == shown.size() }
 
   // Their absences follow from their own counts in the whole story.
   claim every character in result.characters {
@@ -100,11 +98,9 @@ pub fn of(
     sharers_are_noted(everyone, shown_tallies, at - shown.first, shared, a, b)
   }
 
-  story_labels = chapters.map(chapter => chapter.label)
   Survey {
-    story_labels,
+    labels: chapters.map(chapter => chapter.label),
     shown,
-    labels: story_labels[shown.first..=shown.last],
     characters: ranked(cast.characters, counts, timeline, long_absence, shown),
     shared,
   }
@@ -261,6 +257,12 @@ pub fn Character.total(self) -> Int {
   claim (result > 0) == any count in @counts { count > 0 }
 
   @counts.sum(count => Int(count))
+}
+
+pub fn Survey.shown_labels(self) -> [Text] {
+  claim result == @labels[@shown.first..=@shown.last]
+
+  @labels[@shown.first..=@shown.last]
 }
 
 pub fn Survey.total(self) -> Int { @characters.sum(character => character.total()) }

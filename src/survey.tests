@@ -148,7 +148,7 @@ test "a range has its part of the whole story's counts, absences and slips" (
   texts = story.map(words => words.map(it => it.text).join(" "))
   whole = surveyed(nicknames, lines, texts, long)
   found = surveyed(nicknames, lines, texts, long, Range { first, last })
-  expect found.labels == whole.labels[first..=last]
+  expect found.shown_labels() == whole.shown_labels()[first..=last]
 
   places = List.filled_by(5, at => at)[first..=last]
   var expected = full_names.map(name => whole.named(name))
