@@ -18,8 +18,8 @@ fn lines_of(found: Survey) -> List<Text> {
   for character in found.characters {
     rows.push([
       character.name,
-      character.total().with_commas(),
-      character.counts.count(count => count > 0).with_commas(),
+      character.total_in(found.shown).with_commas(),
+      character.counts_in(found.shown).count(count => count > 0).with_commas(),
       character.absences.map(absence => describe_absence(found, absence)).join(", "),
     ])
   }
@@ -38,7 +38,7 @@ pub fn summary(found: Survey) -> Text {
     chapters = "{found.shown.size().with_commas()} of {chapters}"
   }
 
-  "{found.total().with_noun("mention", "mentions")} in {chapters}"
+  "{found.shown_total().with_noun("mention", "mentions")} in {chapters}"
 }
 
 pub fn describe_absence(found: Survey, absence: Absence) -> Text {
@@ -55,8 +55,8 @@ pub fn describe_absence(found: Survey, absence: Absence) -> Text {
 }
 
 pub fn describe_shared(name: SharedName) -> Text {
-  owners =
-    "{name.owners[..name.owners.size - 1].join(", ")} and {name.owners[name.owners.size - 1]}"
+  last = name.owners.size - 1
+  owners = "{name.owners[..last].join(", ")} and {name.owners[last]}"
   "“{name.text}” is shared by {owners}, so it isn't counted ({name.uses.with_noun("use", "uses")})."
 }
 
@@ -75,15 +75,15 @@ pub fn near_headings_warning(lines: [Text]) -> Text? {
     + "The first is “{first}”."
 }
 
-// Has a row for each chapter, and a column for each character.
+// Has a row for each chapter that's shown, and a column for each character.
 pub fn counts_csv(found: Survey) -> Text {
   var out = csv.Writer.for_people(',', line_ending: :lf)
   out.write_cell("Chapter")
   for character in found.characters { out.write_cell(character.name) }
   out.end_row()
 
-  for chapter, label in found.shown_labels() {
-    out.write_cell(label)
+  for chapter in found.shown.first..=found.shown.last {
+    out.write_cell(found.labels[chapter])
     for character in found.characters { out.write_cell("{character.counts[chapter]}") }
     out.end_row()
   }

@@ -7,7 +7,7 @@ import ./lettering
 import ./palette { alarm, faint_ink }
 import ./report
 import ./stream { Stream, px }
-import ./survey { Character, Survey }
+import ./survey { Survey }
 
 const row_height = 24.0
 const name_size = 13.0
@@ -38,8 +38,8 @@ pub fn rows(found: Survey, flow: Stream) -> List<Html> {
       <g class="row" transform="translate(0 {px((F64(who) + 0.5) * row_height)})">
       <text x="{px(-name_gap)}" y="4.5" text-anchor="end" font-size="{px(name_size)}">{character.name}</text>
       <circle cx="-14" r="5" fill="{color}"/>
-      <text x="{px(flow.width + totals_width)}" y="4" text-anchor="end" fill="{faint_ink}">{character.total().with_commas()}</text>
-      {presence(flow, character, color)}{marks}</g>
+      <text x="{px(flow.width + totals_width)}" y="4" text-anchor="end" fill="{faint_ink}">{character.total_in(found.shown).with_commas()}</text>
+      {presence(flow, character.counts_in(found.shown), color)}{marks}</g>
 
       """)
   }
@@ -47,11 +47,11 @@ pub fn rows(found: Survey, flow: Stream) -> List<Html> {
   drawn
 }
 
-// A bar for each chapter, unsmoothed, on a scale of the character's own.
-fn presence(flow: Stream, character: Character, color: Color) -> Html {
-  most = character.counts.max() else panic("a story has chapters")
+// A bar for each chapter that's shown, unsmoothed, on a scale of the character's own.
+fn presence(flow: Stream, counts: [Size], color: Color) -> Html {
+  most = counts.max() else panic("a story has chapters")
   var bars = ""
-  for chapter, count in character.counts {
+  for chapter, count in counts {
     if count == 0 { continue }
     bar = 3.0 + 13.0 * F64(count) / F64(most)
     middle = (flow.chapter_x(chapter) + flow.chapter_x(chapter + 1)) / 2.0

@@ -13,7 +13,7 @@ pub fn part_of(counts: [List<Size>], shown: Range) -> Survey {
     characters: List.filled_by(counts.size, who => {
       Character {
         name: "Name {who}",
-        counts: counts[who][shown.first..=shown.last],
+        counts: counts[who],
         absences: absences.find(counts[who], [], 2, shown),
       }
     }),

@@ -1,6 +1,8 @@
 // Lays the bands out in pixels. The origin is the stream's top left corner, and y runs down.
+// A stream has just the chapters that are shown, so its chapter 0 is the first of those.
 import ./leveling
 import ./ordering
+import ./ranges { Range }
 import ./scaling { height }
 import ./smoothing
 import ./stacking
@@ -22,9 +24,10 @@ pub data Stream {
 pub data Band { who: Int, top: List<F64>, bottom: List<F64> }
 
 pub fn lay_out(found: Survey, blend: Size) -> Stream {
-  require every character in found.characters { character.counts.size == found.shown.size() }
+  require 0 <= found.shown.first
+  require every character in found.characters { found.shown.last < character.counts.size }
   claim result.chapters == found.shown.size() and result.steps >= 2
-  claim are_the_mentioned(found.characters, result.bands.map(band => band.who))
+  claim are_the_mentioned(found.characters, found.shown, result.bands.map(band => band.who))
 
   spec points = result.chapters * result.steps + 1
   claim every band in result.bands {
@@ -35,14 +38,18 @@ pub fn lay_out(found: Survey, blend: Size) -> Stream {
 
   // A band is shut from edge to edge of a chapter with no mentions, and open inside any other.
   claim every band in result.bands {
-    every chapter, count in found.characters[band.who].counts {
+    every chapter, count in found.characters[band.who].counts_in(found.shown) {
       shows(band, chapter * result.steps, (chapter + 1) * result.steps, count)
     }
   }
 
   // The bands are their own characters' smoothed counts, stacked, scaled and in a calm order.
   spec smoothed = result.bands.map(
-    band => smoothing.thickness(found.characters[band.who].counts, result.steps, blend)
+    band => smoothing.thickness(
+      found.characters[band.who].counts_in(found.shown),
+      result.steps,
+      blend,
+    )
   )
   spec stacked = leveling.edges(smoothed, points)
   spec scaled = scaling.to_pixels(stacked, points)
@@ -50,13 +57,13 @@ pub fn lay_out(found: Survey, blend: Size) -> Stream {
     identical(band.bottom, scaled[at]) and identical(band.top, scaled[at + 1])
   }
 
-  claim is_calm(smoothed, unordered(found.characters, result.steps, blend), points)
+  claim is_calm(smoothed, unordered(found.characters, found.shown, result.steps, blend), points)
   claim leveling.fills_its_height(stacked[0], stacked[smoothed.size])
   claim leveling.is_as_calm_as_centered(smoothed, stacked[0], stacked[smoothed.size])
 
   chapters = found.shown.size()
   steps = max(usual_points.ceil_div(chapters), 2)
-  (order, shapes) = calm_stack(found.characters, chapters, steps, blend)
+  (order, shapes) = calm_stack(found.characters, found.shown, steps, blend)
   Stream {
     width: max(usual_width, F64(chapters) * narrowest_chapter),
     height,
@@ -67,15 +74,21 @@ pub fn lay_out(found: Survey, blend: Size) -> Stream {
 }
 
 // Every character who's mentioned is in `order` once, and nobody else is in it.
-spec fn are_the_mentioned(characters: [Character], order: [Int]) -> Bool {
+spec fn are_the_mentioned(characters: [Character], shown: Range, order: [Int]) -> Bool {
   (every who in order { 0 <= who < characters.size }) and every who, character in characters {
-    order.count_of(who) == if any count in character.counts { count > 0 } { 1 } else { 0 }
+    order.count_of(who) == if any count in character.counts_in(shown) { count > 0 } { 1 } else { 0 }
   }
 }
 
 // The bands of those who are mentioned, in the survey's order.
-spec fn unordered(characters: [Character], steps: smoothing.Steps, blend: Size) -> [List<Int>] {
-  who_is_mentioned(characters).map(who => smoothing.thickness(characters[who].counts, steps, blend))
+spec fn unordered(
+  characters: [Character],
+  shown: Range,
+  steps: smoothing.Steps,
+  blend: Size,
+) -> [List<Int>] {
+  who_is_mentioned(characters, shown)
+    .map(who => smoothing.thickness(characters[who].counts_in(shown), steps, blend))
 }
 
 // The 40 is README.md's promise, so it's written here and not taken from the search.
@@ -94,23 +107,24 @@ spec fn shows(band: Band, first: Int, last: Int, count: Int) -> Bool {
 // Returns who has each band, from the bottom up, and each band's thickness.
 fn calm_stack(
   characters: [Character],
-  chapters: Size,
+  shown: Range,
   steps: smoothing.Steps,
   blend: Size,
 ) -> (List<Int>, List<List<Int>>) {
-  proved require every character in characters { character.counts.size == chapters }
-  spec points = chapters * steps + 1
-  claim are_the_mentioned(characters, result.0)
+  proved require 0 <= shown.first
+    and every character in characters { shown.last < character.counts.size }
+  spec points = shown.size() * steps + 1
+  claim are_the_mentioned(characters, shown, result.0)
   claim result.1.size == result.0.size and stacking.are_bands(result.1, points)
   claim every at, who in result.0 {
-    result.1[at] == smoothing.thickness(characters[who].counts, steps, blend)
+    result.1[at] == smoothing.thickness(characters[who].counts_in(shown), steps, blend)
   }
 
-  claim is_calm(result.1, unordered(characters, steps, blend), points)
+  claim is_calm(result.1, unordered(characters, shown, steps, blend), points)
 
-  mentioned = who_is_mentioned(characters)
-  shapes = mentioned.map(who => smoothing.thickness(characters[who].counts, steps, blend))
-  order = ordering.calm_order(shapes, chapters * steps + 1)
+  mentioned = who_is_mentioned(characters, shown)
+  shapes = mentioned.map(who => smoothing.thickness(characters[who].counts_in(shown), steps, blend))
+  order = ordering.calm_order(shapes, shown.size() * steps + 1)
   stacked = order.map(at => shapes[at])
   prove stacked == ordering.arranged(shapes, order)
   owners = order.map(at => mentioned[at])
@@ -118,10 +132,10 @@ fn calm_stack(
   (owners, stacked)
 }
 
-fn who_is_mentioned(characters: [Character]) -> List<Int> {
-  claim are_the_mentioned(characters, result)
+fn who_is_mentioned(characters: [Character], shown: Range) -> List<Int> {
+  claim are_the_mentioned(characters, shown, result)
 
-  List.filled_by(characters.size, who => who).filter(who => characters[who].total() > 0)
+  List.filled_by(characters.size, who => who).filter(who => characters[who].total_in(shown) > 0)
 }
 
 fn bands_of(order: [Int], shapes: [List<Int>], points: Size) -> List<Band> {

@@ -15,7 +15,7 @@ test "each character's band is thick just where they're mentioned" (rows: sample
   found = samples.generated(rows)
   stream = lay_out(found, blend)
   for who, character in found.characters {
-    expect stream.bands.count(band => band.who == who) == min(character.total(), 1)
+    expect stream.bands.count(band => band.who == who) == min(character.total_in(found.shown), 1)
   }
 
   for band in stream.bands {

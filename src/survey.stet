@@ -7,19 +7,19 @@ import ./mentions { Tally }
 import ./ranges { Range, covers }
 import ./timeline { Timeline, both_have, whole_cast }
 
+// Every position in a survey is that of a chapter in the whole story, whatever is shown.
 pub data Survey {
-  labels: List<Text>,  // One for each chapter of the story.
+  labels: List<Text>,  // One for each chapter.
   shown: Range,
-  characters: List<Character>,  // The most mentioned in those chapters comes first.
+  characters: List<Character>,  // The most mentioned in the chapters that are shown comes first.
   shared: List<SharedName>,
 }
 
-// Absences and slips have positions in the whole story, and an absence may run past what's shown.
 pub data Character {
   name: Text,
-  counts: List<Size>,  // One for each chapter that's shown.
-  absences: List<Absence>,
-  slips: List<Int> = [],  // The chapters that mention them while they're away, in order.
+  counts: List<Size>,       // One for each chapter.
+  absences: List<Absence>,  // Those that reach into what's shown, though they may run past it.
+  slips: List<Int> = [],    // The shown chapters that mention them while they're away, in order.
 }
 
 pub data SharedName { text: Text, owners: List<Text>, uses: Int }
@@ -39,20 +39,16 @@ pub fn of(
   // Each character is there once, with their own count for each chapter, whatever else is shown.
   claim is_permutation(
     result.characters.map(character => (character.name, character.counts)),
-    range_list(0, cast.characters.size).map(
-      who => (
-        cast.characters[who],
-        counted.map(tally => tally.by_character[who])[shown.first..=shown.last],
-      )
-    ),
+    range_list(0, cast.characters.size)
+      .map(who => (cast.characters[who], counted.map(tally => tally.by_character[who]))),
   )
-  claim every character in result.characters { character.counts.size == shown.size() }
+  claim every character in result.characters { character.counts.size == chapters.size }
 
   // Their absences follow from their own counts in the whole story.
   claim every character in result.characters {
     any who, name in cast.characters {
       character.name == name
-        and is_part_of(
+        and follows_from(
           character,
           counted.map(tally => tally.by_character[who]),
           timeline.away_in(who),
@@ -77,14 +73,9 @@ pub fn of(
   tallies = mentions.tally(cast, timeline.called, chapters.map(chapter => chapter.text))
   counts =
     List.filled_by(cast.characters.size, who => tallies.map(tally => tally.by_character[who]))
-  prove range_list(0, cast.characters.size)
-      .map(who => (cast.characters[who], counts[who][shown.first..=shown.last]))
-    == range_list(0, cast.characters.size).map(
-      who => (
-        cast.characters[who],
-        counted.map(tally => tally.by_character[who])[shown.first..=shown.last],
-      )
-    )
+  prove range_list(0, cast.characters.size).map(who => (cast.characters[who], counts[who]))
+    == range_list(0, cast.characters.size)
+      .map(who => (cast.characters[who], counted.map(tally => tally.by_character[who])))
   everyone = whole_cast(cast, timeline.called)
   shown_tallies = tallies[shown.first..=shown.last]
   shared = shared_names(everyone, shown_tallies)
@@ -132,9 +123,9 @@ proof fn sharers_are_noted(
   }
 }
 
-// The character has what `shown` takes in, of someone with these counts in the whole story. Being
-// away makes some absences planned, and some mentions slips.
-spec fn is_part_of(
+// The character has these counts, and just the absences and slips that `shown` takes in. Being away
+// makes some absences planned, and some mentions slips.
+spec fn follows_from(
   character: Character,
   counts: [Size],
   away: [Range],
@@ -142,7 +133,7 @@ spec fn is_part_of(
   shown: Range,
 ) -> Bool {
   are_slips(counts, away, shown, character.slips)
-    and character.counts == counts[shown.first..=shown.last]
+    and character.counts == counts
     and absences.are_long_absences(counts, long, shown, character.absences)
     and every absence in character.absences { absences.is_as_planned(absence, away, long) }
 }
@@ -165,26 +156,26 @@ fn ranked(
   require 0 <= shown.first and every own in counts { shown.last < own.size }
   claim is_permutation(
     result.map(character => (character.name, character.counts)),
-    range_list(0, names.size).map(who => (names[who], counts[who][shown.first..=shown.last])),
+    range_list(0, names.size).map(who => (names[who], counts[who])),
   )
 
   claim every character in result {
     any who, name in names {
       character.name == name
-        and is_part_of(character, counts[who], timeline.away_in(who), long_absence, shown)
+        and follows_from(character, counts[who], timeline.away_in(who), long_absence, shown)
     }
   }
 
   var characters = List.filled_by(names.size, who => Character {
     name: names[who],
-    counts: counts[who][shown.first..=shown.last],
+    counts: counts[who],
     absences: absences.find(counts[who], timeline.away_in(who), long_absence, shown),
     slips: slips(counts[who], timeline.away_in(who), shown),
   })
 
   prove characters.map(character => (character.name, character.counts))
-    == range_list(0, names.size).map(who => (names[who], counts[who][shown.first..=shown.last]))
-  characters.sort_by(character => -character.total())
+    == range_list(0, names.size).map(who => (names[who], counts[who]))
+  characters.sort_by(character => -character.total_in(shown))
   characters
 }
 
@@ -253,16 +244,24 @@ fn note_on(cast: Cast, name: Name, tallies: [Tally]) -> SharedName {
   }
 }
 
-pub fn Character.total(self) -> Int {
-  claim (result > 0) == any count in @counts { count > 0 }
+pub fn Character.counts_in(self, range: Range) -> [Size] {
+  claim result.size == range.size()
+  claim every at, count in result { count == @counts[range.first + at] }
 
-  @counts.sum(count => Int(count))
+  @counts[range.first..=range.last]
+}
+
+pub fn Character.total_in(self, range: Range) -> Int {
+  claim (result > 0) == any count in @counts_in(range) { count > 0 }
+
+  @counts_in(range).sum(count => Int(count))
 }
 
 pub fn Survey.shown_labels(self) -> [Text] {
-  claim result == @labels[@shown.first..=@shown.last]
+  claim result.size == @shown.size()
+  claim every at, label in result { label == @labels[@shown.first + at] }
 
   @labels[@shown.first..=@shown.last]
 }
 
-pub fn Survey.total(self) -> Int { @characters.sum(character => character.total()) }
+pub fn Survey.shown_total(self) -> Int { @characters.sum(character => character.total_in(@shown)) }

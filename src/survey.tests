@@ -93,7 +93,7 @@ test "each chapter is counted, and shares names, as if it had a list of its own"
       ranges.all(1),
     )
     for who, name in full_names {
-      expect found.named(name).counts[at - shown.first] == alone.named("{who}").counts[0]
+      expect found.named(name).counts[at] == alone.named("{who}").counts[0]
       for note in alone.shared {
         if note.owners.has("{who}") { sharers.add((note.text.lower_ascii(), name)) }
       }
@@ -153,12 +153,14 @@ test "a range has its part of the whole story's counts, absences and slips" (
   places = List.filled_by(5, at => at)[first..=last]
   var expected = full_names.map(name => whole.named(name))
   for edit character in expected {
-    character.counts = places.map(at => character.counts[at])
+    expect found.named(character.name).counts_in(found.shown)
+      == places.map(at => character.counts[at])
     character.absences.retain(absence => places.any(at => absence.start <= at < absence.end))
     character.slips.retain(at => places.has(at))
   }
 
-  expect found.characters == expected.sorted_by(character => -character.total())
+  expect found.characters
+    == expected.sorted_by(character => -places.sum(at => Int(character.counts[at])))
   for character in found.characters {
     for absence in character.absences {
       expect report.describe_absence(found, absence) == report.describe_absence(whole, absence)
