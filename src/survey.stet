@@ -24,6 +24,28 @@ pub data Character {
 
 pub data SharedName { text: Text, owners: List<Text>, uses: Int }
 
+pub fn Character.counts_in(self, range: Range) -> [Size] {
+  claim result.size == range.size()
+  claim every at, count in result { count == @counts[range.first + at] }
+
+  @counts[range.first..=range.last]
+}
+
+pub fn Character.total_in(self, range: Range) -> Int {
+  claim (result > 0) == any count in @counts_in(range) { count > 0 }
+
+  @counts_in(range).sum(count => Int(count))
+}
+
+pub fn Survey.shown_labels(self) -> [Text] {
+  claim result.size == @shown.size()
+  claim every at, label in result { label == @labels[@shown.first + at] }
+
+  @labels[@shown.first..=@shown.last]
+}
+
+pub fn Survey.shown_total(self) -> Int { @characters.sum(character => character.total_in(@shown)) }
+
 // All of the story is counted, since an absence may begin or end outside the chapters in `shown`.
 pub fn of(
   cast: Cast,
@@ -68,113 +90,68 @@ pub fn of(
         if both_have(cast, timeline.called, at, a, b) { names_both(whole, result.shared, a, b) }
       }
     }
+  } by {
+    sharers_are_noted(
+      whole,
+      counted[shown.first..=shown.last],
+      at - shown.first,
+      result.shared,
+      a,
+      b,
+    )
   }
 
   tallies = mentions.tally(cast, timeline.called, chapters.map(chapter => chapter.text))
-  counts =
-    List.filled_by(cast.characters.size, who => tallies.map(tally => tally.by_character[who]))
-  prove range_list(0, cast.characters.size).map(who => (cast.characters[who], counts[who]))
-    == range_list(0, cast.characters.size)
-      .map(who => (cast.characters[who], counted.map(tally => tally.by_character[who])))
-  everyone = whole_cast(cast, timeline.called)
-  shown_tallies = tallies[shown.first..=shown.last]
-  shared = shared_names(everyone, shown_tallies)
-  prove every at in shown.first..=shown.last {
-    every a: Listing {
-      every b: Listing {
-        if both_have(cast, timeline.called, at, a, b) { names_both(everyone, shared, a, b) }
-      }
-    }
-  } by {
-    sharers_are_noted(everyone, shown_tallies, at - shown.first, shared, a, b)
-  }
-
   Survey {
     labels: chapters.map(chapter => chapter.label),
     shown,
-    characters: ranked(cast.characters, counts, timeline, long_absence, shown),
-    shared,
+    characters: ranked(cast.characters, tallies, timeline, long_absence, shown),
+    shared: shared_names(whole_cast(cast, timeline.called), tallies[shown.first..=shown.last]),
   }
-}
-
-spec fn names_both(cast: Cast, notes: [SharedName], a: Listing, b: Listing) -> Bool {
-  any note in notes {
-    note.owners.any(owner => cast.characters.get(a.who) == owner)
-      and note.owners.any(owner => cast.characters.get(b.who) == owner)
-      and any listing in cast.listings { listing.key == a.key and listing.text == note.text }
-  }
-}
-
-proof fn sharers_are_noted(
-  whole: Cast,
-  tallies: [Tally],
-  at: Int,
-  notes: [SharedName],
-  a: Listing,
-  b: Listing,
-) {
-  require 0 <= at < tallies.size and are_notes(whole, tallies, notes)
-  claim if a.key == b.key
-      and a.who != b.who
-      and whole.listings.has(a)
-      and whole.listings.has(b)
-      and tallies[at].is_shared_by(a, b) {
-    names_both(whole, notes, a, b)
-  }
-}
-
-// The character has these counts, and just the absences and slips that `shown` takes in. Being away
-// makes some absences planned, and some mentions slips.
-spec fn follows_from(
-  character: Character,
-  counts: [Size],
-  away: [Range],
-  long: Int,
-  shown: Range,
-) -> Bool {
-  are_slips(counts, away, shown, character.slips)
-    and character.counts == counts
-    and absences.are_long_absences(counts, long, shown, character.absences)
-    and every absence in character.absences { absences.is_as_planned(absence, away, long) }
-}
-
-spec fn are_slips(counts: [Size], away: [Range], shown: Range, found: [Int]) -> Bool {
-  0 <= shown.first
-    and shown.last < counts.size
-    and found == range_list(shown.first, shown.last + 1)
-      .filter(chapter => counts[chapter] > 0 and covers(away, chapter))
 }
 
 fn ranked(
   names: [Text],
-  counts: [List<Size>],
+  tallies: [Tally],
   timeline: Timeline,
   long_absence: Int,
   shown: Range,
 ) -> List<Character> {
-  require names.size == counts.size
-  require 0 <= shown.first and every own in counts { shown.last < own.size }
+  require every tally in tallies { tally.by_character.size == names.size }
+  require 0 <= shown.first and shown.last < tallies.size
   claim is_permutation(
     result.map(character => (character.name, character.counts)),
-    range_list(0, names.size).map(who => (names[who], counts[who])),
+    range_list(0, names.size)
+      .map(who => (names[who], tallies.map(tally => tally.by_character[who]))),
   )
 
   claim every character in result {
     any who, name in names {
       character.name == name
-        and follows_from(character, counts[who], timeline.away_in(who), long_absence, shown)
+        and follows_from(
+          character,
+          tallies.map(tally => tally.by_character[who]),
+          timeline.away_in(who),
+          long_absence,
+          shown,
+        )
     }
   }
 
-  var characters = List.filled_by(names.size, who => Character {
-    name: names[who],
-    counts: counts[who],
-    absences: absences.find(counts[who], timeline.away_in(who), long_absence, shown),
-    slips: slips(counts[who], timeline.away_in(who), shown),
+  var characters = List.filled_by(names.size, who => {
+    counts = tallies.map(tally => tally.by_character[who])
+    away = timeline.away_in(who)
+    Character {
+      name: names[who],
+      absences: absences.find(counts, away, long_absence, shown),
+      slips: slips(counts, away, shown),
+      counts,
+    }
   })
 
   prove characters.map(character => (character.name, character.counts))
-    == range_list(0, names.size).map(who => (names[who], counts[who]))
+    == range_list(0, names.size)
+      .map(who => (names[who], tallies.map(tally => tally.by_character[who])))
   characters.sort_by(character => -character.total_in(shown))
   characters
 }
@@ -189,32 +166,6 @@ fn slips(counts: [Size], away: [Range], shown: Range) -> List<Int> {
   }
 
   found
-}
-
-// A name is noted just if it's shared in some chapter.
-spec fn are_notes(cast: Cast, tallies: [Tally], notes: [SharedName]) -> Bool {
-  notes.size == cast.names.count(name => is_ever_shared(name, tallies))
-    and every name in cast.names {
-      if is_ever_shared(name, tallies) {
-        any note in notes { is_note_on(cast, name, tallies, note) }
-      }
-    }
-}
-
-spec fn is_ever_shared(name: Name, tallies: [Tally]) -> Bool {
-  name.is_shared() and any tally in tallies { tally.shared.has(name.key) }
-}
-
-// The note has those who share the name in some chapter, and its uses where it's shared.
-spec fn is_note_on(cast: Cast, name: Name, tallies: [Tally], note: SharedName) -> Bool {
-  sharers = name.owners.filter(who => any tally in tallies {
-    tally.shared.get(name.key) is some(sharing) and sharing.owners.has(who)
-  })
-
-  note.text == name.text
-    and note.owners.size == sharers.size
-    and (every at, who in sharers { cast.characters.get(who) == note.owners[at] })
-    and note.uses == tallies.sum(tally => tally.shared.get(name.key)?.uses else 0)
 }
 
 fn shared_names(cast: Cast, tallies: [Tally]) -> List<SharedName> {
@@ -244,24 +195,78 @@ fn note_on(cast: Cast, name: Name, tallies: [Tally]) -> SharedName {
   }
 }
 
-pub fn Character.counts_in(self, range: Range) -> [Size] {
-  claim result.size == range.size()
-  claim every at, count in result { count == @counts[range.first + at] }
+// The rest is for the claims above.
 
-  @counts[range.first..=range.last]
+// The character has these counts, and just the absences and slips that `shown` takes in. Being away
+// makes some absences planned, and some mentions slips.
+spec fn follows_from(
+  character: Character,
+  counts: [Size],
+  away: [Range],
+  long: Int,
+  shown: Range,
+) -> Bool {
+  are_slips(counts, away, shown, character.slips)
+    and character.counts == counts
+    and absences.are_long_absences(counts, long, shown, character.absences)
+    and every absence in character.absences { absences.is_as_planned(absence, away, long) }
 }
 
-pub fn Character.total_in(self, range: Range) -> Int {
-  claim (result > 0) == any count in @counts_in(range) { count > 0 }
-
-  @counts_in(range).sum(count => Int(count))
+spec fn are_slips(counts: [Size], away: [Range], shown: Range, found: [Int]) -> Bool {
+  0 <= shown.first
+    and shown.last < counts.size
+    and found == range_list(shown.first, shown.last + 1)
+      .filter(chapter => counts[chapter] > 0 and covers(away, chapter))
 }
 
-pub fn Survey.shown_labels(self) -> [Text] {
-  claim result.size == @shown.size()
-  claim every at, label in result { label == @labels[@shown.first + at] }
-
-  @labels[@shown.first..=@shown.last]
+// A name is noted just if it's shared in some chapter.
+spec fn are_notes(cast: Cast, tallies: [Tally], notes: [SharedName]) -> Bool {
+  notes.size == cast.names.count(name => is_ever_shared(name, tallies))
+    and every name in cast.names {
+      if is_ever_shared(name, tallies) {
+        any note in notes { is_note_on(cast, name, tallies, note) }
+      }
+    }
 }
 
-pub fn Survey.shown_total(self) -> Int { @characters.sum(character => character.total_in(@shown)) }
+spec fn is_ever_shared(name: Name, tallies: [Tally]) -> Bool {
+  name.is_shared() and any tally in tallies { tally.shared.has(name.key) }
+}
+
+// The note has those who share the name in some chapter, and its uses where it's shared.
+spec fn is_note_on(cast: Cast, name: Name, tallies: [Tally], note: SharedName) -> Bool {
+  sharers = name.owners.filter(who => any tally in tallies {
+    tally.shared.get(name.key) is some(sharing) and sharing.owners.has(who)
+  })
+
+  note.text == name.text
+    and note.owners.size == sharers.size
+    and (every at, who in sharers { cast.characters.get(who) == note.owners[at] })
+    and note.uses == tallies.sum(tally => tally.shared.get(name.key)?.uses else 0)
+}
+
+spec fn names_both(cast: Cast, notes: [SharedName], a: Listing, b: Listing) -> Bool {
+  any note in notes {
+    note.owners.any(owner => cast.characters.get(a.who) == owner)
+      and note.owners.any(owner => cast.characters.get(b.who) == owner)
+      and any listing in cast.listings { listing.key == a.key and listing.text == note.text }
+  }
+}
+
+proof fn sharers_are_noted(
+  whole: Cast,
+  tallies: [Tally],
+  at: Int,
+  notes: [SharedName],
+  a: Listing,
+  b: Listing,
+) {
+  require 0 <= at < tallies.size and are_notes(whole, tallies, notes)
+  claim if a.key == b.key
+      and a.who != b.who
+      and whole.listings.has(a)
+      and whole.listings.has(b)
+      and tallies[at].is_shared_by(a, b) {
+    names_both(whole, notes, a, b)
+  }
+}
