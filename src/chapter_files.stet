@@ -44,7 +44,9 @@ fn unnumbered_by_name(name: Str) -> Unnumbered? {
 pub fn in_order(names: [Text]) -> List<Text> {
   claim is_permutation(result, names) and result.is_sorted_by(name => part(name).rank)
 
-  names.sorted_by(name => (part(name).rank, sort_key(stem(name)), name.lower_ascii()))
+  var sorted = names.sorted_by(name => (sort_key(stem(name)), name.lower_ascii()))
+  sorted.sort_by_int(name => part(name).rank)  // It's stable, so each part keeps that order.
+  sorted
 }
 
 fn stem(name: Str) -> Str { name.cut_last('.').0 }
